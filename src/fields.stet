@@ -1,0 +1,106 @@
+// The rule of inheritance: how one field's value passes from a parent to its child.
+
+pub type Value = number(Int) | text(Text)
+
+// What a record itself says about a field.
+pub type Setting = inherit | replace(Value) | adjust(Int) | clear
+
+// Whether the record's value is independent of its parent's.
+pub fn Setting.cuts_off(self) -> Bool { self is :replace(_) | :clear }
+
+// What the record adds to its parent's value.
+pub fn Setting.amount(self) -> Int {
+  if self is :adjust(amount) { amount } else { 0 }
+}
+
+// A value after inheritance. Adjustments add up in 128 bits, which no chain of them can fill.
+pub type Effective = nothing | number(i128) | text(Text)
+
+// The nearest record, going upward, that replaces or clears the field.
+pub type Origin = unset | cleared(by: Text) | replaced(by: Text, value: Value)
+
+// The adjustments that were made below the origin. `last_by` is the lowest record that made one.
+pub data Adjustments { total: i128, count: Int, last_by: Text }
+
+// Where a record's value for one field comes from. `Trace {}` is what a record with no parent
+// inherits.
+pub data Trace { origin: Origin = :unset, adjustments: Adjustments? = none }
+
+pub fn Trace.offset(self) -> i128 { @adjustments?.total else 0 }
+
+pub fn Trace.value(self) -> Effective {
+  match @origin {
+    :replaced(_, :number(base)) => :number(@offset() + base)
+    :replaced(_, :text(text)) if @adjustments is none => :text(text)
+    :replaced(_, :text(_)) | :cleared(_) | :unset => :nothing
+  }
+}
+
+// Given a parent's trace, returns that of its child `name`, which has this setting.
+pub fn Trace.passed_to(self, name: Str, setting: Setting) -> Trace {
+  claim follows(@value(), setting, result.value())
+
+  // The trace names the record that really supplied each part.
+  claim match setting {
+    :inherit => result == self
+    :replace(value) => result == Trace { origin: :replaced(name, value) }
+    :clear => result == Trace { origin: :cleared(name) }
+    :adjust(amount) => result.origin == @origin
+      and result.adjustments is some(made)
+      and made.last_by == name
+      and made.total == @offset() + amount
+      and made.count == (@adjustments?.count else 0) + 1
+  }
+
+  match setting {
+    :inherit => self
+    :replace(value) => Trace { origin: :replaced(name, value) }
+    :clear => Trace { origin: :cleared(name) }
+    :adjust(amount) => {
+      count = (@adjustments?.count else 0) + 1
+      adjustments = Adjustments { total: @offset() + amount, count, last_by: name }
+      Trace { origin: @origin, adjustments }
+    }
+  }
+}
+
+// The rule in the spec's words: whether a child with this setting has the right value.
+pub spec fn follows(parent: Effective, setting: Setting, child: Effective) -> Bool {
+  match setting {
+    :inherit => child == parent
+    :replace(:number(given)) => child is :number(n) and n == given
+    :replace(:text(given)) => child is :text(text) and text == given
+    :clear => child is :nothing
+    :adjust(amount) => if parent is :number(base) {
+      child is :number(n) and n == base + amount
+    } else {
+      child is :nothing
+    }
+  }
+}
+
+// What one record of a line of descent says about a field.
+pub data Link { name: Text, setting: Setting }
+
+// Resolves a field for the last record of `line`, in which each record is the parent of the next.
+// `above` is the trace of the first one's parent.
+pub fn trace_down(above: Trace, line: [Link]) -> Trace {
+  // A cleared field has no value, whatever is above it, until a record below replaces it.
+  claim if stays_cleared(line) { result.value() is :nothing }
+
+  var trace = above
+  for at, link in line {
+    invariant if stays_cleared(line[..at]) { trace.origin is :cleared(_) }
+
+    trace = trace.passed_to(link.name, link.setting)
+  }
+
+  trace
+}
+
+spec fn stays_cleared(line: [Link]) -> Bool {
+  any at in 0..line.size {
+    line[at].setting is :clear
+      and every below in at + 1..line.size { line[below].setting is not :replace(_) }
+  }
+}
