@@ -1,0 +1,49 @@
+// A data file, as blocks that are added at its end and never changed.
+import crc
+import io
+
+// Each flush starts on a new page, so a write that's torn can't harm an earlier one.
+const page_size = 4096
+
+// Whoever points to a block also holds its checksum, so a misplaced or stale block is caught too.
+pub data Address { offset: Size, size: u32, checksum: u32 }
+
+pub data Damaged { problem: Text }
+
+// `end` is where the flushed blocks end. The file may go on past it, with what a crash left behind.
+pub type Blocks { file: io.File, pub readonly end: Size, unwritten: List<u8> = [] }
+
+pub fn Blocks.new(take file: io.File, end: Size) -> Blocks { Blocks { file, end } }
+
+// Reads a block that has been flushed.
+pub fn Blocks.read(self, address: Address) -> List<u8> {
+  claim if succeeds { crc.crc32c(0, result) == address.checksum }
+
+  block = @file.read_exact(address.offset, address.size)
+    else fail Damaged { problem: "{@file.name} is cut short" }
+  if crc.crc32c(0, block) != address.checksum {
+    fail Damaged { problem: "{@file.name} has a bad block at byte {address.offset}" }
+  }
+
+  block
+}
+
+pub fn Blocks.add(edit self, block: [u8]) -> Address {
+  offset = @end + @unwritten.size
+  @unwritten.extend(block)
+  Address { offset, size: u32(block.size), checksum: crc.crc32c(0, block) }
+}
+
+// Makes the added blocks durable.
+pub fn Blocks.flush(edit self) {
+  claim if succeeds { io.File.sync returned _ }
+
+  // Nothing before the old end is written over.
+  claim before io.File.write_at(_, at, _) { at >= old @end }
+
+  @unwritten.grow_to(@unwritten.size.round_up(page_size), 0)
+  @file.write_at(@end, @unwritten)
+  @file.sync()
+  @end += @unwritten.size
+  @unwritten.clear()
+}
