@@ -1,0 +1,127 @@
+// An ordered map of byte strings in a folder, with transactions.
+//
+// The file `data` holds a tree, and `head` says where its root is. A commit adds nodes to the data
+// file, makes them durable, and then replaces the head in one step.
+import bytes { Bytes }
+import crc
+import io
+import sorted { SortedMap }
+import ./blocks { Blocks, Damaged }
+import ./tree { Root, Tree, Update }
+
+// `end` is where the committed part of the data file ends.
+data Head { end: Size = 0, root: Root = Root {} }
+
+Head is Bytes { is_saved = true }
+
+pub type FolderProblem = no_store | already_a_store | not_empty
+
+// Any number of readers may have a store open, or one writer. Others wait.
+pub type Access = read | write
+
+// One transaction. It sees its own changes, which are lost unless it commits.
+pub type Store {
+  folder: Path,
+  lock: io.Lock,
+  tree: Tree,
+  pending: SortedMap<List<u8>, List<u8>?> = SortedMap.new(),  // none for a key that's removed
+}
+
+pub fn create(folder: Path) {
+  io.make_folders(folder)
+  _lock = io.lock("{folder}/")
+  if io.exists("{folder}/head") {
+    io.sync(folder)  // The run that saved it may have been killed before this.
+    fail FolderProblem.already_a_store
+  }
+
+  // An interrupted `create` leaves only an empty or hidden file. Anything else is someone's data.
+  for entry in io.list(folder) {
+    if entry.stat.size > 0 and not entry.name.starts_with(".") { fail FolderProblem.not_empty }
+  }
+
+  _ = io.open_to_write("{folder}/data")
+  save_head(folder, Head {})
+}
+
+pub fn open(folder: Path, access: Access) -> Store {
+  lock = io.lock("{folder}/", shared: access == :read) catch io.Error { reason: :missing, .. } {
+    fail FolderProblem.no_store
+  }
+
+  head = load_head(folder)
+  path: Path = "{folder}/data"
+  file = if access == :read { io.open(path) } else { io.open_to_write(path, create: false) }
+  if file.size() < head.end { fail Damaged { problem: "{file.name} is cut short" } }
+
+  Store { folder, lock, tree: Tree.new(Blocks.new(file, head.end), head.root) }
+}
+
+pub fn Store.get(edit self, key: [u8]) -> List<u8>? {
+  if @pending.get(key) is some(value) { return value }
+  @tree.get(key)
+}
+
+pub fn Store.put(edit self, take key: List<u8>, take value: List<u8>) {
+  _ = @pending.put(key, some(value))
+}
+
+pub fn Store.remove(edit self, take key: List<u8>) { _ = @pending.put(key, none) }
+
+// Visits the entries whose keys are at least `start` and begin with `prefix`, in order, while
+// `visit` returns true. `start` has to begin with `prefix` too.
+pub fn Store.scan<E>(edit self, prefix: [u8], start: [u8], visit: fn([u8], [u8]) -> Bool fails E) {
+  require start.starts_with(prefix)
+
+  var changes = sorted.with_byte_prefix(@pending.iter(), prefix).at_least(start)
+  var change = changes.next(), is_stopped = false
+  @tree.scan(start, (key, value) => {
+    if not key.starts_with(prefix) { return false }
+
+    var is_superseded = false
+    while not is_stopped and change is some(earlier) and earlier.key[..] <= key {
+      is_superseded = earlier.key == key
+      if earlier.value is some(new_value) { is_stopped = not visit(earlier.key, new_value) }
+      change = changes.next()
+    }
+
+    if not is_stopped and not is_superseded { is_stopped = not visit(key, value) }
+    not is_stopped
+  })
+
+  while not is_stopped and change is some(later) {
+    if later.value is some(new_value) { is_stopped = not visit(later.key, new_value) }
+    change = changes.next()
+  }
+}
+
+// Makes all of the transaction's changes durable, in one step. If it fails, the store has all of
+// them or none.
+pub fn Store.commit(take self) {
+  // The head never points to nodes that a power cut could lose.
+  claim before save_head(_, _) { io.File.sync returned _ }
+  claim if succeeds { save_head returned _ }
+
+  @tree.update(@pending.iter().map((key, value) => Update { key, value }))
+  @tree.blocks.flush()
+  save_head(@folder, Head { end: @tree.blocks.end, root: @tree.root })
+}
+
+fn save_head(folder: Path, head: Head) {
+  claim if succeeds { io.save returned _ }
+
+  body = bytes.encode(head)
+  io.save("{folder}/head", concat([crc.crc32c(0, body).be_bytes(), body]))
+}
+
+fn load_head(folder: Path) -> Head {
+  saved = io.read("{folder}/head") catch io.Error { reason: :missing, .. } {
+    fail FolderProblem.no_store
+  }
+
+  if saved.be32(0) is not some(checksum) or checksum != crc.crc32c(0, saved[4..]) {
+    fail Damaged { problem: "the head file has a bad checksum" }
+  }
+
+  bytes.try_decode<Head>(saved[4..]) else fail Damaged { problem: "the head file can't be read" }
+}

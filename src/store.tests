@@ -1,0 +1,95 @@
+import system { FakeDisk }
+
+with Fs, Disk, FileInfo, FileControl = FakeDisk.new()
+
+fn Store.first_entries(
+  edit self,
+  prefix: [u8],
+  start: [u8],
+  count: Int,
+) -> List<(List<u8>, List<u8>)> {
+  var entries = List<(List<u8>, List<u8>)>()
+  @scan(prefix, start, (key, value) => {
+    entries.push((copy key, copy value))
+    entries.size < count
+  })
+
+  entries
+}
+
+fn save(key: Str, value: [u8]) {
+  var store = open("db", :write)
+  store.put(key.bytes, value)
+  store.commit()
+}
+
+fn saved(key: Str) -> List<u8>? {
+  var store = open("db", :read)
+  store.get(key)
+}
+
+type Digit = u8 where it < 3
+type Step = put(Digit, Digit, u8) | remove(Digit, Digit) | commit | abandon
+
+test "transactions agree with a plain map" (
+  steps: List<Step>,
+  group: Digit,
+  from: Digit,
+  most: Digit,
+) {
+  create("db")
+  var committed = Map<List<u8>, List<u8>>(), model = Map<List<u8>, List<u8>>()
+  var done = 0
+  while done < steps.size {
+    var store = open("db", :write)
+    model = copy committed
+    for step in steps[done..] {
+      done += 1
+      match step {
+        :put(a, b, value) => {
+          store.put([a, b], [value])
+          model[[a, b]] = [value]
+        }
+        :remove(a, b) => {
+          store.remove([a, b])
+          _ = model.swap_remove([a, b])
+        }
+        :commit => {
+          store.commit()
+          committed = copy model
+          break
+        }
+        :abandon => break
+      }
+
+      expect store.get([group, from]) == model.get([group, from])
+      all = model.keys().sorted().map(key => (copy key, copy model[key]))
+      expect store.first_entries([], [], 99) == all
+      some_of_them = all.filter(((key, _)) => key[0] == group and key[1] >= from)
+      expect store.first_entries([group], [group, from], most + 1)
+        == some_of_them.first_items(most + 1)
+    }
+  }
+}
+
+test "a store is only made in a folder that holds nothing" {
+  expect saved("a") fails FolderProblem.no_store
+  create("db")
+  save("a", "1")
+  expect create("db") fails FolderProblem.already_a_store
+  io.remove("db/head")
+  expect saved("a") fails FolderProblem.no_store
+  expect create("db") fails FolderProblem.not_empty
+}
+
+test "a change to any byte of the head is reported" {
+  create("db")
+  save("a", "1")
+  for at in 0..Fs.files["db/head"].size {
+    Fs.files["db/head"][at] ^= 1
+    expect saved("a") fails Damaged { .. }
+    Fs.files["db/head"][at] ^= 1
+  }
+
+  expect saved("a") == "1".bytes
+}
