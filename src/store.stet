@@ -1,7 +1,8 @@
 // An ordered map of byte strings in a folder, with transactions.
 //
-// The file `data` holds a tree, and `head` says where its root is. A commit adds nodes to the data
-// file, makes them durable, and then replaces the head in one step.
+// The file `data-N` holds a tree, and `head` says which N, and where the root is. A commit adds
+// nodes to the data file, makes them durable, and then replaces the head in one step. Once most of
+// the data file is old nodes, a commit writes the whole tree to the next data file instead.
 import bytes { Bytes }
 import crc
 import io
@@ -9,8 +10,11 @@ import sorted { SortedMap }
 import ./blocks { Blocks, Damaged }
 import ./tree { Root, Tree, Update }
 
-// `end` is where the committed part of the data file ends.
-data Head { end: Size = 0, root: Root = Root {} }
+// A data file with less waste than this isn't worth rewriting.
+const tolerated_waste = 64 * 1024
+
+// `generation` is the data file's number, and `end` is where its committed part ends.
+data Head { generation: Size = 0, end: Size = 0, root: Root = Root {} }
 
 Head is Bytes { is_saved = true }
 
@@ -23,6 +27,7 @@ pub type Access = read | write
 pub type Store {
   folder: Path,
   lock: io.Lock,
+  generation: Size,
   tree: Tree,
   pending: SortedMap<List<u8>, List<u8>?> = SortedMap.new(),  // none for a key that's removed
 }
@@ -40,7 +45,7 @@ pub fn create(folder: Path) {
     if entry.stat.size > 0 and not entry.name.starts_with(".") { fail FolderProblem.not_empty }
   }
 
-  _ = io.open_to_write("{folder}/data")
+  _ = io.open_to_write("{folder}/{data_name(0)}")
   save_head(folder, Head {})
 }
 
@@ -50,11 +55,12 @@ pub fn open(folder: Path, access: Access) -> Store {
   }
 
   head = load_head(folder)
-  path: Path = "{folder}/data"
+  path: Path = "{folder}/{data_name(head.generation)}"
   file = if access == :read { io.open(path) } else { io.open_to_write(path, create: false) }
   if file.size() < head.end { fail Damaged { problem: "{file.name} is cut short" } }
 
-  Store { folder, lock, tree: Tree.new(Blocks.new(file, head.end), head.root) }
+  tree = Tree.new(Blocks.new(file, head.end), head.root)
+  Store { folder, lock, generation: head.generation, tree }
 }
 
 pub fn Store.get(edit self, key: [u8]) -> List<u8>? {
@@ -102,9 +108,48 @@ pub fn Store.commit(take self) {
   claim before save_head(_, _) { io.File.sync returned _ }
   claim if succeeds { save_head returned _ }
 
-  @tree.update(@pending.iter().map((key, value) => Update { key, value }))
+  // The old data file stays until the new head is durable.
+  claim before io.remove(_, _) { save_head returned _ }
+
+  waste = @tree.blocks.end - @tree.root.live_bytes
+  if waste > max(@tree.root.live_bytes, tolerated_waste) {
+    @move_to_next_file()
+  } else {
+    @tree.update(@pending.iter().map((key, value) => Update { key, value }))
+  }
+
   @tree.blocks.flush()
-  save_head(@folder, Head { end: @tree.blocks.end, root: @tree.root })
+  save_head(@folder, Head { generation: @generation, end: @tree.blocks.end, root: @tree.root })
+
+  // The change has been made, so this mustn't fail it. The next commit will try again.
+  remove_other_data_files(@folder, @generation) catch e {
+    Log.line("the change was saved, but an old data file couldn't be removed: {e}")
+  }
+}
+
+// Builds a new tree in a new data file, with every entry that the transaction sees.
+fn Store.move_to_next_file(edit self) {
+  var entries = List<Update>()
+  @scan([], [], (key, value) => {
+    entries.push(Update { key, value: copy value })
+    true
+  })
+
+  @generation += 1
+  file = io.open_to_write("{@folder}/{data_name(@generation)}")
+  file.resize(0)  // An interrupted commit may have begun it.
+  @tree = Tree.new(Blocks.new(file, 0), Root {})
+  @tree.update(entries)
+}
+
+fn data_name(generation: Size) -> Text { "data-{generation}" }
+
+fn remove_other_data_files(folder: Path, generation: Size) {
+  for name in io.list_names(folder) {
+    if name.strip_prefix("data-")?.parse_digits(10) is some(number) and number != generation {
+      io.remove("{folder}/{name}")
+    }
+  }
 }
 
 fn save_head(folder: Path, head: Head) {

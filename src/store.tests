@@ -93,3 +93,32 @@ test "a change to any byte of the head is reported" {
 
   expect saved("a") == "1".bytes
 }
+
+test "the space of old versions is given back" {
+  create("db")
+  Fs.files["db/data-notes"] = "not ours".bytes
+  save("kept", "1")
+  for round in 0..100 {
+    save("changed", "{round}")
+    head = load_head("db")
+    expect io.list_names("db") == [data_name(head.generation), "data-notes", "head"]
+    expect head.end <= 2 * tolerated_waste
+    expect saved("kept") == "1".bytes and saved("changed") == "{round}".bytes
+  }
+}
+
+test "a power cut at any step of a rewrite leaves the old store or the new one" {
+  create("db")
+  save("kept", "1")
+  while load_head("db").end <= tolerated_waste { save("changed", "old") }
+
+  Disk.power_loss_after = each(0..14)
+  var is_saved = true
+  save("changed", "new") catch _ { is_saved = false }
+  Disk.restart(each(0..6))
+
+  expect saved("kept") == "1".bytes
+  expect saved("changed") == "new".bytes or (not is_saved and saved("changed") == "old".bytes)
+  save("later", "2")
+  expect io.list_names("db") == ["data-1", "head"]
+}
