@@ -1,0 +1,59 @@
+// The changes that a user can make, and the reasons for refusing one.
+import ./catalog { Catalog, Record }
+import ./fields { Setting }
+
+pub data Assignment { field: Text, setting: Setting }
+
+pub type Change =
+  | add(name: Text, parent: Text?, assignments: List<Assignment>)
+  | assign(name: Text, assignments: List<Assignment>)
+  | reparent(name: Text, parent: Text?)
+  | remove(name: Text)
+
+pub type Refusal =
+  | unknown(name: Text)
+  | name_taken(name: Text)
+  | would_loop(name: Text, parent: Text)
+  | has_child(name: Text, child: Text)
+
+pub fn apply(edit catalog: Catalog, change: Change) {
+  match change {
+    :add(name, parent, assignments) => {
+      if catalog.find(name) is not none { fail Refusal.name_taken(name) }
+      if parent is some(base) { _ = existing(edit catalog, base) }
+
+      catalog.put(name, with_assignments(Record { parent }, assignments))
+    }
+    :assign(name, assignments) => {
+      record = existing(edit catalog, name)
+      catalog.put(name, with_assignments(record, assignments))
+    }
+    :reparent(name, parent) => reparent(edit catalog, name, parent)
+    :remove(name) => {
+      _ = existing(edit catalog, name)
+      if catalog.children(name, most: 1) is [child] { fail Refusal.has_child(name, child) }
+
+      catalog.put(name, none)
+    }
+  }
+}
+
+// Returns the record with a name that the user gave.
+pub fn existing(edit catalog: Catalog, name: Str) -> Record {
+  catalog.find(name) else fail Refusal.unknown(name)
+}
+
+fn reparent(edit catalog: Catalog, name: Str, parent: Text?) {
+  record = existing(edit catalog, name)
+  if parent is some(base) {
+    _ = existing(edit catalog, base)
+    if catalog.lineage(base).any(row => row.name == name) { fail Refusal.would_loop(name, base) }
+  }
+
+  catalog.put(name, Record { ..record, parent })
+}
+
+fn with_assignments(take record: Record, assignments: [Assignment]) -> Record {
+  for assignment in assignments { record.assign(assignment.field, assignment.setting) }
+  record
+}

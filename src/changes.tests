@@ -1,0 +1,46 @@
+import system { FakeDisk }
+import ./model { Creature, History, Model }
+import ./store
+
+with Fs, Disk, FileInfo, FileControl = FakeDisk.new()
+
+fn expect_same(edit records: Catalog, expected: Model) {
+  names = expected.creatures.keys().sorted()
+  expect records.rows().map(row => row.name) == names
+  for name, creature in expected.creatures {
+    record = records.get(name)
+    expect Creature { parent: record.parent, settings: record.settings } == creature
+    expect records.children(name) == names.filter(each => expected.creatures[each].parent == name)
+  }
+}
+
+test "changes are made and refused as in the model" (history: History) {
+  store.create("db")
+  var expected = Model {}
+  for transaction in history.transactions() {
+    var writer = catalog.open("db", :write)
+    for change in transaction {
+      var is_made = true
+      apply(edit writer, change) catch Refusal(_) { is_made = false }
+      expect is_made == expected.apply(change)
+    }
+
+    writer.commit()
+    var reader = catalog.open("db", :read)
+    expect_same(edit reader, expected)
+  }
+}
+
+test "each refusal says why" {
+  store.create("db")
+  var records = catalog.open("db", :write)
+  apply(edit records, :add("a", none, []))
+  apply(edit records, :add("b", "a", []))
+  apply(edit records, :add("c", "b", []))
+  expect apply(edit records, :reparent("a", "a")) fails Refusal.would_loop("a", "a")
+  expect apply(edit records, :reparent("a", "c")) fails Refusal.would_loop("a", "c")
+  expect apply(edit records, :reparent("a", "x")) fails Refusal.unknown("x")
+  expect apply(edit records, :add("x", "x", [])) fails Refusal.unknown("x")
+  expect apply(edit records, :add("b", none, [])) fails Refusal.name_taken("b")
+  expect apply(edit records, :remove("a")) fails Refusal.has_child("a", "b")
+}

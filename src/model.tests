@@ -1,0 +1,107 @@
+// A slow and obvious bestiary, written from the spec, and generated steps to drive it with. It
+// calls none of the program's logic.
+import ./changes { Assignment, Change }
+import ./fields { Setting }
+
+pub data Creature { parent: Text?, settings: Map<Text, Setting> = Map() }
+pub data Model { creatures: Map<Text, Creature> = Map() }
+
+// Makes the change and returns true, unless the result would have a loop or a missing parent.
+pub fn Model.apply(edit self, change: Change) -> Bool {
+  var next = copy self
+  match change {
+    :add(name, parent, assignments) => {
+      if @creatures.has(name) { return false }
+      next.creatures[name] = Creature { parent }
+      next.assign(name, assignments)
+    }
+    :assign(name, assignments) => {
+      if not @creatures.has(name) { return false }
+      next.assign(name, assignments)
+    }
+    :reparent(name, parent) => {
+      if not @creatures.has(name) { return false }
+      next.creatures[name].parent = parent
+    }
+    :remove(name) => if next.creatures.swap_remove(name) is none { return false }
+  }
+
+  if not next.creatures.keys().all(name => next.leads_to_a_root(name, next.creatures.size)) {
+    return false
+  }
+
+  self = next
+  true
+}
+
+fn Model.assign(edit self, name: Str, assignments: [Assignment]) {
+  edit settings = @creatures[name].settings
+  for each in assignments { settings[each.field] = each.setting }
+  settings.retain((_, setting) => setting != :inherit)
+}
+
+fn Model.leads_to_a_root(self, name: Str, steps: Int) -> Bool {
+  creature = @creatures.get(name) else return false
+  parent = creature.parent else return true
+  steps > 0 and @leads_to_a_root(parent, steps - 1)
+}
+
+// There are few names, fields and values, so that steps often meet. Some are prefixes of others.
+pub type Name = a | ab | b | c | d | e | f
+pub type Field = hp | hp_max
+pub type Word = undead | undead_lord
+pub type Small = Int where -4 <= it <= 4
+pub type Number = small(Small) | any(Int)
+
+pub fn Number.int(self) -> Int {
+  match self {
+    :small(n) => n
+    :any(n) => n
+  }
+}
+
+pub type Choice = inherit | number(Number) | word(Word) | adjust(Number) | clear
+
+pub type Step =
+  | add(Name, Name?, List<(Field, Choice)>)
+  | assign(Name, Field, Choice)
+  | reparent(Name, Name?)
+  | remove(Name)
+
+pub fn Step.change(self) -> Change {
+  match self {
+    :add(name, parent, choices) =>
+      :add(name.name, parent?.name, choices.map(((field, choice)) => assignment(field, choice)))
+    :assign(name, field, choice) => :assign(name.name, [assignment(field, choice)])
+    :reparent(name, parent) => :reparent(name.name, parent?.name)
+    :remove(name) => :remove(name.name)
+  }
+}
+
+fn assignment(field: Field, choice: Choice) -> Assignment {
+  setting: Setting = match choice {
+    :inherit => :inherit
+    :number(number) => :replace(:number(number.int()))
+    :word(word) => :replace(:text(word.name))
+    :adjust(number) => :adjust(number.int())
+    :clear => :clear
+  }
+
+  Assignment { field: field.name, setting }
+}
+
+// A generated history. It begins with a whole family, since random steps would seldom build one:
+// each creature is based on one of the three that came just before it.
+pub data History { family: [(Distance, Choice, Choice); 7], batches: List<List<Step>> }
+pub type Distance = Int where 1 <= it <= 3
+
+// Returns the changes of each transaction.
+pub fn History.transactions(self) -> List<List<Change>> {
+  var founding = List<Change>()
+  for at, (distance, hp, hp_max) in @family {
+    parent: Name? = if at == 0 { none } else { Name.all[max(at - distance, 0)] }
+    founding.push(Step.add(Name.all[at], parent, [(:hp, hp), (:hp_max, hp_max)]).change())
+  }
+
+  [founding] + @batches.map(batch => batch.map(step => step.change()))
+}
