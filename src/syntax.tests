@@ -1,0 +1,45 @@
+fn setting_of(word: Str) -> Setting { parse_assignment(word).setting }
+
+test "assignments" {
+  expect parse_assignment("hit-points-=3")
+    == Assignment { field: "hit-points", setting: :adjust(-3) }
+  expect setting_of("armor+=2") == :adjust(2)
+  expect setting_of("armor-=9223372036854775808") == :adjust(Int.min_value())
+  expect setting_of("attack=+5") == :replace(:number(5))
+  expect setting_of("attack=-5") == :replace(:number(-5))
+  expect setting_of("bite=2d6+1") == :replace(:text("2d6+1"))
+  expect setting_of("größe=a = b") == :replace(:text("a = b"))
+}
+
+test "words that aren't assignments" {
+  word = each(
+    "armor",
+    "armor=",
+    "=1",
+    "+=1",
+    "a b=1",
+    "a!=1",
+    "a>=1",
+    "a==1",
+    "a=>1",
+    "a++=1",
+    "a+=x",
+    "a+=-1",
+    "a=0.5",
+    "a= 5",
+    "a=9223372036854775808",
+    "a+=9223372036854775808",
+    "a=line\nbreak",
+  )
+  expect parse_assignment(word) fails BadInput { .. }
+}
+
+expect parse_assignments(["a=1"], ["a"], []) fails BadInput {
+  message: "a: the field is named twice",
+}
+
+expect parse_name("Ancient Red Dragon") == "Ancient Red Dragon"
+
+test "words that aren't names" {
+  expect parse_name(each("", " ", "-x", "a\tb")) fails BadInput { .. }
+}
