@@ -1,0 +1,80 @@
+// What a search asks of a field.
+import ./fields { Effective }
+
+// The numbers from `low` to `high`, including both. An end that's none is open.
+pub data Bounds { low: i128? = none, high: i128? = none }
+
+pub spec fn is_within(bounds: Bounds, n: Int) -> Bool {
+  (bounds.low is not some(low) or low <= n) and (bounds.high is not some(high) or n <= high)
+}
+
+pub fn Bounds.has(self, n: i128) -> Bool {
+  claim result == is_within(self, n)
+
+  (@low is not some(low) or low <= n) and (@high is not some(high) or n <= high)
+}
+
+// The numbers that are in these bounds once something from `least` to `most` has been added.
+pub fn Bounds.before_adding(self, least: i128, most: i128) -> Bounds {
+  Bounds { low: @low.map(low => low - most), high: @high.map(high => high - least) }
+}
+
+pub fn Bounds.intersection(self, other: Bounds) -> Bounds {
+  claim every n: Int {
+    is_within(result, n) == (is_within(self, n) and is_within(other, n))
+  }
+
+  Bounds {
+    low: if (@low, other.low) is (some(a), some(b)) { max(a, b) } else { @low else other.low },
+    high: if (@high, other.high) is (some(a), some(b)) { min(a, b) } else { @high else other.high },
+  }
+}
+
+pub type Test = within(Bounds) | equals(Text)
+
+// A field with no value passes no test.
+pub fn Test.accepts(self, value: Effective) -> Bool {
+  claim result == passes(value, self)
+
+  match self {
+    :within(bounds) => value is :number(number) and bounds.has(number)
+    :equals(wanted) => value is :text(text) and text == wanted
+  }
+}
+
+pub spec fn passes(value: Effective, test: Test) -> Bool {
+  match value {
+    :nothing => false
+    :number(number) => test is :within(bounds) and is_within(bounds, number)
+    :text(text) => test is :equals(wanted) and wanted == text
+  }
+}
+
+pub data Condition { field: Text, test: Test }
+
+// Joins the bounds on each field, so that `armor>10 armor<15` is searched for as one range.
+pub fn combine(conditions: [Condition]) -> List<Condition> {
+  var combined = List<Condition>(), positions = Map<Text, Int>()
+  for condition in conditions {
+    if condition.test is :within(bounds) {
+      at = positions.get_or_insert(condition.field, combined.size)
+      if combined.get(at)?.test is some(:within(earlier)) {
+        combined[at].test = :within(earlier.intersection(bounds))
+        continue
+      }
+    }
+
+    combined.push(condition)
+  }
+
+  combined
+}
+
+test "only bounds on the same field are combined" {
+  above = Condition { field: "hp", test: :within(Bounds { low: 3 }) }
+  below = Condition { field: "hp", test: :within(Bounds { low: 1, high: 9 }) }
+  other = Condition { ..below, field: "armor" }
+  word = Condition { field: "hp", test: :equals("many") }
+  both = Condition { field: "hp", test: :within(Bounds { low: 3, high: 9 }) }
+  expect combine([word, above, other, below]) == [word, both, other]
+}
