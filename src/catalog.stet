@@ -4,9 +4,15 @@ import ./blocks { Damaged }
 import ./fields { Setting }
 import ./keys
 import ./store { Store }
+import ./summary { Summary }
 
-// `settings` has only what differs from the parent, so it never holds `:inherit`.
-pub data Record { parent: Text? = none, settings: Map<Text, Setting> = Map() }
+// `settings` has only what differs from the parent, so it never holds `:inherit`. `summary` is
+// worked out when a transaction commits.
+pub data Record {
+  parent: Text? = none,
+  settings: Map<Text, Setting> = Map(),
+  summary: Summary = Summary {},
+}
 
 Record is Bytes { is_saved = true }
 
@@ -24,14 +30,17 @@ pub fn Record.assign(edit self, field: Str, setting: Setting) {
 
 pub data Row { name: Text, record: Record }
 
-// One transaction on the records.
-pub type Catalog { store: Store }
+// One transaction on the records. `stale` names those whose children have changed.
+pub type Catalog { store: Store, stale: Set<Text> = Set() }
 
 pub fn open(folder: Path, access: store.Access) -> Catalog {
   Catalog { store: store.open(folder, access) }
 }
 
-pub fn Catalog.commit(take self) { (take @store).commit() }
+pub fn Catalog.commit(take self) {
+  @refresh_summaries()
+  (take @store).commit()
+}
 
 pub fn Catalog.find(edit self, name: Str) -> Record? {
   decode_record(try @store.get(keys.record(name)))
@@ -84,11 +93,55 @@ pub fn Catalog.lineage(edit self, name: Str) -> List<Row> {
 pub fn Catalog.put(edit self, name: Str, record: Record?) {
   if @find(name) is some(before) {
     for (key, _) in entries_for(name, before) { @store.remove(key) }
+    if before.parent is some(parent) { @stale.add(parent) }
   }
 
   if record is some(after) {
     for (key, value) in entries_for(name, after) { @store.put(key, value) }
+    if after.parent is some(parent) { @stale.add(parent) }
+  } else {
+    _ = @stale.swap_remove(name)
   }
+}
+
+// Works out a record's summary from its children's.
+pub fn Catalog.summarize(edit self, name: Str) -> Summary {
+  var total = Summary {}
+  for child_name in @children(name) {
+    child = @get(child_name)
+    total.add_child(child.settings, child.summary)
+  }
+
+  total
+}
+
+// Goes from children to parents, so that even a large batch works out each summary only once.
+fn Catalog.refresh_summaries(edit self) {
+  for name in reverse @with_ancestors(@stale.keys()) {
+    if not @stale.has(name) { continue }
+
+    record = @get(name)
+    fresh = @summarize(name)
+    if fresh != record.summary { @put(name, Record { ..record, summary: fresh }) }
+  }
+}
+
+// Returns these names and all of their ancestors, each once, with parents before their children.
+fn Catalog.with_ancestors(edit self, names: [Text]) -> List<Text> {
+  var ordered = List<Text>(), seen = Set<Text>()
+  for name in names {
+    start = ordered.size
+    var next: Text? = name
+    while next is some(current) and not seen.has(current) {
+      seen.add(current)
+      ordered.push(current)
+      next = @get(current).parent
+    }
+
+    ordered[start..].reverse()
+  }
+
+  ordered
 }
 
 // All that the store holds for one record, as keys and values.

@@ -1,5 +1,5 @@
 import system { FakeDisk }
-import ./model { Creature, History, Model }
+import ./model { Creature, Field, History, Model }
 import ./store
 
 with Fs, Disk, FileInfo, FileControl = FakeDisk.new()
@@ -10,7 +10,13 @@ fn expect_same(edit records: Catalog, expected: Model) {
   for name, creature in expected.creatures {
     record = records.get(name)
     expect Creature { parent: record.parent, settings: record.settings } == creature
-    expect records.children(name) == names.filter(each => expected.creatures[each].parent == name)
+    expect records.children(name) == expected.children(name)
+    expect record.summary.descendants == expected.descendants(name).size
+    for field in Field.all {
+      reach = record.summary.reach(field.name)
+      offsets = expected.offsets(name, field.name)
+      expect offsets.min() == reach.least and offsets.max() == reach.most
+    }
   }
 }
 

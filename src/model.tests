@@ -46,6 +46,29 @@ fn Model.leads_to_a_root(self, name: Str, steps: Int) -> Bool {
   steps > 0 and @leads_to_a_root(parent, steps - 1)
 }
 
+pub fn Model.children(self, name: Str) -> List<Text> {
+  @creatures.keys().filter(each => @creatures[each].parent == name).sorted()
+}
+
+pub fn Model.descendants(self, name: Str) -> List<Text> {
+  @children(name).flat_map(child => [copy child] + @descendants(child))
+}
+
+// What's been added to this creature's value, for itself and for each creature that gets that
+// value.
+pub fn Model.offsets(self, name: Str, field: Str) -> List<i128> {
+  var offsets: List<i128> = [0]
+  for child in @children(name) {
+    match @creatures[child].settings.get(field) {
+      none => offsets += @offsets(child, field)
+      some(:adjust(amount)) => offsets += @offsets(child, field).map(offset => offset + amount)
+      else => {}
+    }
+  }
+
+  offsets
+}
+
 // There are few names, fields and values, so that steps often meet. Some are prefixes of others.
 pub type Name = a | ab | b | c | d | e | f
 pub type Field = hp | hp_max

@@ -1,0 +1,57 @@
+// What each record knows about the records below it. A descent uses this to skip a family that
+// can't match, and the planner to tell how much a descent would read.
+import ./descent { Reach, covers }
+import ./fields { Setting }
+
+// `hidden` counts the descendants that a descent on the field never reads, because they're below
+// one that replaces or clears it.
+pub data FieldSummary { reach: Reach = Reach {}, hidden: Int = 0 }
+
+// `fields` leaves out each field that has nothing to say, so a record with no children has none.
+pub data Summary { descendants: Int = 0, fields: Map<Text, FieldSummary> = Map() }
+
+pub fn Summary.field(self, field: Str) -> FieldSummary { @fields.get(field) else FieldSummary {} }
+
+pub fn Summary.reach(self, field: Str) -> Reach { @field(field).reach }
+
+// The most records that a descent on the field reads below this one.
+pub fn Summary.reads_below(self, field: Str) -> Int { @descendants - @field(field).hidden }
+
+// Takes account of one more child, which has these settings and this summary.
+pub fn Summary.add_child(edit self, settings: Map<Text, Setting>, child: Summary) {
+  @descendants += 1 + child.descendants
+  for field, setting in settings { @add_field(field, setting, child) }
+  for field, _ in child.fields {
+    if not settings.has(field) { @add_field(field, :inherit, child) }
+  }
+}
+
+fn Summary.add_field(edit self, field: Str, setting: Setting, child: Summary) {
+  // The reach grows to allow for this child, and still allows for the earlier ones.
+  claim covers(@reach(field), setting, child.reach(field))
+  claim every other: Text { covers(@reach(other), :inherit, (old self).reach(other)) }
+
+  var own = @field(field)
+  below = child.field(field)
+  if setting.cuts_off() {
+    own.hidden += child.descendants
+  } else {
+    own.hidden += below.hidden
+    own.reach.least = min(own.reach.least, below.reach.least + setting.amount())
+    own.reach.most = max(own.reach.most, below.reach.most + setting.amount())
+  }
+
+  if own != @field(field) { @fields[field] = own }
+}
+
+test "adjustments add up along each line, as far as a replacement" {
+  var boss = Summary {}, goblin = Summary {}
+  boss.add_child(Map.of_pairs([("armor", :adjust(2)), ("hp", :adjust(9))]), Summary {})
+  boss.add_child(Map.of_pairs([("armor", :adjust(-7)), ("speed", :adjust(1))]), Summary {})
+  goblin.add_child(Map.of_pairs([("armor", :adjust(5)), ("hp", :clear)]), boss)
+
+  expect goblin.descendants == 3
+  expect goblin.reach("armor") == Reach { least: -2, most: 7 } and goblin.reads_below("armor") == 3
+  expect goblin.reach("hp") == Reach {} and goblin.reads_below("hp") == 1
+  expect goblin.reach("speed") == Reach { most: 1 }
+}
