@@ -1,7 +1,9 @@
 // A slow and obvious bestiary, written from the spec, and generated steps to drive it with. It
 // calls none of the program's logic.
 import ./changes { Assignment, Change }
-import ./fields { Setting }
+import ./conditions { Bounds, Condition }
+import ./fields { Adjustments, Effective, Setting, Trace }
+import ./query { Filter }
 
 pub data Creature { parent: Text?, settings: Map<Text, Setting> = Map() }
 pub data Model { creatures: Map<Text, Creature> = Map() }
@@ -44,6 +46,49 @@ fn Model.leads_to_a_root(self, name: Str, steps: Int) -> Bool {
   creature = @creatures.get(name) else return false
   parent = creature.parent else return true
   steps > 0 and @leads_to_a_root(parent, steps - 1)
+}
+
+pub fn Model.value(self, name: Text?, field: Str) -> Effective {
+  creature = @creatures[name else return :nothing]
+  match creature.settings.get(field) else :inherit {
+    :inherit => @value(creature.parent, field)
+    :clear => :nothing
+    :replace(:number(number)) => :number(number)
+    :replace(:text(text)) => :text(text)
+    :adjust(amount) => if @value(creature.parent, field) is :number(base) {
+      :number(base + amount)
+    } else {
+      :nothing
+    }
+  }
+}
+
+// Where the value of a creature that has one came from, collected on the way up.
+pub fn Model.trace(self, name: Str, field: Str) -> Trace {
+  var at: Text = name, adjustments: Adjustments? = none
+  loop {
+    setting = @creatures[at].settings.get(field)
+    if setting is some(:replace(value)) {
+      return Trace { origin: :replaced(at, value), adjustments }
+    }
+
+    if setting is some(:adjust(amount)) {
+      so_far = adjustments else Adjustments { total: 0, count: 0, last_by: at }
+      adjustments = Adjustments { ..so_far, total: so_far.total + amount, count: so_far.count + 1 }
+    }
+
+    at = @creatures[at].parent else panic("the creature has a value")
+  }
+}
+
+pub fn Model.passes(self, name: Str, question: Question) -> Bool {
+  match question {
+    :at_least(field, low) => @value(name, field.name) is :number(n) and n >= low.int()
+    :at_most(field, high) => @value(name, field.name) is :number(n) and n <= high.int()
+    :between(field, low, high) => @value(name, field.name) is :number(n) and low <= n <= high
+    :says(field, word) => @value(name, field.name) == :text(word.name)
+    :under(top) => @descendants(top.name).has(name)
+  }
 }
 
 pub fn Model.children(self, name: Str) -> List<Text> {
@@ -111,6 +156,27 @@ fn assignment(field: Field, choice: Choice) -> Assignment {
   }
 
   Assignment { field: field.name, setting }
+}
+
+pub type Question =
+  | at_least(Field, Number)
+  | at_most(Field, Number)
+  | between(Field, Small, Small)
+  | says(Field, Word)
+  | under(Name)
+
+pub fn Question.filter(self) -> Filter {
+  match self {
+    :at_least(field, low) => within(field, Bounds { low: low.int() })
+    :at_most(field, high) => within(field, Bounds { high: high.int() })
+    :between(field, low, high) => within(field, Bounds { low, high })
+    :says(field, word) => :meets(Condition { field: field.name, test: :equals(word.name) })
+    :under(top) => :under(top.name)
+  }
+}
+
+fn within(field: Field, bounds: Bounds) -> Filter {
+  :meets(Condition { field: field.name, test: :within(bounds) })
 }
 
 // A generated history. It begins with a whole family, since random steps would seldom build one:
