@@ -1,7 +1,9 @@
 // The records and their indexes. Every write goes through `Catalog.put`, which keeps them in step.
 import bytes { Bytes }
 import ./blocks { Damaged }
+import ./conditions { Condition }
 import ./fields { Setting }
+import ./index { Seed }
 import ./keys
 import ./store { Store }
 import ./summary { Summary }
@@ -56,7 +58,7 @@ pub fn Catalog.rows(edit self) -> List<Row> {
   prefix = keys.records()
   var rows = List<Row>()
   @store.scan(prefix, prefix, (key, value) => {
-    rows.push(Row { name: decode_name(key[prefix.size..]), record: decode_record(value) })
+    rows.push(Row { name: keys.name_after(key, prefix.size), record: decode_record(value) })
     true
   })
 
@@ -68,11 +70,16 @@ pub fn Catalog.children(edit self, parent: Str, most: Int? = none) -> List<Text>
   prefix = keys.children(parent)
   var names = List<Text>()
   @store.scan(prefix, prefix, (key, _) => {
-    names.push(decode_name(key[prefix.size..]))
+    names.push(keys.name_after(key, prefix.size))
     most != names.size
   })
 
   names
+}
+
+// Visits each explicit value that may lead to a match, while `visit` returns true.
+pub fn Catalog.each_seed(edit self, condition: Condition, visit: fn(Seed) -> Bool) {
+  index.each_seed(edit @store, condition, visit)
 }
 
 // Returns a record's line of descent, which ends with the record itself.
@@ -148,13 +155,15 @@ fn Catalog.with_ancestors(edit self, names: [Text]) -> List<Text> {
 fn entries_for(name: Str, record: Record) -> List<(List<u8>, List<u8>)> {
   var entries: List<(List<u8>, List<u8>)> = [(keys.record(name), bytes.encode(record))]
   if record.parent is some(parent) { entries.push((keys.child(parent, name), [])) }
+  for field, setting in record.settings {
+    if setting is :replace(value) {
+      entries.push(index.entry(name, field, value, record.summary))
+    }
+  }
+
   entries
 }
 
 fn decode_record(saved: [u8]) -> Record {
   bytes.try_decode<Record>(saved) else fail Damaged { problem: "a record can't be read" }
-}
-
-fn decode_name(saved: [u8]) -> Text {
-  saved.utf8() else fail Damaged { problem: "a name can't be read" }
 }

@@ -1,5 +1,6 @@
 // The layout of the store's keys. Keys that begin with the same byte form one table or index.
 import cursor
+import ./blocks { Damaged }
 
 // The records, by name.
 pub fn records() -> List<u8> { ['r'] }
@@ -10,6 +11,28 @@ pub fn record(name: Str) -> List<u8> { concat([records(), name]) }
 pub fn children(parent: Str) -> List<u8> { with_text(['c'], parent) }
 
 pub fn child(parent: Str, name: Str) -> List<u8> { concat([children(parent), name]) }
+
+// The explicit numbers of a field, in one band (see index.stet). Each key goes on with
+// `ordered_number` of the value, and then the record's name.
+pub fn numbers(field: Str, band: u8) -> List<u8> { with_text(['n'], field) + [band] }
+
+// The records that set a field to this text. Each key goes on with the record's name.
+pub fn texts(field: Str, text: Str) -> List<u8> { with_text(with_text(['t'], field), text) }
+
+const sign_bit: u64 = 1 << 63
+
+// Written with its highest byte first, this sorts as the number does.
+pub fn ordered_number(number: Int) -> u64 { u64.wrap(number) ^ sign_bit }
+
+pub fn number_from_ordered(ordered: u64) -> Int { Int.wrap(ordered ^ sign_bit) }
+
+claim every a: Int, b: Int { (ordered_number(a) < ordered_number(b)) == (a < b) }
+claim every number: Int { number_from_ordered(ordered_number(number)) == number }
+
+// Reads the name that a key ends with.
+pub fn name_after(key: [u8], at: Size) -> Text {
+  key[at..].utf8() else fail Damaged { problem: "a name can't be read" }
+}
 
 // A text in the middle of a key comes after its size, so that "orc" isn't a prefix of "orca".
 fn with_text(take key: List<u8>, text: Str) -> List<u8> {

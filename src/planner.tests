@@ -5,11 +5,16 @@ import ./store
 
 with Fs, Disk, FileInfo, FileControl = FakeDisk.new()
 
-fn expect_same_answer(edit records: Catalog, expected: Model, questions: [Question]) {
+fn expect_same_answer(
+  edit records: Catalog,
+  expected: Model,
+  questions: [Question],
+  strategy: Strategy,
+) {
   filters = questions.map(question => question.filter())
   names = expected.creatures.keys().sorted()
   wanted = names.filter(name => questions.all(question => expected.passes(name, question)))
-  found = search(edit records, filters)
+  found = search(edit records, filters, strategy)
   expect found.map(each => each.name) == wanted
   for candidate in found {
     for filter in filters {
@@ -37,7 +42,9 @@ test "a search finds what resolving each creature finds" (
     var reader = catalog.open("db", :read)
     for from in 0..questions.size {
       for to in from..=questions.size {
-        expect_same_answer(edit reader, expected, questions[from..to])
+        for strategy in Strategy.all {
+          expect_same_answer(edit reader, expected, questions[from..to], strategy)
+        }
       }
     }
   }

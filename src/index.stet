@@ -1,0 +1,117 @@
+// The index of explicit values.
+//
+// A goblin's armor of 12 matters to a search for armor above 15 if one of its heirs adds 4. So a
+// field's numbers are kept in bands, by how far their heirs move them, and a search widens its
+// bounds by each band's margin. One huge adjustment then doesn't widen the search of other values.
+import bytes { Bytes }
+import ./blocks { Damaged }
+import ./conditions { Bounds, Condition, is_within }
+import ./descent { Probe, Reach }
+import ./fields { Value }
+import ./keys
+import ./store { Store }
+import ./summary { Summary }
+
+// What an entry repeats from its record's summary, so that planning needn't read the record.
+data Outlook { reach: Reach, reads_below: Int }
+
+Outlook is Bytes { is_saved = true }
+
+// A record at which a descent starts, and the most records that it reads from there.
+pub data Seed { name: Text, probe: Probe, reads: Int }
+
+// A reach is a sum of fewer than 2^56 amounts of 64 bits, so the last band's margin holds any.
+const last_band = 120
+
+type Band = u8 where it <= last_band
+
+fn margin(band: Band) -> i128 { (i128(1) << band) - 1 }
+
+fn band_for(reach: Reach) -> Band {
+  // A value is in the range that's scanned for its band, if any amount within its reach puts it
+  // in the bounds.
+  claim every bounds: Bounds, value: Int, amount: Int {
+    if reach.least <= amount <= reach.most and is_within(bounds, value + amount) {
+      is_within(widened(bounds, result), value)
+    }
+  }
+
+  var band: Band = 0
+  while reach.most > margin(band) or reach.least < -margin(band) { band += 1 }
+  band
+}
+
+fn widened(bounds: Bounds, band: Band) -> Bounds {
+  bounds.before_adding(-margin(band), margin(band))
+}
+
+// The key and value for a record that sets `field` to `value`.
+pub fn entry(name: Str, field: Str, value: Value, summary: Summary) -> (List<u8>, List<u8>) {
+  reach = summary.reach(field)
+  key = match value {
+    :number(number) =>
+      concat([keys.numbers(field, band_for(reach)), keys.ordered_number(number).be_bytes(), name])
+    :text(text) => concat([keys.texts(field, text), name])
+  }
+
+  (key, bytes.encode(Outlook { reach, reads_below: summary.reads_below(field) }))
+}
+
+// Visits each explicit value that may lead to a match, while `visit` returns true.
+pub fn each_seed(edit store: Store, condition: Condition, visit: fn(Seed) -> Bool) {
+  var wants_more = true
+  each_entry(edit store, condition, (name, value, saved) => {
+    outlook = bytes.try_decode<Outlook>(saved)
+      else fail Damaged { problem: "an index entry can't be read" }
+    if Probe.start(condition.test, name, value) is some(probe) and probe.may_match(outlook.reach) {
+      wants_more = visit(Seed { name, probe, reads: 1 + outlook.reads_below })
+    }
+
+    wants_more
+  })
+}
+
+fn each_entry(
+  edit store: Store,
+  condition: Condition,
+  visit: fn(Str, Value, [u8]) -> Bool fails Damaged,
+) {
+  match condition.test {
+    :equals(text) => {
+      prefix = keys.texts(condition.field, text)
+      store.scan(
+        prefix,
+        prefix,
+        (key, saved) => visit(keys.name_after(key, prefix.size), :text(text), saved),
+      )
+    }
+    :within(bounds) => for band in u8(0)..=last_band {
+      range = widened(bounds, band)
+      prefix = keys.numbers(condition.field, band)
+      start = concat([prefix, keys.ordered_number(lowest_int(range)).be_bytes()])
+      var is_stopped = false
+      store.scan(prefix, start, (key, saved) => {
+        ordered = key.be64(prefix.size) else fail Damaged { problem: "an index key is cut short" }
+        number = keys.number_from_ordered(ordered)
+        if not range.has(number) { return false }
+
+        is_stopped = not visit(keys.name_after(key, prefix.size + 8), :number(number), saved)
+        not is_stopped
+      })
+
+      if is_stopped { return }
+    }
+  }
+}
+
+// Where a scan of explicit numbers starts. Those have 64 bits, and bounds may go beyond them.
+fn lowest_int(range: Bounds) -> Int {
+  claim every number: Int {
+    if Int.min_value() <= number and is_within(range, number) {
+      result <= number and is_within(range, result)
+    }
+  }
+
+  low = range.low else return Int.min_value()
+  Int(low.clamp(Int.min_value(), Int.max_value()))
+}
