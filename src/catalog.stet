@@ -32,19 +32,46 @@ pub fn Record.assign(edit self, field: Str, setting: Setting) {
 
 pub data Row { name: Text, record: Record }
 
-// One transaction on the records. `stale` names those whose children have changed.
-pub type Catalog { store: Store, stale: Set<Text> = Set() }
+// Counts for the planner. A template is a record with children. `ancestors` is the sum of every
+// record's number of ancestors, which is also the sum of their numbers of descendants.
+pub data Totals { records: Int = 0, templates: Int = 0, ancestors: Int = 0 }
+
+Totals is Bytes { is_saved = true }
+
+// Counts a record in, or out if `sign` is -1.
+fn Totals.count(edit self, record: Record, sign: Int) {
+  @records += sign
+  @ancestors += sign * record.summary.descendants
+  if record.summary.descendants > 0 { @templates += sign }
+}
+
+// One transaction on the records.
+pub type Catalog {
+  store: Store,
+  pub readonly totals: Totals,
+  pub readonly reads: Int = 0,  // how many times a record has been read
+  stale: Set<Text> = Set(),     // the records whose children have changed
+}
 
 pub fn open(folder: Path, access: store.Access) -> Catalog {
-  Catalog { store: store.open(folder, access) }
+  var opened = store.open(folder, access)
+  totals = if opened.get(keys.totals()) is some(saved) {
+    bytes.try_decode<Totals>(saved) else fail Damaged { problem: "the totals can't be read" }
+  } else {
+    Totals {}
+  }
+
+  Catalog { store: opened, totals }
 }
 
 pub fn Catalog.commit(take self) {
   @refresh_summaries()
+  @store.put(keys.totals(), bytes.encode(@totals))
   (take @store).commit()
 }
 
 pub fn Catalog.find(edit self, name: Str) -> Record? {
+  @reads += 1
   decode_record(try @store.get(keys.record(name)))
 }
 
@@ -62,6 +89,7 @@ pub fn Catalog.rows(edit self) -> List<Row> {
     true
   })
 
+  @reads += rows.size
   rows
 }
 
@@ -99,11 +127,13 @@ pub fn Catalog.lineage(edit self, name: Str) -> List<Row> {
 // parents exist and form no loop.
 pub fn Catalog.put(edit self, name: Str, record: Record?) {
   if @find(name) is some(before) {
+    @totals.count(before, -1)
     for (key, _) in entries_for(name, before) { @store.remove(key) }
     if before.parent is some(parent) { @stale.add(parent) }
   }
 
   if record is some(after) {
+    @totals.count(after, 1)
     for (key, value) in entries_for(name, after) { @store.put(key, value) }
     if after.parent is some(parent) { @stale.add(parent) }
   } else {

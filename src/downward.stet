@@ -11,6 +11,21 @@ pub fn find(edit catalog: Catalog, filter: Filter) -> List<Candidate> {
   }
 }
 
+// Returns the most records that `find` would read, or none if that isn't below `limit`. It stops
+// reading the index as soon as it knows that.
+pub fn cost(edit catalog: Catalog, filter: Filter, limit: Int) -> Int? {
+  var reads = 0
+  match filter {
+    :meets(condition) => catalog.each_seed(condition, seed => {
+      reads += seed.reads
+      reads < limit
+    })
+    :under(name) => reads = catalog.get(name).summary.descendants
+  }
+
+  if reads < limit { reads } else { none }
+}
+
 // A record gets its value from just one explicit value, so none is found twice.
 fn find_meeting(edit catalog: Catalog, condition: Condition) -> List<Candidate> {
   var seeds = List<(Text, Probe)>()

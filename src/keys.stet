@@ -2,6 +2,8 @@
 import cursor
 import ./blocks { Damaged }
 
+pub fn totals() -> List<u8> { ['#'] }
+
 // The records, by name.
 pub fn records() -> List<u8> { ['r'] }
 

@@ -1,24 +1,86 @@
-// Runs a search, one filter at a time.
-import ./catalog { Catalog }
+// Runs a search one filter at a time, and chooses which filter is next and which way to run it.
+// Costs are counted in records read. The choice never changes the answer.
+import ./catalog { Catalog, Totals }
+import ./changes
 import ./downward
 import ./query { Candidate, Filter }
 import ./upward
 
-pub type Strategy = descend | upward
+// Estimating a descent reads the index, so every filter is tried with a small limit first. A
+// selective filter is then found without counting all the matches of the others.
+const first_limit = 64
+const limit_growth = 8
 
-// Returns the records that pass every filter, in order of name.
-pub fn search(edit catalog: Catalog, filters: [Filter], strategy: Strategy) -> List<Candidate> {
-  var candidates: List<Candidate>? = none  // Until a filter has run, every record is one.
+pub type Strategy = auto | descend | upward
+
+// A descent's `cost` is the most that it can read.
+pub type Way = descend(cost: Int) | upward
+
+// What was done for one filter.
+pub data Step { filter: Filter, way: Way, upward_cost: Int, reads: Int, kept: Int }
+
+// `found` is in order of name.
+pub data Answer { found: List<Candidate>, steps: List<Step> }
+
+// Finds the records that pass every filter.
+pub fn search(edit catalog: Catalog, filters: [Filter], strategy: Strategy) -> Answer {
   for filter in filters {
-    candidates = match strategy {
-      :descend => intersect(candidates, downward.find(edit catalog, filter))
+    if filter is :under(name) { _ = changes.existing(edit catalog, name) }
+  }
+
+  var candidates: List<Candidate>? = none  // Until a filter has run, every record is one.
+  var remaining = copy filters, steps = List<Step>()
+  while not remaining.is_empty() {
+    upward_cost = cost_of_checking(catalog.totals, candidates?.size)
+    (at, way) = match strategy {
+      :auto => choose(edit catalog, remaining, upward_cost)
+      :descend => choose(edit catalog, remaining, Int.max_value())
+      :upward => (0, :upward)
+    }
+
+    filter = remaining.remove(at)
+    reads_before = catalog.reads
+    kept = match way {
+      :descend(_) => intersect(candidates, downward.find(edit catalog, filter))
       :upward => upward.check(edit catalog, filter, candidates else everything(edit catalog))
     }
+
+    steps.push(Step {
+      filter,
+      way,
+      upward_cost,
+      reads: catalog.reads - reads_before,
+      kept: kept.size,
+    })
+
+    candidates = kept
   }
 
   var found = candidates else everything(edit catalog)
   found.sort_by(candidate => candidate.name[..])
-  found
+  Answer { found, steps }
+}
+
+// With no candidates yet, checking upward begins by reading every record.
+fn cost_of_checking(totals: Totals, candidates: Int?) -> Int {
+  count = candidates else return totals.records + upward.cost(totals, totals.records)
+  upward.cost(totals, count)
+}
+
+// Chooses the filter with the cheapest descent, if that costs less than `upward_cost`. Otherwise
+// the first filter is checked upward. Returns the filter's position.
+fn choose(edit catalog: Catalog, filters: [Filter], upward_cost: Int) -> (Int, Way) {
+  var limit = min(first_limit, upward_cost)
+  loop {
+    var best: (Int, Int)? = none
+    for at, filter in filters {
+      if downward.cost(edit catalog, filter, best?.1 else limit) is some(cost) { best = (at, cost) }
+    }
+
+    if best is some((at, cost)) { return (at, :descend(cost)) }
+    if limit == upward_cost { return (0, :upward) }
+    limit = if limit < upward_cost / limit_growth { limit * limit_growth } else { upward_cost }
+  }
 }
 
 fn everything(edit catalog: Catalog) -> List<Candidate> {

@@ -1,5 +1,7 @@
 import system { FakeDisk }
-import ./changes { Refusal }
+import ./changes { Assignment, Refusal }
+import ./conditions { Bounds, Condition }
+import ./fields { Setting }
 import ./model { History, Model, Question }
 import ./store
 
@@ -14,7 +16,13 @@ fn expect_same_answer(
   filters = questions.map(question => question.filter())
   names = expected.creatures.keys().sorted()
   wanted = names.filter(name => questions.all(question => expected.passes(name, question)))
-  found = search(edit records, filters, strategy)
+  if questions.any(question => question is :under(top) and not names.has(top.name)) {
+    expect search(edit records, filters, strategy) fails Refusal.unknown(_)
+    return
+  }
+
+  Answer { found, steps } = search(edit records, filters, strategy)
+  expect steps.all(step => step.way is not :descend(cost) or step.reads <= cost)
   expect found.map(each => each.name) == wanted
   for candidate in found {
     for filter in filters {
@@ -48,4 +56,60 @@ test "a search finds what resolving each creature finds" (
       }
     }
   }
+}
+
+// 20 families, each a line of 50 creatures. Family 7 begins with armor 7, and so on. In family 3,
+// the 41st creature adds 100. Only the last creature of each family has a rank, which is its
+// family's number.
+fn families() -> Catalog {
+  store.create("db")
+  var writer = catalog.open("db", :write)
+  for family in 0..20 {
+    for depth in 0..50 {
+      var assignments = List<Assignment>()
+      own: Setting = :replace(:number(family))
+      if depth == 0 {
+        assignments.push(Assignment { field: "armor", setting: own })
+      }
+
+      if (family, depth) == (3, 40) {
+        assignments.push(Assignment { field: "armor", setting: :adjust(100) })
+      }
+
+      if depth == 49 { assignments.push(Assignment { field: "rank", setting: own }) }
+      parent: Text? = if depth == 0 { none } else { "{family}.{depth - 1}" }
+      changes.apply(edit writer, :add("{family}.{depth}", parent, assignments))
+    }
+  }
+
+  writer.commit()
+  catalog.open("db", :read)
+}
+
+fn at_least(field: Str, low: Int) -> Filter {
+  :meets(Condition { field, test: :within(Bounds { low }) })
+}
+
+// The way, the number of reads and the number kept, for each step.
+fn plan(edit records: Catalog, filters: [Filter]) -> List<(Way, Int, Int)> {
+  search(edit records, filters, :auto).steps.map(step => (step.way, step.reads, step.kept))
+}
+
+test "the planner takes the cheaper way" {
+  var records = families()
+  expect records.totals == Totals { records: 1000, templates: 980, ancestors: 20 * 1225 }
+
+  // Only the families that can match are read.
+  expect plan(edit records, [at_least("armor", 19)]) == [(:descend(100), 100, 60)]
+  expect plan(edit records, [at_least("armor", 104)]) == [(:descend(0), 0, 0)]
+
+  // The selective filter goes first, and its one candidate is checked upward.
+  expect plan(edit records, [at_least("armor", 0), at_least("rank", 19)])
+    == [(:descend(1), 1, 1), (:upward, 49, 1)]
+  expect plan(edit records, [:under("19.0"), at_least("rank", 19)])
+    == [(:descend(1), 1, 1), (:upward, 48, 1)]
+
+  // With many deep candidates, a second descent is cheaper than climbing from each.
+  expect plan(edit records, [at_least("armor", 19), at_least("rank", 0)])
+    == [(:descend(20), 20, 20), (:descend(100), 100, 2)]
 }

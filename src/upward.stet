@@ -1,6 +1,6 @@
 // Checks candidates by going up through their ancestors. Each ancestor is read at most once for a
 // filter, however many candidates share it.
-import ./catalog { Catalog }
+import ./catalog { Catalog, Totals }
 import ./conditions { Condition }
 import ./fields { Link, Trace }
 import ./query { Candidate, Filter }
@@ -15,6 +15,14 @@ pub fn check(
     :meets(condition) => check_condition(edit catalog, condition, candidates)
     :under(name) => check_ancestry(edit catalog, name, candidates)
   }
+}
+
+// Estimates how many ancestors `check` reads, for candidates of average depth.
+pub fn cost(totals: Totals, candidates: Int) -> Int {
+  if candidates == 0 { return 0 }
+  average = candidates.mul_div(totals.ancestors, totals.records, :up)
+    else panic("each candidate is a record")
+  min(average, totals.templates)
 }
 
 fn check_condition(
