@@ -1,6 +1,9 @@
 // The command line, and the changes that its commands stand for.
 import cli
 import ./changes { Change }
+import ./conditions
+import ./planner { Strategy }
+import ./query { Filter }
 import ./syntax
 
 pub type Command =
@@ -8,10 +11,11 @@ pub type Command =
   | add(name: Text, assignments: List<Text>, AddOptions)  // add a creature
   // change what a creature says about fields
   | set(name: Text, assignments: List<Text>, SetOptions)
-  | reparent(name: Text, parent: Text)  // base a creature on another
-  | detach(name: Text)                  // base a creature on nothing
-  | remove(name: Text)                  // remove a creature that has no children
-  | show(name: Text)                    // print a creature's values and their sources
+  | reparent(name: Text, parent: Text)         // base a creature on another
+  | detach(name: Text)                         // base a creature on nothing
+  | remove(name: Text)                         // remove a creature that has no children
+  | show(name: Text)                           // print a creature's values and their sources
+  | find(conditions: List<Text>, FindOptions)  // list the creatures that meet every condition
 
 pub data AddOptions {
   parent: Text?,      // the creature to base it on
@@ -23,7 +27,14 @@ pub data SetOptions {
   inherit: List<Text>,  // go back to the parent's value for this field
 }
 
+pub data FindOptions {
+  under: Text?,            // only this creature's descendants
+  plan: Strategy = :auto,  // how to test each condition
+  explain: Bool,           // print the plan first
+}
+
 pub Command is cli.Cli
+pub FindOptions is cli.Cli { under as "--under NAME", plan as "--plan" }
 pub AddOptions is cli.Cli { parent as "--parent NAME", clear as "--clear FIELD" }
 pub SetOptions is cli.Cli { clear as "--clear FIELD", inherit as "--inherit FIELD" }
 
@@ -40,6 +51,13 @@ pub fn Command.change(self) -> Change? {
     :reparent(name, parent) => :reparent(name, parent)
     :detach(name) => :reparent(name, none)
     :remove(name) => :remove(name)
-    :init | :show(_) => none
+    :init | :show(_) | :find(..) => none
   }
+}
+
+pub fn filters(words: [Text], options: FindOptions) -> List<Filter> {
+  parsed = words.map(word => syntax.parse_condition(word))
+  var all = conditions.combine(parsed).map(condition => Filter.meets(condition))
+  if options.under is some(name) { all.push(:under(name)) }
+  all
 }

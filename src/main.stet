@@ -7,13 +7,15 @@ import system
 import ./blocks { Damaged }
 import ./catalog
 import ./changes { Change, Refusal }
-import ./commands { Command }
+import ./commands { Command, FindOptions }
+import ./planner
 import ./report
 import ./store { FolderProblem }
 import ./syntax { BadInput }
 
 // Keeps creatures that inherit their fields from one another. An assignment is FIELD=VALUE, which
-// replaces the parent's value, or FIELD+=NUMBER or FIELD-=NUMBER, which adjusts it.
+// replaces the parent's value, or FIELD+=NUMBER or FIELD-=NUMBER, which adjusts it. A condition is
+// FIELD=VALUE, or a comparison such as 'armor>15', in quotes to keep it from the shell.
 data Options { folder: cli.File, command: Command }
 
 Options is cli.Cli { folder as "FOLDER", command as "COMMAND" }
@@ -29,6 +31,7 @@ fn run(folder: Path, command: Command) -> Text {
     :add(..) | :set(..) | :reparent(..) | :detach(_) | :remove(_) =>
       make_changes(folder, [command.change() else panic("each of these is a change")])
     :show(name) => return show(folder, name)
+    :find(conditions, options) => return find(folder, conditions, options)
   }
 
   ""
@@ -49,6 +52,14 @@ fn show(folder: Path, name: Str) -> Text {
   var records = catalog.open(folder, :read)
   _ = changes.existing(edit records, name)
   report.creature(records.lineage(name))
+}
+
+fn find(folder: Path, conditions: [Text], options: FindOptions) -> Text {
+  filters = commands.filters(conditions, options)
+  var records = catalog.open(folder, :read)
+  answer = planner.search(edit records, filters, options.plan)
+  plan = if options.explain { report.plan(answer.steps) } else { "" }
+  plan + report.matches(answer.found)
 }
 
 fn complain(exit_code: u8, message: Str) -> u8 {

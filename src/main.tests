@@ -79,3 +79,34 @@ test "each kind of failure has its message and exit code" with scenarios {
       == failure(3, "db is damaged: the head file has a bad checksum")
   })
 }
+
+test "find gives the same lines whichever plan it uses" with scenarios {
+  plan = each("auto", "descend", "upward")
+  with_bestiary(() => {
+    expect output("find 'armor>15' --plan {plan}") == """
+      boss: armor = 17 (12 from goblin, +5 from boss)
+      dragon: armor = 19 (from dragon)
+      king: armor = 19 (12 from goblin, +7 from 2 adjustments down to king)
+
+      """
+    expect output("find 'speed<30' kind=undead --plan {plan}")
+      == "ghost: kind = undead (from ghost); speed = 25 (30 from goblin, -5 from king)\n"
+    expect output("find 'armor>12' 'armor<19' --under goblin --plan {plan}")
+      == "boss: armor = 17 (12 from goblin, +5 from boss)\n"
+    expect output("find --under boss --plan {plan}") == "ghost\nking\n"
+    expect output("find --plan {plan}") == "boss\ndragon\nghost\ngoblin\nking\n"
+    expect output("find 'armor>19' 'armor<12' --plan {plan}") == ""
+    expect output("find 'luck<1' --plan {plan}") == ""
+  })
+}
+
+test "find explains its plan" with scenarios {
+  with_bestiary(() => {
+    expect output("find 'speed<30' kind=undead --explain") == """
+      # kind = undead: descend (reads at most 1, against about 8 upward): read 1, kept 1
+      # speed <= 29: check upward (reads about 2): read 3, kept 1
+      ghost: kind = undead (from ghost); speed = 25 (30 from goblin, -5 from king)
+
+      """
+  })
+}

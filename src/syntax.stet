@@ -1,12 +1,16 @@
-// Reads the names, values and assignments that a user types.
+// Reads the names, assignments and conditions that a user types.
 import shlex
 import ./changes { Assignment }
+import ./conditions { Bounds, Condition }
 import ./fields { Setting, Value }
 
 pub data BadInput { message: Text }
 
 const operator_signs = ascii_set("=<>!")
 const digits = ascii_set("0123456789")
+
+// Every effective value is within this, and a bound that is can be shifted without overflow.
+const widest_bound = i128(1) << 120
 
 fn bad(word: Str, reason: Str) -> BadInput { BadInput { message: "{shlex.quote(word)}: {reason}" } }
 
@@ -31,18 +35,25 @@ pub fn parse_field(word: Str) -> Text {
   word
 }
 
-// A word that looks like a number has to be one that we can compare. Anything else is a text.
 fn parse_value(word: Str) -> Value {
-  if word.to_int() is some(number) { return :number(number) }
+  if word.to_int() is some(number) { :number(number) } else { :text(parse_text(word)) }
+}
+
+// A word that looks like a number can't be a text, since no comparison would find it.
+fn parse_text(word: Str) -> Text {
   if looks_like_a_number(word) {
     fail bad(word, "a number has to be whole, and fit in 64 bits")
   }
 
-  if not is_printable(word) or word.find_in(ascii_set("=<>")) == 0 {
-    fail bad(word, "a text has to be printable, and can't begin with = < or >")
+  // A condition couldn't spell such a text.
+  if not is_printable(word) or word.find_in(operator_signs) == 0 or word.trim() != word {
+    fail bad(
+      word,
+      "a text has to be printable, with no = < > or ! first, and no space at either end",
+    )
   }
 
-  :text(word)
+  word
 }
 
 fn looks_like_a_number(word: Str) -> Bool {
@@ -78,4 +89,36 @@ pub fn parse_assignments(words: [Text], cleared: [Text], inherited: [Text]) -> L
   }
 
   assignments
+}
+
+// Reads FIELD=VALUE, or a field, one of < <= > >= and a number.
+pub fn parse_condition(word: Str) -> Condition {
+  usage = "expected a field, one of = < <= > >=, and a value"
+  start = word.find_in(operator_signs) else fail bad(word, usage)
+  end = word.skip(start, operator_signs)
+  field = parse_field(word[..start].trim())
+  operator = word[start..end]
+  operand = word[end..].trim()
+
+  // An effective value may need more than 64 bits, so a bound may too.
+  number = i128.parse(operand) catch _ {
+    if operator != "=" {
+      fail bad(word, "only whole numbers can be compared, with = < <= > or >=")
+    }
+
+    return Condition { field, test: :equals(parse_text(operand)) }
+  }
+
+  if not -widest_bound <= number <= widest_bound { fail bad(word, "no value can be that large") }
+
+  bounds = match operator {
+    "=" => Bounds { low: number, high: number }
+    "<" => Bounds { high: number - 1 }
+    "<=" => Bounds { high: number }
+    ">" => Bounds { low: number + 1 }
+    ">=" => Bounds { low: number }
+    else => fail bad(word, usage)
+  }
+
+  Condition { field, test: :within(bounds) }
 }

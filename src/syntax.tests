@@ -43,3 +43,45 @@ expect parse_name("Ancient Red Dragon") == "Ancient Red Dragon"
 test "words that aren't names" {
   expect parse_name(each("", " ", "-x", "a\tb")) fails BadInput { .. }
 }
+
+test "each comparison means what it says" (bound: Int, step: i8) {
+  value = i128(bound) + step % 3
+  for (operator, holds) in [
+    ("=", value == bound),
+    ("<", value < bound),
+    ("<=", value <= bound),
+    (">", value > bound),
+    (">=", value >= bound),
+  ] {
+    expect parse_condition("hp{operator}{bound}").test.accepts(:number(value)) == holds
+  }
+}
+
+expect parse_condition("kind = giant rat")
+  == Condition { field: "kind", test: :equals("giant rat") }
+
+expect parse_condition("attack=+5").test == :within(Bounds { low: 5, high: 5 })
+
+test "words that aren't conditions" {
+  word = each(
+    "hp",
+    ">1",
+    "hp>",
+    "hp=",
+    "hp!=1",
+    "hp==1",
+    "hp=>1",
+    "hp>x",
+    "hp=0.5",
+    "hp+=1",
+    "hp>{i128.max_value()}",
+  )
+  expect parse_condition(word) fails BadInput { .. }
+}
+
+test "any text that can be set can be searched for" (text: Text) {
+  setting = setting_of("kind={text}") catch _ { return }
+  :replace(value) = setting else panic("= replaces")
+  effective = fields.Trace {}.passed_to("imp", :replace(value)).value()
+  expect parse_condition("kind={text}").test.accepts(effective)
+}
