@@ -93,6 +93,11 @@ pub fn Catalog.rows(edit self) -> List<Row> {
   rows
 }
 
+pub fn Catalog.rows_with_parents_first(edit self) -> List<Row> {
+  names = @rows().map(row => row.name)
+  @with_ancestors(names).map(name => Row { name, record: @get(name) })
+}
+
 // Returns the names of a record's children in order, or the first `most` of them.
 pub fn Catalog.children(edit self, parent: Str, most: Int? = none) -> List<Text> {
   prefix = keys.children(parent)

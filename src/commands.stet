@@ -11,11 +11,13 @@ pub type Command =
   | add(name: Text, assignments: List<Text>, AddOptions)  // add a creature
   // change what a creature says about fields
   | set(name: Text, assignments: List<Text>, SetOptions)
-  | reparent(name: Text, parent: Text)         // base a creature on another
-  | detach(name: Text)                         // base a creature on nothing
-  | remove(name: Text)                         // remove a creature that has no children
-  | show(name: Text)                           // print a creature's values and their sources
+  | reparent(name: Text, parent: Text)  // base a creature on another
+  | detach(name: Text)  // base a creature on nothing
+  | remove(name: Text)  // remove a creature that has no children
+  | show(name: Text)  // print a creature's values and their sources
   | find(conditions: List<Text>, FindOptions)  // list the creatures that meet every condition
+  | apply  // make the changes that standard input lists, all or none
+  | export  // print every creature, as input for apply
 
 pub data AddOptions {
   parent: Text?,      // the creature to base it on
@@ -51,7 +53,7 @@ pub fn Command.change(self) -> Change? {
     :reparent(name, parent) => :reparent(name, parent)
     :detach(name) => :reparent(name, none)
     :remove(name) => :remove(name)
-    :init | :show(_) | :find(..) => none
+    :init | :show(_) | :find(..) | :apply | :export => none
   }
 }
 

@@ -6,10 +6,11 @@ import io
 import system
 import ./blocks { Damaged }
 import ./catalog
-import ./changes { Change, Refusal }
+import ./changes { Refusal }
 import ./commands { Command, FindOptions }
 import ./planner
 import ./report
+import ./script { Request }
 import ./store { FolderProblem }
 import ./syntax { BadInput }
 
@@ -24,12 +25,17 @@ const exit_refused = 1
 const exit_bad_input = 2
 const exit_storage_failed = 3
 
+data RefusedRequest { reason: Refusal, line: Int? }
+
 // Returns what to print.
 fn run(folder: Path, command: Command) -> Text {
   match command {
     :init => store.create(folder)
-    :add(..) | :set(..) | :reparent(..) | :detach(_) | :remove(_) =>
-      make_changes(folder, [command.change() else panic("each of these is a change")])
+    :add(..) | :set(..) | :reparent(..) | :detach(_) | :remove(_) => make_changes(folder, [
+      Request { change: command.change() else panic("each of these is a change") },
+    ])
+    :apply => make_changes(folder, read_script())
+    :export => return export(folder)
     :show(name) => return show(folder, name)
     :find(conditions, options) => return find(folder, conditions, options)
   }
@@ -37,14 +43,24 @@ fn run(folder: Path, command: Command) -> Text {
   ""
 }
 
-fn make_changes(folder: Path, batch: [Change]) {
+fn read_script() -> List<Request> {
+  text = io.read_stdin().into_text() else fail BadInput { message: "the script isn't UTF-8" }
+  script.parse(text)
+}
+
+fn make_changes(folder: Path, batch: [Request]) {
   // A batch is saved in one commit, and only if none of it was refused.
   claim before catalog.Catalog.commit(_) { changes.apply never failed }
   claim catalog.Catalog.commit.calls.size <= 1
   claim if succeeds { catalog.Catalog.commit returned _ }
 
   var records = catalog.open(folder, :write)
-  for change in batch { changes.apply(edit records, change) }
+  for request in batch {
+    changes.apply(edit records, request.change) catch Refusal(reason) {
+      fail RefusedRequest { reason, line: request.line }
+    }
+  }
+
   records.commit()
 }
 
@@ -62,6 +78,11 @@ fn find(folder: Path, conditions: [Text], options: FindOptions) -> Text {
   plan + report.matches(answer.found)
 }
 
+fn export(folder: Path) -> Text {
+  var records = catalog.open(folder, :read)
+  script.write(records.rows_with_parents_first())
+}
+
 fn complain(exit_code: u8, message: Str) -> u8 {
   io.report(exit_code, "bestiary: {system.unquoted_line(message)}")
 }
@@ -72,6 +93,10 @@ fn main() -> u8 {
   io.write_stdout(run(options.folder.path(), options.command)) catch e {
     return match e {
       Refusal(reason) => complain(exit_refused, report.refusal(reason))
+      RefusedRequest(refused) => {
+        place = if refused.line is some(line) { "line {line}: " } else { "" }
+        complain(exit_refused, place + report.refusal(refused.reason))
+      }
       FolderProblem(:no_store) =>
         complain(exit_refused, "{folder} has no bestiary. Make one with init")
       FolderProblem(:already_a_store) => complain(exit_refused, "{folder} already has a bestiary")

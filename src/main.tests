@@ -110,3 +110,30 @@ test "find explains its plan" with scenarios {
       """
   })
 }
+
+test "what export prints, apply makes again" with scenarios {
+  with_bestiary(() => {
+    script = output("export")
+    expect script == """
+      add goblin armor=12 kind=humanoid speed=30
+      add boss --parent goblin armor+=5
+      add dragon armor=19 speed=40
+      add king --parent boss armor+=2 speed-=5
+      add ghost --parent king --clear armor kind=undead
+
+      """
+    expect run_command("copy init") == CommandResult {}
+    expect run_command("copy apply", input: script) == CommandResult {}
+    expect run_command("copy export").stdout == script
+  })
+}
+
+test "a script with a refused line changes nothing" with scenarios {
+  with_bestiary(() => {
+    before = output("export")
+    expect run_command("db apply", input: "reparent dragon king\nreparent goblin dragon\n")
+      == failure(1, "line 2: basing goblin on dragon would form a loop")
+    expect run_command("db apply", input: [0xff]) == failure(2, "the script isn't UTF-8")
+    expect output("export") == before
+  })
+}

@@ -1,0 +1,60 @@
+// Scripts of changes, with one command on each line, quoted as in a shell.
+import cli
+import shlex
+import ./catalog { Row }
+import ./changes { Change }
+import ./commands { Command }
+import ./fields { Setting }
+import ./syntax { BadInput }
+
+// `line` is none for a change that was given on the command line.
+pub data Request { change: Change, line: Int? = none }
+
+pub fn parse(script: Str) -> List<Request> {
+  var requests = List<Request>()
+  for at, text in script.lines() {
+    line = at + 1
+    change = parse_line(text) catch bad { fail BadInput { message: "line {line}: {bad.message}" } }
+    if change is some(found) { requests.push(Request { change: found, line }) }
+  }
+
+  requests
+}
+
+// Returns none for a blank line or a comment.
+fn parse_line(line: Str) -> Change? {
+  words = shlex.split(line, skip_comments: true)
+    else fail BadInput { message: "a quote is left open" }
+  if words.is_empty() { return none }
+
+  command = cli.parse<Command>("bestiary", words) catch e { fail BadInput { message: "{e}" } }
+  command.change() else fail BadInput { message: "{words[0]} can't be used in a script" }
+}
+
+// Returns the script that adds these records, in this order.
+pub fn write(rows: [Row]) -> Text {
+  var script = ""
+  for row in rows {
+    script.add("add {shlex.quote(row.name)}")
+    if row.record.parent is some(parent) { script.add(" --parent {shlex.quote(parent)}") }
+    for field in row.record.settings.keys().sorted() {
+      script.add(" {setting_words(shlex.quote(field), row.record.setting(field))}")
+    }
+
+    script.add("\n")
+  }
+
+  script
+}
+
+// The two sides are quoted separately, since a whole word with = in it would always get quotes.
+fn setting_words(quoted_field: Str, setting: Setting) -> Text {
+  match setting {
+    :replace(:number(number)) => "{quoted_field}={number}"
+    :replace(:text(text)) => "{quoted_field}={shlex.quote(text)}"
+    :adjust(amount) if amount < 0 => "{quoted_field}-={-i128(amount)}"
+    :adjust(amount) => "{quoted_field}+={amount}"
+    :clear => "--clear {quoted_field}"
+    :inherit => panic("a record doesn't store what it inherits")
+  }
+}
