@@ -186,6 +186,44 @@ fn Catalog.with_ancestors(edit self, names: [Text]) -> List<Text> {
   ordered
 }
 
+// Checks that all that's derived from the records agrees with them. That reads every block, and so
+// checks every checksum too.
+pub fn Catalog.audit(edit self) {
+  var totals = Totals {}, entry_count = 0
+  for row in @rows() {
+    if row.record.parent is some(parent) { _ = @get(parent) }
+
+    // This rules out a loop too, in which each record would have more descendants than the next.
+    if @summarize(row.name) != row.record.summary {
+      fail Damaged { problem: "the summary of {row.name} doesn't match its children" }
+    }
+
+    for (key, value) in entries_for(row.name, row.record) {
+      if @store.get(key) != value {
+        fail Damaged { problem: "an index is wrong about {row.name}" }
+      }
+
+      entry_count += 1
+    }
+
+    totals.count(row.record, 1)
+  }
+
+  if totals != @totals {
+    fail Damaged { problem: "the totals don't match the records" }
+  }
+
+  var stored_count = 0
+  @store.scan([], [], (key, _) => {
+    if key != keys.totals() { stored_count += 1 }
+    true
+  })
+
+  if stored_count != entry_count {
+    fail Damaged { problem: "an index has an entry for no record" }
+  }
+}
+
 // All that the store holds for one record, as keys and values.
 fn entries_for(name: Str, record: Record) -> List<(List<u8>, List<u8>)> {
   var entries: List<(List<u8>, List<u8>)> = [(keys.record(name), bytes.encode(record))]

@@ -5,6 +5,7 @@ import ./store
 with Fs, Disk, FileInfo, FileControl = FakeDisk.new()
 
 fn expect_same(edit records: Catalog, expected: Model) {
+  records.audit()
   names = expected.creatures.keys().sorted()
   expect records.rows().map(row => row.name) == names
   for name, creature in expected.creatures {

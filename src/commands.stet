@@ -18,6 +18,7 @@ pub type Command =
   | find(conditions: List<Text>, FindOptions)  // list the creatures that meet every condition
   | apply  // make the changes that standard input lists, all or none
   | export  // print every creature, as input for apply
+  | check  // check the files, and that the indexes match the creatures
 
 pub data AddOptions {
   parent: Text?,      // the creature to base it on
@@ -53,7 +54,7 @@ pub fn Command.change(self) -> Change? {
     :reparent(name, parent) => :reparent(name, parent)
     :detach(name) => :reparent(name, none)
     :remove(name) => :remove(name)
-    :init | :show(_) | :find(..) | :apply | :export => none
+    :init | :show(_) | :find(..) | :apply | :export | :check => none
   }
 }
 

@@ -36,6 +36,7 @@ fn run(folder: Path, command: Command) -> Text {
     ])
     :apply => make_changes(folder, read_script())
     :export => return export(folder)
+    :check => return check(folder)
     :show(name) => return show(folder, name)
     :find(conditions, options) => return find(folder, conditions, options)
   }
@@ -81,6 +82,12 @@ fn find(folder: Path, conditions: [Text], options: FindOptions) -> Text {
 fn export(folder: Path) -> Text {
   var records = catalog.open(folder, :read)
   script.write(records.rows_with_parents_first())
+}
+
+fn check(folder: Path) -> Text {
+  var records = catalog.open(folder, :read)
+  records.audit()
+  "ok: {records.totals.records.with_noun("creature", "creatures")}\n"
 }
 
 fn complain(exit_code: u8, message: Str) -> u8 {

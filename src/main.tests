@@ -137,3 +137,25 @@ test "a script with a refused line changes nothing" with scenarios {
     expect output("export") == before
   })
 }
+
+test "a damaged byte is reported, unless nothing uses it" (position: u16, bit: u8) with scenarios {
+  with_bestiary(() => {
+    expect output("check") == "ok: 5 creatures\n"
+    answer = output("find 'armor>15'")
+
+    // The last commit wrote the whole of this small tree, at the start of the last page.
+    var data = scenarios.read_file_bytes("db/data-0") else panic("the store has a data file")
+    start = data.size - 4096
+    at = start + Int(position) % 1024
+    data[at] ^= 1 << (bit % 8)
+    scenarios.write_file("db/data-0", data)
+
+    damage = failure(3, "db is damaged: db/data-0 has a bad block at byte {start}")
+    if run_command("db check") == damage {
+      expect run_command("db find 'armor>15'") == damage
+    } else {
+      expect data[at + 1..].all(byte => byte == 0)
+      expect output("find 'armor>15'") == answer
+    }
+  })
+}
