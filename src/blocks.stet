@@ -38,10 +38,15 @@ pub fn Blocks.add(edit self, block: [u8]) -> Address {
 pub fn Blocks.flush(edit self) {
   claim if succeeds { io.File.sync returned _ }
 
-  // Nothing before the old end is written over.
+  // Nothing before the old end is written over or cut off.
+  claim before io.File.resize(_, size) { size >= old @end }
   claim before io.File.write_at(_, at, _) { at >= old @end }
 
   @unwritten.grow_to(@unwritten.size.round_up(page_size), 0)
+
+  // Bytes whose sync failed in an earlier run may never reach the disk, even if they're written
+  // again.
+  @file.resize(@end)
   @file.write_at(@end, @unwritten)
   @file.sync()
   @end += @unwritten.size

@@ -1,5 +1,5 @@
 // These tests run the real main on a simulated machine.
-import server/scenarios { CommandResult, run_command }
+import server/scenarios { CommandResult, check_all_or_nothing, check_concurrent, run_command }
 
 // Runs a command that has to succeed, and returns its output.
 fn output(command: Str) -> Text {
@@ -157,5 +157,61 @@ test "a damaged byte is reported, unless nothing uses it" (position: u16, bit: u
       expect data[at + 1..].all(byte => byte == 0)
       expect output("find 'armor>15'") == answer
     }
+  })
+}
+
+// Commands that show the records, the indexes, and whether they agree.
+const views: List<Text> = ["db export", "db find 'armor>19' --plan descend", "db check"]
+
+// Makes so many commits that the next one writes a new data file.
+fn fill_data_file() {
+  for _ in 0..12 { _ = output("set dragon speed=40") }
+  expect scenarios.read_file_bytes("db/data-0") is some(data) and data.size == 17 * 4096
+}
+
+test "the commit after fill_data_file writes a new data file" with scenarios {
+  with_bestiary(() => {
+    fill_data_file()
+    _ = output("reparent boss dragon")
+    expect scenarios.read_file_bytes("db/data-0") is none
+  })
+}
+
+test "a new parent takes effect whole, whatever fails" with scenarios {
+  with_bestiary(() => check_all_or_nothing("db reparent boss dragon", reads: views))
+}
+
+test "so does one that writes a new data file" with scenarios {
+  with_bestiary(() => {
+    fill_data_file()
+    check_all_or_nothing("db reparent boss dragon", reads: views)
+  })
+}
+
+test "so does a script" with scenarios {
+  script = "detach king\nreparent goblin king\nset king armor=30\n"
+  with_bestiary(() => check_all_or_nothing("db apply", input: script, reads: views))
+}
+
+test "an interrupted init can be run again" with scenarios {
+  scenarios.run(main, autostart: false, () => check_all_or_nothing("db init", reads: ["db check"]))
+}
+
+// Either of the first two is allowed alone, but together they'd form a loop.
+table Concurrent | arguments: Str {
+  one_way        | "db reparent goblin dragon"
+  other_way      | "db reparent dragon king"
+  remove         | "db remove dragon"
+  find           | "db find 'armor>19'"
+}
+
+test "two commands at once act as if one ran after the other" (
+  first: Concurrent,
+  second: Concurrent,
+  is_full: Bool,
+) with scenarios {
+  with_bestiary(() => {
+    if is_full { fill_data_file() }
+    check_concurrent(first.arguments, second.arguments, reads: views)
   })
 }

@@ -137,7 +137,6 @@ fn Store.move_to_next_file(edit self) {
 
   @generation += 1
   file = io.open_to_write("{@folder}/{data_name(@generation)}")
-  file.resize(0)  // An interrupted commit may have begun it.
   @tree = Tree.new(Blocks.new(file, 0), Root {})
   @tree.update(entries)
 }
