@@ -1,0 +1,114 @@
+#!/usr/bin/env python3
+"""Runs the built program on a large bestiary, and kills it as it changes parents.
+
+Every search is compared with resolving each creature, one at a time.
+"""
+import operator
+import os
+import random
+import subprocess
+import time
+
+PROGRAM = os.environ["PROGRAM"]
+CREATURES = 20_000
+LONG_LINE = 5_000  # The last creatures form one line of descent.
+FIELDS = ["armor", "hp", "speed"]
+COMPARISONS = {">": operator.gt, "<=": operator.le, "=": operator.eq}
+
+rng = random.Random(1)
+parents = {}
+settings = {}
+
+
+def run(*arguments, script=""):
+    command = [PROGRAM, "db", *arguments]
+    return subprocess.run(command, input=script, stdout=subprocess.PIPE, text=True, check=True).stdout
+
+
+def add_creature(name, parent):
+    """Adds a random creature to the model, and returns the command that adds it to the program."""
+    parents[name], settings[name] = parent, {}
+    words = ["add", name] + (["--parent", parent] if parent else [])
+    for field in FIELDS:
+        roll = rng.random()
+        if parent is None or roll < 0.1:
+            settings[name][field] = ("replace", rng.randint(1, 20))
+            words.append(f"{field}={settings[name][field][1]}")
+        elif roll < 0.3:
+            amount = rng.choice([-3, -1, 1, 2, 40])
+            settings[name][field] = ("adjust", amount)
+            words.append(f"{field}{'-' if amount < 0 else '+'}={abs(amount)}")
+        elif roll < 0.32:
+            settings[name][field] = ("clear", None)
+            words += ["--clear", field]
+    return " ".join(words) + "\n"
+
+
+def resolve(name, field):
+    added = 0
+    while name:
+        kind, number = settings[name].get(field, ("inherit", None))
+        if kind == "replace":
+            return number + added
+        if kind == "clear":
+            return None
+        if kind == "adjust":
+            added += number
+        name = parents[name]
+    return None
+
+
+def compare_search(conditions):
+    expected = []
+    for name in sorted(parents):
+        values = [resolve(name, field) for field, _, _ in conditions]
+        if all(
+            value is not None and COMPARISONS[sign](value, bound)
+            for value, (_, sign, bound) in zip(values, conditions)
+        ):
+            expected.append(f"{name}: {conditions[0][0]} = {values[0]}")
+
+    words = [f"{field}{sign}{bound}" for field, sign, bound in conditions]
+    outputs = {run("find", *words, "--plan", plan) for plan in ["auto", "descend", "upward"]}
+    assert len(outputs) == 1, f"the plans disagree about {words}"
+    assert [line.split(" (")[0] for line in outputs.pop().splitlines()] == expected, words
+
+
+def compare_searches():
+    assert run("check") == f"ok: {CREATURES:,} creatures\n"
+    compare_search([("armor", ">", 15)])
+    for _ in range(4):
+        fields = sorted(rng.sample(FIELDS, rng.randint(1, 3)))
+        compare_search([(field, rng.choice(list(COMPARISONS)), rng.randint(0, 45)) for field in fields])
+
+
+def reparent_and_kill(delay):
+    """Moves a family, kills the program after `delay` seconds, and sees which parent it has."""
+    number = rng.randrange(10, 200)
+    name, parent = f"c{number}", f"c{rng.randrange(number)}"
+    process = subprocess.Popen([PROGRAM, "db", "reparent", name, parent])
+    time.sleep(delay)
+    process.kill()
+    allowed = {0: [parent], -9: [parent, parents[name]]}[process.wait()]
+    parents[name] = run("show", name).splitlines()[0].split(" < ")[1]
+    assert parents[name] in allowed, name
+
+
+def parent_of(number):
+    if number < 10:
+        return None
+    return f"c{rng.randrange(number) if number < CREATURES - LONG_LINE else number - 1}"
+
+
+run("init")
+run("apply", script="".join(add_creature(f"c{n}", parent_of(n)) for n in range(CREATURES)))
+compare_searches()
+
+for attempt in range(150):
+    reparent_and_kill(attempt % 30 / 2000)
+compare_searches()
+
+# A creature at the top of the long line can't be based on the one at its bottom.
+looping = [PROGRAM, "db", "reparent", f"c{CREATURES - LONG_LINE}", f"c{CREATURES - 1}"]
+refused = subprocess.run(looping, capture_output=True, text=True)
+assert refused.returncode == 1 and "would form a loop" in refused.stderr
