@@ -44,6 +44,13 @@ pub fn existing(edit catalog: Catalog, name: Str) -> Record {
 }
 
 fn reparent(edit catalog: Catalog, name: Str, parent: Text?) {
+  // A record never gets a parent in whose line of descent it was found.
+  claim before Catalog.put(_, _, _) {
+    if parent is some(base) {
+      last Catalog.lineage(name: base) returned line and every row in line { row.name != name }
+    }
+  }
+
   record = existing(edit catalog, name)
   if parent is some(base) {
     _ = existing(edit catalog, base)

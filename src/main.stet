@@ -25,6 +25,10 @@ const exit_refused = 1
 const exit_bad_input = 2
 const exit_storage_failed = 3
 
+// Files are only written by making a store, or by the one function that commits changes.
+claim never uses files except [files.read, store.create, store.open, store.Store.commit]
+claim never uses store.Store.commit except [make_changes]
+
 data RefusedRequest { reason: Refusal, line: Int? }
 
 // Returns what to print.

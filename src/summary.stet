@@ -19,6 +19,14 @@ pub fn Summary.reads_below(self, field: Str) -> Int { @descendants - @field(fiel
 
 // Takes account of one more child, which has these settings and this summary.
 pub fn Summary.add_child(edit self, settings: Map<Text, Setting>, child: Summary) {
+  // Every field's reach grows to allow for this child, and still allows for the earlier ones.
+  claim every field, setting in settings { covers(@reach(field), setting, child.reach(field)) }
+  claim every field, below in child.fields {
+    settings.has(field) or covers(@reach(field), :inherit, below.reach)
+  }
+
+  claim every field: Text { covers(@reach(field), :inherit, (old self).reach(field)) }
+
   @descendants += 1 + child.descendants
   for field, setting in settings { @add_field(field, setting, child) }
   for field, _ in child.fields {
@@ -27,7 +35,6 @@ pub fn Summary.add_child(edit self, settings: Map<Text, Setting>, child: Summary
 }
 
 fn Summary.add_field(edit self, field: Str, setting: Setting, child: Summary) {
-  // The reach grows to allow for this child, and still allows for the earlier ones.
   claim covers(@reach(field), setting, child.reach(field))
   claim every other: Text { covers(@reach(other), :inherit, (old self).reach(other)) }
 
