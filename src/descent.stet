@@ -44,6 +44,8 @@ pub fn Probe.start(wanted: Test, name: Str, explicit: Value) -> Probe? {
 
 // Goes down to a child. Returns none if the explicit value doesn't get there.
 pub fn Probe.down_to(self, name: Str, setting: Setting) -> Probe? {
+  claim if setting is :replace(_) | :clear { result is none }
+
   shifted: Test = match setting {
     :replace(_) | :clear => return none
     :inherit => @shifted
