@@ -21,3 +21,21 @@
 7. A damaged file is reported, and never gives a wrong answer.
 
 ## Other rules
+- An adjustment is always from the parent's value. `set boss armor+=2` replaces boss's own setting
+  for armor, so running it twice still gives +2. `armor=+2` sets the number 2.
+- A number that's set or added fits in 64 bits. Their sum along a line may be larger, and is exact.
+- A field with no value meets no condition, and a text meets no comparison of numbers.
+- A field needn't be declared, so a condition on one that nobody has finds nothing, and isn't an error.
+- Names, fields and texts are compared exactly, including their case. Results are in the byte order
+  of their names.
+- A name is any printable text that doesn't begin with `-`. A field is one word with no `=`, `<`, `>`
+  or `!`, and no `+` or `-` at either end. A text can't begin with one of the first four, have a space
+  at either end, or look like a number.
+- One command can't name a field twice.
+- `--under NAME` leaves out NAME itself.
+- `find` adds up several adjustments, and names the last. `show` lists each one.
+- `apply` takes its lines in order, and each has to be allowed at that point. Lines are quoted as in a
+  shell, and `#` begins a comment.
+- `init` refuses a folder that already has files in it, apart from empty or hidden ones.
+- A command waits while another is changing the bestiary, and a change waits for readers too.
+- After exit code 3 or a kill, a change may or may not have been made, but never part of it.
