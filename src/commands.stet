@@ -2,6 +2,7 @@
 import cli
 import ./changes { Change }
 import ./conditions
+import ./fields { Effective }
 import ./planner { Strategy }
 import ./query { Filter }
 import ./syntax
@@ -59,6 +60,19 @@ pub fn Command.change(self) -> Change? {
 }
 
 pub fn filters(words: [Text], options: FindOptions) -> List<Filter> {
+  // The filters ask just what the user typed.
+  claim every field: Text, value: Effective {
+    if succeeds {
+      (every filter in result {
+        filter is not :meets(condition) or condition.allows(field, value)
+      }) == every word in words { syntax.parse_condition(word).allows(field, value) }
+    }
+  }
+
+  claim every name: Text {
+    if succeeds { result.has(:under(name)) == (options.under == name) }
+  }
+
   parsed = words.map(word => syntax.parse_condition(word))
   var all = conditions.combine(parsed).map(condition => Filter.meets(condition))
   if options.under is some(name) { all.push(:under(name)) }

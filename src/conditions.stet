@@ -52,10 +52,32 @@ pub spec fn passes(value: Effective, test: Test) -> Bool {
 
 pub data Condition { field: Text, test: Test }
 
+// Whether the condition lets this field have this value.
+pub spec fn Condition.allows(self, field: Str, value: Effective) -> Bool {
+  @field != field or passes(value, @test)
+}
+
+spec fn all_allow(conditions: [Condition], field: Str, value: Effective) -> Bool {
+  every condition in conditions { condition.allows(field, value) }
+}
+
 // Joins the bounds on each field, so that `armor>10 armor<15` is searched for as one range.
 pub fn combine(conditions: [Condition]) -> List<Condition> {
+  // No condition is lost, and none is made stricter.
+  claim every field: Text, value: Effective {
+    all_allow(result, field, value) == all_allow(conditions, field, value)
+  }
+
   var combined = List<Condition>(), positions = Map<Text, Int>()
-  for condition in conditions {
+  for done, condition in conditions {
+    invariant every field, at in positions {
+      0 <= at < combined.size and combined[at].field == field
+    }
+
+    invariant every field: Text, value: Effective {
+      all_allow(combined, field, value) == all_allow(conditions[..done], field, value)
+    }
+
     if condition.test is :within(bounds) {
       at = positions.get_or_insert(condition.field, combined.size)
       if combined.get(at)?.test is some(:within(earlier)) {

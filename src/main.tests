@@ -93,6 +93,8 @@ test "find gives the same lines whichever plan it uses" with scenarios {
       == "ghost: kind = undead (from ghost); speed = 25 (30 from goblin, -5 from king)\n"
     expect output("find 'armor>12' 'armor<19' --under goblin --plan {plan}")
       == "boss: armor = 17 (12 from goblin, +5 from boss)\n"
+    expect output("find 'armor>1' 'armor<99' 'armor<17' 'armor<50' --plan {plan}")
+      == "goblin: armor = 12 (from goblin)\n"
     expect output("find --under boss --plan {plan}") == "ghost\nking\n"
     expect output("find --plan {plan}") == "boss\ndragon\nghost\ngoblin\nking\n"
     expect output("find 'armor>19' 'armor<12' --plan {plan}") == ""

@@ -1,9 +1,7 @@
 // A slow and obvious bestiary, written from the spec, and generated steps to drive it with. It
 // calls none of the program's logic.
 import ./changes { Assignment, Change }
-import ./conditions { Bounds, Condition }
 import ./fields { Adjustments, Effective, Setting, Trace }
-import ./query { Filter }
 
 pub data Creature { parent: Text?, settings: Map<Text, Setting> = Map() }
 pub data Model { creatures: Map<Text, Creature> = Map() }
@@ -86,6 +84,7 @@ pub fn Model.passes(self, name: Str, question: Question) -> Bool {
     :at_least(field, low) => @value(name, field.name) is :number(n) and n >= low.int()
     :at_most(field, high) => @value(name, field.name) is :number(n) and n <= high.int()
     :between(field, low, high) => @value(name, field.name) is :number(n) and low <= n <= high
+    :exactly(field, number) => @value(name, field.name) == :number(number.int())
     :says(field, word) => @value(name, field.name) == :text(word.name)
     :under(top) => @descendants(top.name).has(name)
   }
@@ -162,21 +161,20 @@ pub type Question =
   | at_least(Field, Number)
   | at_most(Field, Number)
   | between(Field, Small, Small)
+  | exactly(Field, Number)
   | says(Field, Word)
   | under(Name)
 
-pub fn Question.filter(self) -> Filter {
+// The conditions that a user would type. `under` is an option, and so has none.
+pub fn Question.words(self) -> List<Text> {
   match self {
-    :at_least(field, low) => within(field, Bounds { low: low.int() })
-    :at_most(field, high) => within(field, Bounds { high: high.int() })
-    :between(field, low, high) => within(field, Bounds { low, high })
-    :says(field, word) => :meets(Condition { field: field.name, test: :equals(word.name) })
-    :under(top) => :under(top.name)
+    :at_least(field, low) => ["{field.name}>={low.int()}"]
+    :at_most(field, high) => ["{field.name}<={high.int()}"]
+    :between(field, low, high) => ["{field.name}>{low - 1}", "{field.name}<{high + 1}"]
+    :exactly(field, number) => ["{field.name}={number.int()}"]
+    :says(field, word) => ["{field.name}={word.name}"]
+    :under(_) => []
   }
-}
-
-fn within(field: Field, bounds: Bounds) -> Filter {
-  :meets(Condition { field: field.name, test: :within(bounds) })
 }
 
 // A generated history. It begins with a whole family, since random steps would seldom build one:

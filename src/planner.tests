@@ -1,5 +1,6 @@
 import system { FakeDisk }
 import ./changes { Assignment, Refusal }
+import ./commands { FindOptions }
 import ./conditions { Bounds, Condition }
 import ./fields { Setting }
 import ./model { History, Model, Question }
@@ -7,13 +8,21 @@ import ./store
 
 with Fs, Disk, FileInfo, FileControl = FakeDisk.new()
 
+// Reads the questions as the command does. It takes only one --under, so any others are added.
+fn typed(questions: [Question]) -> List<Filter> {
+  var tops = questions.filter_map(question => if question is :under(top) { top.name } else { none })
+  options = FindOptions { under: tops.pop(), explain: false }
+  commands.filters(questions.flat_map(question => question.words()), options)
+    + tops.map(top => Filter.under(top))
+}
+
 fn expect_same_answer(
   edit records: Catalog,
   expected: Model,
   questions: [Question],
   strategy: Strategy,
 ) {
-  filters = questions.map(question => question.filter())
+  filters = typed(questions)
   names = expected.creatures.keys().sorted()
   wanted = names.filter(name => questions.all(question => expected.passes(name, question)))
   if questions.any(question => question is :under(top) and not names.has(top.name)) {
