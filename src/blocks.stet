@@ -29,14 +29,32 @@ pub fn Blocks.read(self, address: Address) -> List<u8> {
 }
 
 pub fn Blocks.add(edit self, block: [u8]) -> Address {
+  claim result.offset == @end + (old @unwritten).size and result.size == block.size
+  claim @end == old @end and @unwritten == old @unwritten + block
+
   offset = @end + @unwritten.size
   @unwritten.extend(block)
   Address { offset, size: u32(block.size), checksum: crc.crc32c(0, block) }
 }
 
+// Whether there has been a write, and each one has been followed by a sync that succeeded.
+pub spec fn all_writes_are_synced() -> Bool {
+  io.File.write_at returned _
+    and io.File.write_at never failed
+    and after io.File.write_at(_, _, _) returned _ { io.File.sync returned _ }
+}
+
 // Makes the added blocks durable.
 pub fn Blocks.flush(edit self) {
-  claim if succeeds { io.File.sync returned _ }
+  // They're all written, where `add` said that they would be.
+  claim if succeeds {
+    @unwritten.is_empty() and any io.File.write_at(_, at, written) returned _ {
+      at == old @end and (old @unwritten).is_prefix_of(written) and @end == at + written.size
+    }
+  }
+
+  claim if succeeds { all_writes_are_synced() }
+  claim before io.File.resize(_, _) { io.File.write_at never called }
 
   // Nothing before the old end is written over or cut off.
   claim before io.File.resize(_, size) { size >= old @end }

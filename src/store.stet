@@ -104,12 +104,24 @@ pub fn Store.scan<E>(edit self, prefix: [u8], start: [u8], visit: fn([u8], [u8])
 // Makes all of the transaction's changes durable, in one step. If it fails, the store has all of
 // them or none.
 pub fn Store.commit(take self) {
-  // The head never points to nodes that a power cut could lose.
-  claim before save_head(_, _) { io.File.sync returned _ }
+  // The head never points to nodes that a power cut could lose: each one was added before the
+  // flush, and was written before the sync.
+  claim before save_head(_, _) { blocks.all_writes_are_synced() }
+  claim before Blocks.add(_, _) { Blocks.flush never called }
+  claim before io.File.write_at(_, _, _) { save_head never called }
   claim if succeeds { save_head returned _ }
 
-  // The old data file stays until the new head is durable.
+  // The head has the root from after the changes, and the end from after the flush.
+  claim before save_head(_, head) {
+    (any Tree.update(updated, _) returned _ { head.root == updated.root })
+      and any Blocks.flush(flushed) returned _ { head.end == flushed.end }
+  }
+
+  // The old data file stays until a head that names another is durable.
   claim before io.remove(_, _) { save_head returned _ }
+  claim before remove_other_data_files(_, kept) {
+    last save_head(_, head) returned _ and head.generation == kept
+  }
 
   waste = @tree.blocks.end - @tree.root.live_bytes
   if waste > max(@tree.root.live_bytes, tolerated_waste) {
@@ -152,7 +164,9 @@ fn remove_other_data_files(folder: Path, generation: Size) {
 }
 
 fn save_head(folder: Path, head: Head) {
-  claim if succeeds { io.save returned _ }
+  claim if succeeds {
+    any io.save(_, _, durable) returned _ { durable }
+  }
 
   body = bytes.encode(head)
   io.save("{folder}/head", concat([crc.crc32c(0, body).be_bytes(), body]))
