@@ -32,7 +32,7 @@
   or `!`, and no `+` or `-` at either end. A text can't begin with one of the first four, have a space
   at either end, or look like a number.
 - One command can't name a field twice.
-- `--under NAME` leaves out NAME itself.
+- `--under NAME` leaves out NAME itself. If `--under` or `--parent` is given twice, the last counts.
 - `find` adds up several adjustments, and names the last. `show` lists each one.
 - `apply` takes its lines in order, and each has to be allowed at that point. Lines are quoted as in a
   shell, and `#` begins a comment.

@@ -1,5 +1,8 @@
 // These tests run the real main on a simulated machine.
 import server/scenarios { CommandResult, check_all_or_nothing, check_concurrent, run_command }
+import ./changes { Change }
+import ./model { History, Model, Question }
+import ./transcript
 
 // Runs a command that has to succeed, and returns its output.
 fn output(command: Str) -> Text {
@@ -137,6 +140,59 @@ test "a script with a refused line changes nothing" with scenarios {
       == failure(1, "line 2: basing goblin on dragon would form a loop")
     expect run_command("db apply", input: [0xff]) == failure(2, "the script isn't UTF-8")
     expect output("export") == before
+  })
+}
+
+// Tries the changes as one script. If that's refused, it tries each as a command of its own.
+fn make_in_both(edit expected: Model, batch: [Change]) {
+  var after_all = copy expected, is_allowed = true
+  for change in batch { is_allowed = after_all.apply(change) and is_allowed }
+  lines = batch.map(change => transcript.command_for(change))
+  expect run_command("db apply", input: lines.join("\n")).exit_code
+    == if is_allowed { 0 } else { 1 }
+  if is_allowed {
+    expected = after_all
+    return
+  }
+
+  for at, change in batch {
+    is_made = expected.apply(change)
+    expect run_command("db {lines[at]}").exit_code == if is_made { 0 } else { 1 }
+  }
+}
+
+fn expect_same_search(expected: Model, questions: [Question], plan: planner.Strategy) {
+  var words = questions.flat_map(question => question.words()).map(word => "'{word}'")
+  tops = questions.filter_map(question => if question is :under(top) { top.name } else { none })
+  words += tops.map(top => "--under {top}")
+  search = "find {words.join(" ")} --plan {plan.name}"
+
+  // Only the last --under counts.
+  if tops.last() is some(top) and not expected.creatures.has(top) {
+    expect run_command("db {search}") == failure(1, "there's no creature called {top}")
+  } else {
+    counted = questions.filter(question => question is not :under(top) or top.name == tops.last())
+    expect output(search) == transcript.found(expected, counted)
+  }
+}
+
+type ShortHistory = History where it.batches.sum(batch => 1 + batch.size) <= 12
+
+test "show and find print what the model says, after any commands" (
+  history: ShortHistory,
+  questions: [Question; 3],
+  plan: planner.Strategy,
+) with scenarios {
+  scenarios.run(main, autostart: false, () => {
+    _ = output("init")
+    var expected = Model {}
+    for batch in history.transactions() { make_in_both(edit expected, batch) }
+    for name, _ in expected.creatures {
+      expect output("show {name}") == transcript.shown(expected, name)
+    }
+
+    for question in questions { expect_same_search(expected, [question], plan) }
+    expect_same_search(expected, questions, plan)
   })
 }
 

@@ -165,6 +165,14 @@ pub type Question =
   | says(Field, Word)
   | under(Name)
 
+pub fn Question.field(self) -> Field? {
+  match self {
+    :at_least(field, _) | :at_most(field, _) | :exactly(field, _) => field
+    :between(field, _, _) | :says(field, _) => field
+    :under(_) => none
+  }
+}
+
 // The conditions that a user would type. `under` is an option, and so has none.
 pub fn Question.words(self) -> List<Text> {
   match self {

@@ -45,41 +45,69 @@ def add_creature(name, parent):
 
 
 def resolve(name, field):
-    added = 0
+    """Returns the value, and its parts as (number, creature) from the top down. Or None twice."""
+    parts = []
     while name:
         kind, number = settings[name].get(field, ("inherit", None))
-        if kind == "replace":
-            return number + added
         if kind == "clear":
-            return None
-        if kind == "adjust":
-            added += number
+            break
+        if kind != "inherit":
+            parts.append((number, name))
+        if kind == "replace":
+            return sum(number for number, _ in parts), parts[::-1]
         name = parents[name]
-    return None
+    return None, None
+
+
+def describe(name, field, is_brief):
+    value, ((base, origin), *added) = resolve(name, field)
+    if is_brief and len(added) > 1:
+        added = [(value - base, f"{len(added)} adjustments down to {added[-1][1]}")]
+    sources = [f"{base} from {origin}" if added else f"from {origin}"]
+    sources += [f"{amount:+} from {by}" for amount, by in added]
+    return f"{field} = {value} ({', '.join(sources)})"
+
+
+def meets(name, field, sign, bound):
+    value, _ = resolve(name, field)
+    return value is not None and COMPARISONS[sign](value, bound)
 
 
 def compare_search(conditions):
-    expected = []
-    for name in sorted(parents):
-        values = [resolve(name, field) for field, _, _ in conditions]
-        if all(
-            value is not None and COMPARISONS[sign](value, bound)
-            for value, (_, sign, bound) in zip(values, conditions)
-        ):
-            expected.append(f"{name}: {conditions[0][0]} = {values[0]}")
+    fields = sorted({field for field, _, _ in conditions})
+    expected = [
+        f"{name}: " + "; ".join(describe(name, field, is_brief=True) for field in fields)
+        for name in sorted(parents)
+        if all(meets(name, *condition) for condition in conditions)
+    ]
 
     words = [f"{field}{sign}{bound}" for field, sign, bound in conditions]
-    outputs = {run("find", *words, "--plan", plan) for plan in ["auto", "descend", "upward"]}
-    assert len(outputs) == 1, f"the plans disagree about {words}"
-    assert [line.split(" (")[0] for line in outputs.pop().splitlines()] == expected, words
+    for plan in ["auto", "descend", "upward"]:
+        assert run("find", *words, "--plan", plan).splitlines() == expected, (words, plan)
 
 
 def compare_searches():
     assert run("check") == f"ok: {CREATURES:,} creatures\n"
     compare_search([("armor", ">", 15)])
+    compare_search([("hp", ">", 1), ("hp", "<=", 90), ("armor", ">", 3), ("hp", "<=", 5)])
     for _ in range(4):
         fields = sorted(rng.sample(FIELDS, rng.randint(1, 3)))
         compare_search([(field, rng.choice(list(COMPARISONS)), rng.randint(0, 45)) for field in fields])
+
+
+def compare_long_sum():
+    """Has every creature of the long line lower one field, and checks the sources at its bottom."""
+    top, *below = [f"c{number}" for number in range(CREATURES - LONG_LINE, CREATURES)]
+    settings[top]["luck"] = ("replace", 7)
+    for name in below:
+        settings[name]["luck"] = ("adjust", -1)
+    run("apply", script=f"set {top} luck=7\n" + "".join(f"set {name} luck-=1\n" for name in below))
+
+    last = below[-1]
+    assert "  " + describe(last, "luck", is_brief=False) in run("show", last).splitlines()
+    for plan in ["descend", "upward"]:
+        found = run("find", f"luck<={7 - len(below)}", "--plan", plan)
+        assert found == f"{last}: {describe(last, 'luck', is_brief=True)}\n", plan
 
 
 def reparent_and_kill(delay):
@@ -107,6 +135,7 @@ compare_searches()
 for attempt in range(150):
     reparent_and_kill(attempt % 30 / 2000)
 compare_searches()
+compare_long_sum()
 
 # A creature at the top of the long line can't be based on the one at its bottom.
 looping = [PROGRAM, "db", "reparent", f"c{CREATURES - LONG_LINE}", f"c{CREATURES - 1}"]

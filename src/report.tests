@@ -1,0 +1,43 @@
+import ./catalog { Record }
+import ./model { Number }
+
+// Reads back a line such as "hp = 19 (12 from a, +5 from b, +2 from c)", as a user would.
+fn value_and_parts(printed: Str) -> (i128, List<i128>) {
+  (head, some(sources)) = printed.cut_text(" (") else panic("a value is followed by its sources")
+  (_, some(value)) = head.cut_text(" = ") else panic("the field has a value")
+  (i128.parse(value), sources.split_text(", ").map(source => i128.parse(source.cut(' ').0)))
+}
+
+fn expect_to_add_up(base: Int, amounts: [Int]) {
+  settings =
+    [fields.Setting.replace(:number(base))] + amounts.map(amount => fields.Setting.adjust(amount))
+  links = List.filled_by(settings.size, at => Link { name: "c{at}", setting: settings[at] })
+  total = i128(base) + amounts.sum(amount => i128(amount))
+
+  rows = links.map(link => Row {
+    name: link.name,
+    record: Record { settings: Map.of_pairs([("hp", link.setting)]) },
+  })
+
+  expect value_and_parts(creature(rows).lines()[1])
+    == (total, [i128(base)] + amounts.map(amount => i128(amount)))
+
+  traces: Map<Text, Trace> = Map.of_pairs([("hp", fields.trace_down(Trace {}, links))])
+  expect value_and_parts(matches([Candidate { name: "imp", record: Record {}, traces }]))
+    == (total, [i128(base), total - base])
+}
+
+test "the numbers that show and find print add up to the value" (
+  base: Number,
+  first: Number,
+  others: List<Number>,
+) {
+  expect_to_add_up(base.int(), [first.int()] + others.map(number => number.int()))
+}
+
+test "so do sums that are negative, zero, long or beyond 64 bits" {
+  expect_to_add_up(12, [-1, -2])
+  expect_to_add_up(12, [5, -5, 0])
+  expect_to_add_up(0, List.filled(300, -1))
+  expect_to_add_up(Int.min_value(), [Int.min_value(), Int.min_value()])
+}

@@ -1,0 +1,102 @@
+// What a user would type to make a change, and what the model says that the program should print.
+// Like the model, it calls none of the program's logic.
+import ./changes { Assignment, Change }
+import ./fields { Setting }
+import ./model { Field, Model, Question }
+
+pub fn command_for(change: Change) -> Text {
+  match change {
+    :add(name, parent, assignments) => {
+      option = if parent is some(base) { " --parent {base}" } else { "" }
+      "add {name}{option}{words_for(assignments, is_new: true)}"
+    }
+    :assign(name, assignments) => "set {name}{words_for(assignments, is_new: false)}"
+    :reparent(name, some(parent)) => "reparent {name} {parent}"
+    :reparent(name, none) => "detach {name}"
+    :remove(name) => "remove {name}"
+  }
+}
+
+// A command can't name a field twice, so this gives only the last setting of each.
+fn words_for(assignments: [Assignment], is_new: Bool) -> Text {
+  var words = ""
+  for field, setting in Map.of(assignments, each => (copy each.field, copy each.setting)) {
+    words.add(match setting {
+      :inherit => if is_new { "" } else { " --inherit {field}" }
+      :clear => " --clear {field}"
+      :replace(:number(number)) => " {field}={number}"
+      :replace(:text(text)) => " {field}={text}"
+      :adjust(amount) => " {field}{sign(amount)}={i128(amount).abs()}"
+    })
+  }
+
+  words
+}
+
+fn sign(amount: i128) -> Str {
+  if amount < 0 { "-" } else { "+" }
+}
+
+// The creature, its parent, and so on.
+fn line_from(bestiary: Model, name: Text?) -> List<Text> {
+  first = name else return []
+  [copy first] + line_from(bestiary, bestiary.creatures[first].parent)
+}
+
+pub fn shown(bestiary: Model, name: Str) -> Text {
+  line = line_from(bestiary, name)
+  var out = line.join(" < ") + "\n"
+  for field in Field.all.map(field => field.name) {
+    if line.any(each => bestiary.creatures[each].settings.has(field)) {
+      out.add("  {explained(bestiary, name, field, is_brief: false)}\n")
+    }
+  }
+
+  out
+}
+
+pub fn found(bestiary: Model, questions: [Question]) -> Text {
+  tested = Field.all.filter(field => questions.any(question => question.field() == field))
+  var out = ""
+  for name in bestiary.creatures.keys().sorted() {
+    if not questions.all(question => bestiary.passes(name, question)) { continue }
+
+    values = tested.map(field => explained(bestiary, name, field.name, is_brief: true))
+    out.add(if values.is_empty() { "{name}\n" } else { "{name}: {values.join("; ")}\n" })
+  }
+
+  out
+}
+
+fn explained(bestiary: Model, name: Str, field: Str, is_brief: Bool) -> Text {
+  var origin = "never set", added = List<(Text, i128)>()
+  for each in line_from(bestiary, name) {
+    setting: Setting = bestiary.creatures[each].settings.get(field) else continue
+    origin = match setting {
+      :adjust(amount) => {
+        added.insert(0, (each, amount))
+        continue
+      }
+      :clear => "cleared by {each}"
+      :replace(:number(number)) if not added.is_empty() => "{number} from {each}"
+      :replace(:text(text)) if not added.is_empty() => "the text {text} from {each}"
+      else => "from {each}"
+    }
+
+    break
+  }
+
+  if is_brief and added.size > 1 {
+    by = "{added.size} adjustments down to {added[added.size - 1].0}"
+    added = [(by, added.sum(((_, amount)) => amount))]
+  }
+
+  sources = [origin] + added.map(((by, amount)) => "{sign(amount)}{amount.abs()} from {by}")
+  value = match bestiary.value(name, field) {
+    :nothing => "has no value"
+    :number(number) => "= {number}"
+    :text(text) => "= {text}"
+  }
+
+  "{field} {value} ({sources.join(", ")})"
+}
