@@ -88,14 +88,45 @@ pub fn trace_down(above: Trace, line: [Link]) -> Trace {
   // A cleared field has no value, whatever is above it, until a record below replaces it.
   claim if stays_cleared(line) { result.value() is :nothing }
 
+  // The last record to replace or clear the field is the origin, and all below it is added up.
+  claim every top in 0..line.size {
+    if is_last_cut(line, top) { adds_up(line[top], line[top + 1..], result) }
+  }
+
   var trace = above
   for at, link in line {
     invariant if stays_cleared(line[..at]) { trace.origin is :cleared(_) }
+    invariant every top in 0..at {
+      if is_last_cut(line[..at], top) { adds_up(line[top], line[top + 1..at], trace) }
+    }
 
     trace = trace.passed_to(link.name, link.setting)
   }
 
   trace
+}
+
+// Whether the record at `top` is the last of the line to replace or clear the field.
+pub spec fn is_last_cut(line: [Link], top: Int) -> Bool {
+  0 <= top < line.size
+    and line[top].setting is :replace(_) | :clear
+    and every at in top + 1..line.size { line[at].setting is :inherit | :adjust(_) }
+}
+
+pub spec fn total_added(line: [Link]) -> Int {
+  line.sum(link => if link.setting is :adjust(amount) { amount } else { 0 })
+}
+
+spec fn adds_up(top: Link, below: [Link], trace: Trace) -> Bool {
+  origin: Origin = if top.setting is :replace(value) {
+    :replaced(top.name, value)
+  } else {
+    :cleared(top.name)
+  }
+
+  trace.origin == origin
+    and trace.offset() == total_added(below)
+    and (trace.adjustments is none) == below.all(link => link.setting is not :adjust(_))
 }
 
 spec fn stays_cleared(line: [Link]) -> Bool {

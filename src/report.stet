@@ -12,42 +12,110 @@ pub fn creature(line: [Row]) -> Text {
   var out = "{names.join(" < ")}\n"
   for field in Set.of(line.flat_map(row => row.record.settings.keys())).keys().sorted() {
     links = line.map(row => Link { name: row.name, setting: row.record.setting(field) })
-    trace = fields.trace_down(Trace {}, links)
-    var sources: List<Text> = [origin(trace)]
-    start = links.find_last_where(link => link.setting.cuts_off()) else 0
-    for link in links[start..] {
-      if link.setting is :adjust(amount) { sources.push("{signed(amount)} from {link.name}") }
-    }
-
-    out.add("  {field_value(field, trace)} ({sources.join(", ")})\n")
+    out.add("  {with_each_source(field, links)}\n")
   }
 
   out
 }
 
-// One line for each match, with the fields that were tested. Several adjustments are added up,
-// since listing them for every match in a long line of descent would fill the output.
+fn with_each_source(field: Str, links: [Link]) -> Text {
+  // The number that's printed is the sum of those after it, and each is named with its creature.
+  claim every top in 0..links.size {
+    if fields.is_last_cut(links, top) and links[top].setting is :replace(:number(base)) {
+      below = links[top + 1..]
+      is_adjusted = below.any(link => link.setting is :adjust(_))
+      result
+        == opening(field, base + fields.total_added(below))
+          + (if is_adjusted { signed_decimal(base) + " " } else { "" })
+          + "from "
+          + links[top].name
+          + listing(below)
+          + ")"
+    }
+  }
+
+  claim every top in 0..links.size {
+    if fields.is_last_cut(links, top) and links[top].setting is :clear {
+      result
+        == field + " has no value (cleared by " + links[top].name + listing(links[top + 1..]) + ")"
+    }
+  }
+
+  trace = fields.trace_down(Trace {}, links)
+  start = (links.find_last_where(link => link.setting.cuts_off()) else -1) + 1
+  "{field_value(field, trace)} ({origin(trace)}{adjustments(links[start..])})"
+}
+
+fn adjustments(links: [Link]) -> Text {
+  claim result == listing(links)
+
+  var out = ""
+  for link in links {
+    if link.setting is :adjust(amount) { out.add(", {signed(amount)} from {link.name}") }
+  }
+
+  out
+}
+
+// One line for each match, with the fields that were tested.
 pub fn matches(found: [Candidate]) -> Text {
   var out = ""
   for candidate in found {
     out.add(candidate.name)
     for at, field in candidate.traces.keys().sorted() {
-      trace = candidate.traces[field]
       out.add(if at == 0 { ": " } else { "; " })
-      out.add("{field_value(field, trace)} ({origin(trace)}")
-      if trace.adjustments is some(made) {
-        out.add(", {signed(made.total)} from ")
-        if made.count > 1 { out.add("{made.count} adjustments down to ") }
-        out.add(made.last_by)
-      }
-
-      out.add(")")
+      out.add(with_summed_sources(field, candidate.traces[field]))
     }
 
     out.add("\n")
   }
 
   out
+}
+
+// Several adjustments are added up, since listing them for every match in a long line of descent
+// would fill the output.
+fn with_summed_sources(field: Str, trace: Trace) -> Text {
+  // The number that's printed is the sum of those after it, and they're the trace's.
+  claim if trace.origin is :replaced(by, :number(base)) {
+    result
+      == if trace.adjustments is some(made) {
+        opening(field, base + made.total)
+          + signed_decimal(base)
+          + " from "
+          + by
+          + addition(made.total)
+          + (if made.count > 1 { signed_decimal(made.count) + " adjustments down to " } else { "" })
+          + made.last_by
+          + ")"
+      } else {
+        opening(field, base) + "from " + by + ")"
+      }
+  }
+
+  var out = "{field_value(field, trace)} ({origin(trace)}"
+  if trace.adjustments is some(made) {
+    out.add(", {signed(made.total)} from ")
+    if made.count > 1 { out.add("{made.count} adjustments down to ") }
+    out.add(made.last_by)
+  }
+
+  out + ")"
+}
+
+spec fn opening(field: Str, value: Int) -> [u8] { field + " = " + signed_decimal(value) + " (" }
+
+spec fn addition(amount: Int) -> [u8] {
+  (if amount < 0 { ", " } else { ", +" }) + signed_decimal(amount) + " from "
+}
+
+// Every adjustment of a line, in order.
+spec fn listing(links: [Link]) -> [u8] {
+  links.flat_map(link => if link.setting is :adjust(amount) {
+    addition(amount) + link.name
+  } else {
+    []
+  })
 }
 
 pub fn plan(steps: [Step]) -> Text {
