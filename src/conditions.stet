@@ -1,5 +1,5 @@
 // What a search asks of a field.
-import ./fields { Effective }
+import ./fields { Effective, Trace }
 
 // The numbers from `low` to `high`, including both. An end that's none is open.
 pub data Bounds { low: i128? = none, high: i128? = none }
@@ -48,6 +48,19 @@ pub spec fn passes(value: Effective, test: Test) -> Bool {
     :number(number) => test is :within(bounds) and is_within(bounds, number)
     :text(text) => test is :equals(wanted) and wanted == text
   }
+}
+
+// Whether the value that a trace adds up to passes the test.
+pub spec fn is_met(test: Test, trace: Trace) -> Bool {
+  match (test, trace.origin) {
+    (:within(bounds), :replaced(_, :number(base))) => is_within(bounds, base + trace.offset())
+    (:equals(wanted), :replaced(_, :text(text))) => text == wanted and trace.adjustments is none
+    else => false
+  }
+}
+
+pub proof fn is_met_by_its_value(test: Test, trace: Trace) {
+  claim if trace.value() returns value { is_met(test, trace) == passes(value, test) }
 }
 
 pub data Condition { field: Text, test: Test }

@@ -39,18 +39,7 @@ pub fn Trace.value(self) -> Effective {
 // Given a parent's trace, returns that of its child `name`, which has this setting.
 pub fn Trace.passed_to(self, name: Str, setting: Setting) -> Trace {
   claim follows(@value(), setting, result.value())
-
-  // The trace names the record that really supplied each part.
-  claim match setting {
-    :inherit => result == self
-    :replace(value) => result == Trace { origin: :replaced(name, value) }
-    :clear => result == Trace { origin: :cleared(name) }
-    :adjust(amount) => result.origin == @origin
-      and result.adjustments is some(made)
-      and made.last_by == name
-      and made.total == @offset() + amount
-      and made.count == (@adjustments?.count else 0) + 1
-  }
+  claim passes_on(self, name, setting, result)
 
   match setting {
     :inherit => self
@@ -61,6 +50,20 @@ pub fn Trace.passed_to(self, name: Str, setting: Setting) -> Trace {
       adjustments = Adjustments { total: @offset() + amount, count, last_by: name }
       Trace { origin: @origin, adjustments }
     }
+  }
+}
+
+// Whether the child's trace names the record that really supplied each part.
+pub spec fn passes_on(parent: Trace, name: Str, setting: Setting, child: Trace) -> Bool {
+  match setting {
+    :inherit => child == parent
+    :replace(value) => child == Trace { origin: :replaced(name, value) }
+    :clear => child == Trace { origin: :cleared(name) }
+    :adjust(amount) => child.origin == parent.origin
+      and child.adjustments is some(made)
+      and made.last_by == name
+      and made.total == parent.offset() + amount
+      and made.count == (parent.adjustments?.count else 0) + 1
   }
 }
 

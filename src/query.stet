@@ -8,3 +8,5 @@ pub type Filter = meets(Condition) | under(name: Text)
 
 // A record that has passed some filters, with a trace for each field that they tested.
 pub data Candidate { name: Text, record: Record, traces: Map<Text, Trace> = Map() }
+
+pub spec fn names(candidates: [Candidate]) -> [Text] { candidates.map(candidate => candidate.name) }
