@@ -4,8 +4,10 @@
 // A proof can't see into the store. So each of those claims holds for every Bestiary that agrees
 // with what the catalog has answered during the call.
 import ./catalog { Catalog, Record }
+import ./descent { covers, is_hopeless }
 import ./fields { Trace }
-import ./query { Candidate, Filter }
+import ./index { Seed }
+import ./query { Candidate, Filter, names }
 import ./conditions { Condition }
 
 // `ancestors` ends with the parent. `traces` may leave out a field that was never mentioned.
@@ -70,6 +72,68 @@ pub spec fn Bestiary.was_read(self) -> Bool {
   @is_forest()
     and @is_resolved()
     and every Catalog.get(_, name) returned record { @has(name, record) }
+}
+
+// Whether `found` has the creatures that pass every filter and no others, with true sources.
+pub spec fn Bestiary.is_answer(self, filters: [Filter], found: [Candidate]) -> Bool {
+  @confirms(found) and every name, _ in @creatures {
+    names(found).has(name) == every filter in filters { @passes(name, filter) }
+  }
+}
+
+// Whether each summary allows for the creature itself and for each of its children.
+pub spec fn Bestiary.is_summarized(self) -> Bool {
+  every field: Text {
+    every _, creature in @creatures {
+      reach = creature.record.summary.reach(field)
+      reach.least <= 0 <= reach.most
+        and if creature.record.parent is some(parent) {
+          @creatures.get(parent) is some(above)
+            and above.record.summary.descendants != 0
+            and covers(above.record.summary.reach(field), creature.record.setting(field), reach)
+        }
+    }
+  }
+}
+
+pub spec fn Bestiary.is_child(self, name: Str, parent: Str) -> Bool {
+  @creatures.get(name) is some(creature) and creature.record.parent == parent
+}
+
+pub spec fn Bestiary.has_children(self, parent: Str, children: [Text]) -> Bool {
+  every name: Text { children.has(name) == @is_child(name, parent) }
+}
+
+// Whether some amount within the creature's reach makes its value meet the condition.
+pub spec fn Bestiary.is_promising(self, name: Str, wanted: Condition) -> Bool {
+  @creatures.get(name) is some(creature)
+    and not is_hopeless(
+      @trace(name, wanted.field),
+      creature.record.summary.reach(wanted.field),
+      wanted.test,
+    )
+}
+
+// Whether the seeds are true, and include each promising creature that sets the field itself.
+pub spec fn Bestiary.has_seeds(self, wanted: Condition, seeds: [Seed]) -> Bool {
+  (every seed in seeds {
+    seed.probe.wanted == wanted.test and seed.probe.trace == @trace(seed.name, wanted.field)
+  })
+    and every name, creature in @creatures {
+      if creature.record.setting(wanted.field) is :replace(_) and @is_promising(name, wanted) {
+        any seed in seeds { seed.name == name }
+      }
+    }
+}
+
+// Whether the summaries, and all that the indexes have answered, fit this bestiary too.
+pub spec fn Bestiary.was_indexed(self) -> Bool {
+  @was_read()
+    and @is_summarized()
+    and (every Catalog.seeds(_, wanted) returned seeds { @has_seeds(wanted, seeds) })
+    and every Catalog.children(_, parent, most) returned children {
+      most is not none or @has_children(parent, children)
+    }
 }
 
 // A creature isn't found by a field that it or an ancestor cleared, whatever is above that one,

@@ -115,6 +115,16 @@ pub fn Catalog.each_seed(edit self, condition: Condition, visit: fn(Seed) -> Boo
   index.each_seed(edit @store, condition, visit)
 }
 
+pub fn Catalog.seeds(edit self, condition: Condition) -> List<Seed> {
+  var seeds = List<Seed>()
+  @each_seed(condition, seed => {
+    seeds.push(seed)
+    true
+  })
+
+  seeds
+}
+
 // Returns a record's line of descent, which ends with the record itself.
 pub fn Catalog.lineage(edit self, name: Str) -> List<Row> {
   var line = List<Row>(), next: Text? = name
