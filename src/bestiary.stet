@@ -3,7 +3,7 @@
 //
 // A proof can't see into the store. So each of those claims holds for every Bestiary that agrees
 // with what the catalog has answered during the call.
-import ./catalog { Catalog, Record }
+import ./catalog { Catalog, Record, Row }
 import ./descent { covers, is_hopeless }
 import ./fields { Trace }
 import ./index { Seed }
@@ -96,6 +96,12 @@ pub spec fn Bestiary.is_summarized(self) -> Bool {
   }
 }
 
+pub spec fn Bestiary.has_rows(self, rows: [Row]) -> Bool {
+  (every row in rows { @has(row.name, row.record) }) and every name, _ in @creatures {
+    any row in rows { row.name == name }
+  }
+}
+
 pub spec fn Bestiary.is_child(self, name: Str, parent: Str) -> Bool {
   @creatures.get(name) is some(creature) and creature.record.parent == parent
 }
@@ -130,6 +136,7 @@ pub spec fn Bestiary.has_seeds(self, wanted: Condition, seeds: [Seed]) -> Bool {
 pub spec fn Bestiary.was_indexed(self) -> Bool {
   @was_read()
     and @is_summarized()
+    and (every Catalog.rows(_) returned rows { @has_rows(rows) })
     and (every Catalog.seeds(_, wanted) returned seeds { @has_seeds(wanted, seeds) })
     and every Catalog.children(_, parent, most) returned children {
       most is not none or @has_children(parent, children)

@@ -1,9 +1,10 @@
 // Runs a search one filter at a time, and chooses which filter is next and which way to run it.
 // Costs are counted in records read. The choice never changes the answer.
+import ./bestiary { Bestiary }
 import ./catalog { Catalog, Totals }
 import ./changes
 import ./downward
-import ./query { Candidate, Filter }
+import ./query { Candidate, Filter, names }
 import ./upward
 
 // Estimating a descent reads the index, so every filter is tried with a small limit first. A
@@ -24,13 +25,27 @@ pub data Answer { found: List<Candidate>, steps: List<Step> }
 
 // Finds the records that pass every filter.
 pub fn search(edit catalog: Catalog, filters: [Filter], strategy: Strategy) -> Answer {
+  // Whatever the plan, the answer is the one from resolving every creature.
+  claim every all: Bestiary {
+    if succeeds and all.was_indexed() { all.is_answer(filters, result.found) }
+  }
+
   for filter in filters {
     if filter is :under(name) { _ = changes.existing(edit catalog, name) }
   }
 
   var candidates: List<Candidate>? = none  // Until a filter has run, every record is one.
   var remaining = copy filters, steps = List<Step>()
+  spec var applied: [Filter] = []
   while not remaining.is_empty() {
+    invariant every filter: Filter {
+      filters.has(filter) == (applied.has(filter) or remaining.has(filter))
+    }
+
+    invariant every all: Bestiary {
+      if all.was_indexed() { stands_for(all, applied, candidates) }
+    }
+
     upward_cost = cost_of_checking(catalog.totals, candidates?.size)
     (at, way) = match strategy {
       :auto => choose(edit catalog, remaining, upward_cost)
@@ -45,6 +60,7 @@ pub fn search(edit catalog: Catalog, filters: [Filter], strategy: Strategy) -> A
       :upward => upward.check(edit catalog, filter, candidates else everything(edit catalog))
     }
 
+    spec applied = applied + [filter]
     steps.push(Step {
       filter,
       way,
@@ -59,6 +75,10 @@ pub fn search(edit catalog: Catalog, filters: [Filter], strategy: Strategy) -> A
   var found = candidates else everything(edit catalog)
   found.sort_by(candidate => candidate.name[..])
   Answer { found, steps }
+}
+
+spec fn stands_for(all: Bestiary, applied: [Filter], candidates: List<Candidate>?) -> Bool {
+  if candidates is some(found) { all.is_answer(applied, found) } else { applied.is_empty() }
 }
 
 // With no candidates yet, checking upward begins by reading every record.
@@ -84,11 +104,25 @@ fn choose(edit catalog: Catalog, filters: [Filter], upward_cost: Int) -> (Int, W
 }
 
 fn everything(edit catalog: Catalog) -> List<Candidate> {
+  claim every all: Bestiary {
+    if succeeds and all.was_indexed() { all.is_answer([], result) }
+  }
+
   catalog.rows().map(row => Candidate { name: row.name, record: row.record })
 }
 
 // Keeps the candidates that a descent found too, with the traces from both.
 fn intersect(take candidates: List<Candidate>?, take found: List<Candidate>) -> List<Candidate> {
+  claim every name: Text {
+    names(result).has(name)
+      == (names(old found).has(name)
+        and (old candidates is not some(earlier) or names(earlier).has(name)))
+  }
+
+  claim every all: Bestiary {
+    if all.confirms(old found) and all.confirms(old candidates else []) { all.confirms(result) }
+  }
+
   earlier = candidates else return found
   traces_by_name = Map.of(earlier, candidate => (copy candidate.name, copy candidate.traces))
   var both = found
