@@ -1,5 +1,7 @@
 // A slow and obvious bestiary, written from the spec, and generated steps to drive it with. It
 // calls none of the program's logic.
+import ./bestiary { Bestiary }
+import ./catalog { Row }
 import ./changes { Assignment, Change }
 import ./fields { Adjustments, Effective, Setting, Trace }
 
@@ -61,22 +63,46 @@ pub fn Model.value(self, name: Text?, field: Str) -> Effective {
   }
 }
 
-// Where the value of a creature that has one came from, collected on the way up.
+// Where a creature's value came from, collected on the way up.
 pub fn Model.trace(self, name: Str, field: Str) -> Trace {
   var at: Text = name, adjustments: Adjustments? = none
   loop {
-    setting = @creatures[at].settings.get(field)
-    if setting is some(:replace(value)) {
-      return Trace { origin: :replaced(at, value), adjustments }
+    match @creatures[at].settings.get(field) else :inherit {
+      :replace(value) => return Trace { origin: :replaced(at, value), adjustments }
+      :clear => return Trace { origin: :cleared(at), adjustments }
+      :inherit => {}
+      :adjust(amount) => {
+        so_far = adjustments else Adjustments { total: 0, count: 0, last_by: at }
+        adjustments = Adjustments {
+          ..so_far,
+          total: so_far.total + amount,
+          count: so_far.count + 1,
+        }
+      }
     }
 
-    if setting is some(:adjust(amount)) {
-      so_far = adjustments else Adjustments { total: 0, count: 0, last_by: at }
-      adjustments = Adjustments { ..so_far, total: so_far.total + amount, count: so_far.count + 1 }
-    }
-
-    at = @creatures[at].parent else panic("the creature has a value")
+    at = @creatures[at].parent else return Trace { origin: :unset, adjustments }
   }
+}
+
+pub fn Model.ancestors(self, name: Str) -> List<Text> {
+  parent = @creatures[name].parent else return []
+  @ancestors(parent) + [parent]
+}
+
+// The model as the proofs see it. Only the stored records have summaries.
+pub fn Model.bestiary(self, stored: [Row]) -> Bestiary {
+  var all = Bestiary { creatures: Map() }
+  for row in stored {
+    traces = Map.of(Field.all, field => (copy field.name, @trace(row.name, field.name)))
+    all.creatures[row.name] = bestiary.Creature {
+      record: row.record,
+      ancestors: @ancestors(row.name),
+      traces,
+    }
+  }
+
+  all
 }
 
 pub fn Model.passes(self, name: Str, question: Question) -> Bool {

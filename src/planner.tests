@@ -67,6 +67,32 @@ test "a search finds what resolving each creature finds" (
   }
 }
 
+// The claim on `search` would say nothing if no bestiary agreed with the catalog.
+fn search_within(all: Bestiary, edit records: Catalog, filters: [Filter], strategy: Strategy) {
+  tested claim if succeeds { all.was_indexed() }
+
+  _ = search(edit records, filters, strategy)
+}
+
+test "what the proofs assume of the catalog is true of real searches" (
+  history: History,
+  questions: [Question; 2],
+) {
+  store.create("db")
+  var expected = Model {}, writer = catalog.open("db", :write)
+  for change in history.transactions().flat_map(transaction => transaction) {
+    if expected.apply(change) { changes.apply(edit writer, change) }
+  }
+
+  writer.commit()
+  var reader = catalog.open("db", :read)
+  all = expected.bestiary(reader.rows())
+  expect all.creatures.size == expected.creatures.size
+  for strategy in Strategy.all {
+    search_within(all, edit reader, typed(questions), strategy) catch Refusal(_) {}
+  }
+}
+
 // 20 families, each a line of 50 creatures. Family 7 begins with armor 7, and so on. In family 3,
 // the 41st creature adds 100. Only the last creature of each family has a rank, which is its
 // family's number.
