@@ -43,6 +43,13 @@ pub spec fn Bestiary.is_resolved(self) -> Bool {
   }
 }
 
+// The creature's ancestors, and then itself.
+pub spec fn Bestiary.line_to(self, name: Text?) -> [Text] {
+  last = name else return []
+  creature = @creatures.get(last) else return []
+  creature.ancestors + [last]
+}
+
 pub spec fn Bestiary.is_under(self, name: Str, top: Str) -> Bool {
   @creatures.get(name) is some(creature) and creature.ancestors.has(top)
 }
@@ -163,3 +170,58 @@ pub proof fn cleared_field_is_not_found(all: Bestiary, top: Text, name: Text, wa
     cleared_field_is_not_found(all, top, parent, wanted)
   }
 }
+
+// Whether all that the catalog has said about which names exist, and have children, fits too.
+pub spec fn Bestiary.was_looked_up(self) -> Bool {
+  @was_read()
+    and (every Catalog.find(_, name) returned found {
+      if found is some(record) { @has(name, record) } else { not @creatures.has(name) }
+    })
+    and every Catalog.children(_, parent, _) returned children {
+      children.is_empty() == @is_childless(parent)
+    }
+}
+
+pub spec fn Bestiary.is_childless(self, name: Str) -> Bool {
+  every _, creature in @creatures { creature.record.parent != name }
+}
+
+// Whether it's safe to put this record under this name, or to remove the name if it's none.
+pub spec fn Bestiary.can_take(self, name: Str, record: Record?) -> Bool {
+  new = record else return @is_childless(name)
+  @keeps_parent(name, new) or @can_base(name, new.parent)
+}
+
+spec fn Bestiary.keeps_parent(self, name: Str, new: Record) -> Bool {
+  new.parent is some(parent) and @is_child(name, parent)
+}
+
+pub spec fn Bestiary.can_base(self, name: Str, parent: Text?) -> Bool {
+  base = parent else return true
+  @creatures.has(base) and not (@creatures.has(name) and (base == name or @is_under(base, name)))
+}
+
+// After a safe change every parent exists, and ranks below its children, so there's no loop.
+pub proof fn safe_change_leaves_a_forest(all: Bestiary, changed: Text, record: Record?) {
+  require all.is_forest(), all.can_take(changed, record)
+  claim every name: Text {
+    if record_after(all, changed, record, name)?.parent is some(parent) {
+      record_after(all, changed, record, parent) is not none
+        and rank_after(all, changed, record, parent) < rank_after(all, changed, record, name)
+    }
+  }
+}
+
+spec fn record_after(all: Bestiary, changed: Str, record: Record?, name: Str) -> Record? {
+  if name == changed { record } else { all.creatures.get(name)?.record }
+}
+
+// The changed creature's family is ranked after its new parent.
+spec fn rank_after(all: Bestiary, changed: Str, record: Record?, name: Str) -> Int {
+  is_in_family = name == changed or (all.creatures.has(changed) and all.is_under(name, changed))
+  has_moved = is_in_family and record is some(new) and not all.keeps_parent(changed, new)
+  depth(all, name)
+    + if has_moved and record?.parent is some(base) { depth(all, base) + 1 } else { 0 }
+}
+
+spec fn depth(all: Bestiary, name: Str) -> Int { all.creatures.get(name)?.ancestors.size else 0 }

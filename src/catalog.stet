@@ -1,5 +1,6 @@
 // The records and their indexes. Every write goes through `Catalog.put`, which keeps them in step.
 import bytes { Bytes }
+import ./bestiary { Bestiary }
 import ./blocks { Damaged }
 import ./conditions { Condition }
 import ./fields { Setting }
@@ -127,8 +128,24 @@ pub fn Catalog.seeds(edit self, condition: Condition) -> List<Seed> {
 
 // Returns a record's line of descent, which ends with the record itself.
 pub fn Catalog.lineage(edit self, name: Str) -> List<Row> {
+  claim every all: Bestiary {
+    if succeeds and all.was_read() {
+      result.map(row => row.name) == all.line_to(name)
+        and every row in result { all.has(row.name, row.record) }
+    }
+  }
+
   var line = List<Row>(), next: Text? = name
   while next is some(current) {
+    invariant if line.is_empty() { next == name }
+    invariant every all: Bestiary {
+      if all.was_read() and not line.is_empty() {
+        all.creatures.has(name)
+          and all.line_to(name) == all.line_to(next) + line.map(row => row.name).reversed()
+          and every row in line { all.has(row.name, row.record) }
+      }
+    }
+
     row = Row { name: current, record: @get(current) }
     next = row.record.parent
     line.push(row)

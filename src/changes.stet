@@ -1,4 +1,5 @@
 // The changes that a user can make, and the reasons for refusing one.
+import ./bestiary { Bestiary }
 import ./catalog { Catalog, Record }
 import ./fields { Setting }
 
@@ -17,6 +18,26 @@ pub type Refusal =
   | has_child(name: Text, child: Text)
 
 pub fn apply(edit catalog: Catalog, change: Change) {
+  // No change forms a loop, or leaves a creature whose parent is missing.
+  claim before Catalog.put(_, name, record) {
+    every all: Bestiary {
+      if all.was_looked_up() { all.can_take(name, record) }
+    }
+  }
+
+  // A change is one write, or is refused before it writes anything.
+  claim Catalog.put.calls.size <= 1
+  claim if succeeds { Catalog.put returned _ }
+  claim if fails Refusal(_) { Catalog.put never called }
+
+  // It's refused just when it should be.
+  claim every all: Bestiary {
+    if all.was_looked_up() {
+      (if succeeds { is_allowed(all, change) })
+        and (if fails Refusal(_) { not is_allowed(all, change) })
+    }
+  }
+
   match change {
     :add(name, parent, assignments) => {
       if catalog.find(name) is not none { fail Refusal.name_taken(name) }
@@ -31,10 +52,21 @@ pub fn apply(edit catalog: Catalog, change: Change) {
     :reparent(name, parent) => reparent(edit catalog, name, parent)
     :remove(name) => {
       _ = existing(edit catalog, name)
-      if catalog.children(name, most: 1) is [child] { fail Refusal.has_child(name, child) }
+      if catalog.children(name, most: 1).first() is some(child) {
+        fail Refusal.has_child(name, child)
+      }
 
       catalog.put(name, none)
     }
+  }
+}
+
+spec fn is_allowed(all: Bestiary, change: Change) -> Bool {
+  match change {
+    :add(name, parent, _) => not all.creatures.has(name) and all.can_base(name, parent)
+    :assign(name, _) => all.creatures.has(name)
+    :reparent(name, parent) => all.creatures.has(name) and all.can_base(name, parent)
+    :remove(name) => all.creatures.has(name) and all.is_childless(name)
   }
 }
 

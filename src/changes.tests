@@ -21,6 +21,24 @@ fn expect_same(edit records: Catalog, expected: Model) {
   }
 }
 
+// The claims on `apply` would say nothing if no bestiary agreed with the catalog.
+fn apply_within(all: Bestiary, edit records: Catalog, change: Change) {
+  tested claim all.was_looked_up()
+
+  apply(edit records, change)
+}
+
+test "what the proofs assume of the catalog is true of real changes" (history: History) {
+  store.create("db")
+  var expected = Model {}, writer = catalog.open("db", :write)
+  for change in history.transactions().flat_map(transaction => transaction) {
+    all = expected.bestiary(writer.rows())
+    expect all.creatures.size == expected.creatures.size
+    apply_within(all, edit writer, change) catch Refusal(_) {}
+    _ = expected.apply(change)
+  }
+}
+
 test "changes are made and refused as in the model" (history: History) {
   store.create("db")
   var expected = Model {}

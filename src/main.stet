@@ -29,6 +29,9 @@ const exit_storage_failed = 3
 claim never uses files except [files.read, store.create, store.open, store.Store.commit]
 claim never uses store.Store.commit except [make_changes]
 
+// Records are only written by a change that has been checked, or to bring a summary up to date.
+claim never uses catalog.Catalog.put except [changes.apply, catalog.Catalog.commit]
+
 data RefusedRequest { reason: Refusal, line: Int? }
 
 // Returns what to print.
