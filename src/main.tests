@@ -105,6 +105,51 @@ test "find gives the same lines whichever plan it uses" with scenarios {
   })
 }
 
+test "names, fields and texts that differ only in case, or far along, are kept apart"
+    with scenarios {
+  long = "x".repeat(300)
+  (one, other) = each(("orc", "Orc"), ("{long}a", "{long}b"))
+  with_bestiary(() => {
+    _ = output("add {one} {one}=1 kind={one}")
+    _ = output("add {other} {other}=1 kind={other}")
+    _ = output("add whelp --parent {other} --clear kind")
+    for plan in ["descend", "upward"] {
+      expect output("find {one}=1 --plan {plan}") == "{one}: {one} = 1 (from {one})\n"
+      expect output("find kind={other} --plan {plan}") == "{other}: kind = {other} (from {other})\n"
+      expect output("find --under {one} --plan {plan}") == ""
+    }
+
+    _ = output("remove {one}")
+    expect output("check") == "ok: 7 creatures\n"
+  })
+}
+
+test "none of a creature's many fields is left out" with scenarios {
+  numbers = List.filled_by(40, at => 10 + at)
+  words = numbers.map(number => "f{number}={number}").join(" ")
+  values = numbers.map(number => "f{number} = {number} (from hydra)")
+  with_bestiary(() => {
+    _ = output("add hydra {words}")
+    expect output("show hydra") == "hydra\n  {values.join("\n  ")}\n"
+    expect output("find {words}") == "hydra: {values.join("; ")}\n"
+    expect output("export").contains("add hydra {words}\n")
+  })
+}
+
+test "a sum far beyond 64 bits is found exactly" with scenarios {
+  plan = each("descend", "upward")
+  (sign, amount) = each(("+", i128(Int.max_value())), ("-", i128(Int.min_value())))
+  with_bestiary(() => {
+    lines = List.filled_by(300, at => "add t{at + 1} --parent t{at} hp{sign}={amount.abs()}\n")
+    expect run_command("db apply", input: "add t0 hp=0\n" + lines.join("")) == CommandResult {}
+
+    total = 300 * amount
+    expect output("find hp={total} --plan {plan}")
+      == "t300: hp = {total} (0 from t0, {sign}{total.abs()} from 300 adjustments down to t300)\n"
+    expect output("find hp={total - 1} --plan {plan}") == ""
+  })
+}
+
 test "find explains its plan" with scenarios {
   with_bestiary(() => {
     expect output("find 'speed<30' kind=undead --explain") == """

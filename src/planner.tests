@@ -3,7 +3,7 @@ import ./changes { Assignment, Refusal }
 import ./commands { FindOptions }
 import ./conditions { Bounds, Condition }
 import ./fields { Setting }
-import ./model { History, Model, Question }
+import ./model { Creature, History, Model, Question }
 import ./store
 
 with Fs, Disk, FileInfo, FileControl = FakeDisk.new()
@@ -63,6 +63,45 @@ test "a search finds what resolving each creature finds" (
           expect_same_answer(edit reader, expected, questions[from..to], strategy)
         }
       }
+    }
+  }
+}
+
+// Adds a child with each kind of setting, and does the same below each of those.
+fn add_every_line(edit writer: Catalog, edit expected: Model, parent: Text?, depth: Int) {
+  if depth == 0 { return }
+
+  kinds: List<Setting> = [
+    :inherit,
+    :clear,
+    :replace(:number(1)),
+    :replace(:text("undead")),
+    :adjust(2),
+    :adjust(-3),
+  ]
+  for at, setting in kinds {
+    name = "{at}{parent else ""}"  // Children often sort before their parents.
+    changes.apply(edit writer, :add(name, parent, [Assignment { field: "hp", setting }]))
+    expected.creatures[name] = Creature { parent, settings: Map.of_pairs([("hp", setting)]) }
+    add_every_line(edit writer, edit expected, name, depth - 1)
+  }
+}
+
+test "every line of up to four settings is searched rightly" {
+  store.create("db")
+  var writer = catalog.open("db", :write), expected = Model {}
+  add_every_line(edit writer, edit expected, none, 4)
+  writer.commit()
+
+  var reader = catalog.open("db", :read)
+  for question in [
+    Question.at_least(:hp, :small(4)),
+    :at_most(:hp, :small(-3)),
+    :between(:hp, 0, 2),
+    :says(:hp, :undead),
+  ] {
+    for strategy in Strategy.all {
+      expect_same_answer(edit reader, expected, [question], strategy)
     }
   }
 }
