@@ -44,6 +44,28 @@ test "an audit finds a loop" {
   expect found == "the summary of boss doesn't match its children"
 }
 
+test "an audit finds a missing parent" {
+  expect problem_after((edit records) => records.put("imp", Record { parent: "devil" }))
+    == "devil is referred to, but has no record"
+}
+
+test "an audit finds a reach that's out of date" {
+  found = problem_after((edit records) => {
+    records.put("boss", Record { parent: "goblin", settings: Map.of_pairs([("hp", :adjust(10))]) })
+  })
+
+  expect found == "the summary of goblin doesn't match its children"
+}
+
+test "an audit finds an index entry with the wrong reach" {
+  found = problem_after((edit records) => {
+    (key, _) = index.entry("goblin", "hp", :number(7), records.get("goblin").summary)
+    records.store.put(key, index.entry("goblin", "hp", :number(7), Summary {}).1)
+  })
+
+  expect found == "an index is wrong about goblin"
+}
+
 test "an audit finds wrong totals" {
   expect problem_after((edit records) => records.totals.templates += 1)
     == "the totals don't match the records"

@@ -1,6 +1,8 @@
 // These tests run the real main on a simulated machine.
+import system { FakeDisk }
 import server/scenarios { CommandResult, check_all_or_nothing, check_concurrent, run_command }
 import ./changes { Change }
+import ./keys
 import ./model { History, Model, Question }
 import ./transcript
 
@@ -77,6 +79,10 @@ test "each kind of failure has its message and exit code" with scenarios {
     expect run_command("typo add imp") == failure(1, "typo has no bestiary. Make one with init")
     expect run_command("db set boss armor=1.5")
       == failure(2, "1.5: a number has to be whole, and fit in 64 bits")
+    scenarios.write_file("notes/monday", "six orcs")
+    expect run_command("notes init") == failure(1, "notes already has other files")
+    scenarios.write_file("lost/head", scenarios.read_file_bytes("db/head") else [])
+    expect run_command("lost add imp") == failure(3, "lost/data-0: no such file or folder")
     scenarios.write_file("db/head", "junk!")
     expect run_command("db show boss")
       == failure(3, "db is damaged: the head file has a bad checksum")
@@ -263,6 +269,83 @@ test "a damaged byte is reported, unless nothing uses it" (position: u16, bit: u
   })
 }
 
+// One commit that's many blocks long, so that all of the data file is in use up to its padding.
+fn with_horde(scene: fn(List<u8>)) {
+  scenarios.run(main, autostart: false, () => {
+    lines =
+      List.filled_by(200, at => "add orc{at + 1} --parent orc{at / 3} hp+={at % 4} rank={at}\n")
+    _ = output("init")
+    expect run_command("db apply", input: "add orc0 hp=7\n" + lines.join("")) == CommandResult {}
+    data = scenarios.read_file_bytes("db/data-0") else panic("the store has a data file")
+    expect data.size > 4 * 4096
+    scene(data)
+  })
+}
+
+const horde_views: List<Text> = [
+  "export",
+  "show orc150",
+  "find 'hp>12' --plan descend",
+  "find 'hp>12' --plan upward",
+  "find 'rank>100' --under orc2",
+]
+
+fn is_reported(result: CommandResult) -> Bool {
+  result.exit_code == 3
+    and result.stdout == ""
+    and result.stderr.starts_with("bestiary: db is damaged: db/data-0 has a bad block at byte ")
+}
+
+test "damage anywhere in a deep tree never gives a wrong answer" (percent: u8, offset: u8, bit: u8)
+    with scenarios {
+  with_horde(data => {
+    answers = horde_views.map(view => output(view))
+    used = data.find_last_where(byte => byte != 0) else panic("the file has nodes")
+    var damaged = copy data
+    damaged[(used * (percent % 100) / 100 + offset) % used] ^= 1 << (bit % 8)
+    scenarios.write_file("db/data-0", damaged)
+
+    // A command that doesn't read the bad block still works, and a change mustn't hide it.
+    for _ in 0..2 {
+      expect is_reported(run_command("db check"))
+      for at, view in horde_views {
+        result = run_command("db {view}")
+        expect is_reported(result) or result == CommandResult { stdout: answers[at] }
+      }
+
+      change = run_command("db set orc200 rank=199")
+      expect is_reported(change) or change == CommandResult {}
+    }
+  })
+}
+
+test "a data file that's cut short is reported, and isn't added to" with scenarios {
+  with_horde(data => {
+    short = data[..each(0, 4096, data.size - 1)]
+    scenarios.write_file("db/data-0", short)
+    expect run_command("db {each("check", "show orc1", "add imp")}")
+      == failure(3, "db is damaged: db/data-0 is cut short")
+    expect scenarios.read_file_bytes("db/data-0") == short
+  })
+}
+
+test "check reports an index that has lost step with the records" with scenarios {
+  var saved = Map<Text, List<u8>>()
+  with Fs, Disk, FileInfo, FileControl = FakeDisk.new() {
+    store.create("db")
+    var writer = store.open("db", :write)
+    writer.put(keys.child("goblin", "boss"), [])
+    writer.commit()
+    for name in ["head", "data-0"] { saved["db/{name}"] = io.read("db/{name}") }
+  }
+
+  with_bestiary(() => {
+    for path, contents in saved { scenarios.write_file(path, contents) }
+    expect run_command("db check")
+      == failure(3, "db is damaged: an index has an entry for no record")
+  })
+}
+
 // Commands that show the records, the indexes, and whether they agree.
 const views: List<Text> = ["db export", "db find 'armor>19' --plan descend", "db check"]
 
@@ -298,6 +381,10 @@ test "so does a script" with scenarios {
 
 test "an interrupted init can be run again" with scenarios {
   scenarios.run(main, autostart: false, () => check_all_or_nothing("db init", reads: ["db check"]))
+}
+
+test "of two inits at once, only one makes the bestiary" with scenarios {
+  scenarios.run(main, autostart: false, () => check_concurrent("db init", "db init", reads: views))
 }
 
 // Either of the first two is allowed alone, but together they'd form a loop.

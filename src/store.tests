@@ -82,6 +82,38 @@ test "a store is only made in a folder that holds nothing" {
   expect create("db") fails FolderProblem.not_empty
 }
 
+test "a store that's said to exist already survives a power cut" {
+  create("other")
+  io.make_folders("db")
+  _ = io.open_to_write("db/data-0")
+
+  // A run was killed when its head had been written, but the folder hadn't been synced.
+  head = io.open_to_write("db/head", durable: false)
+  head.add(io.read("other/head"))
+  head.sync()
+
+  expect create("db") fails FolderProblem.already_a_store
+  Disk.restart(each(0..6))
+  expect saved("a") is none
+}
+
+test "a damaged block isn't dropped by a rewrite" {
+  create("db")
+  save("a", List.filled(5000, u8(1)))
+  save("b", List.filled(5000, u8(2)))
+  while load_head("db").end - load_head("db").root.live_bytes <= tolerated_waste {
+    save("c", "old")
+  }
+
+  data = Fs.files["db/data-0"]
+  for at, byte in data {
+    if byte == 2 and data[at..].starts_with([2; 64]) { Fs.files["db/data-0"][at] = 3 }
+  }
+
+  expect save("c", "new") fails Damaged { .. }
+  expect saved("c") == "old".bytes
+}
+
 test "a change to any byte of the head is reported" {
   create("db")
   save("a", "1")
