@@ -145,9 +145,13 @@ pub spec fn Bestiary.was_indexed(self) -> Bool {
     and @is_summarized()
     and (every Catalog.rows(_) returned rows { @has_rows(rows) })
     and (every Catalog.seeds(_, wanted) returned seeds { @has_seeds(wanted, seeds) })
-    and every Catalog.children(_, parent, most) returned children {
-      most is not none or @has_children(parent, children)
-    }
+    and @was_listed()
+}
+
+pub spec fn Bestiary.was_listed(self) -> Bool {
+  every Catalog.children(_, parent, most) returned children {
+    most is not none or @has_children(parent, children)
+  }
 }
 
 // A creature isn't found by a field that it or an ancestor cleared, whatever is above that one,

@@ -3,6 +3,7 @@ import bytes { Bytes }
 import ./bestiary { Bestiary }
 import ./blocks { Damaged }
 import ./conditions { Condition }
+import ./descent { covers }
 import ./fields { Setting }
 import ./index { Seed }
 import ./keys
@@ -175,13 +176,42 @@ pub fn Catalog.put(edit self, name: Str, record: Record?) {
 
 // Works out a record's summary from its children's.
 pub fn Catalog.summarize(edit self, name: Str) -> Summary {
+  // The reach allows for the record itself and for every child, as a descent needs it to.
+  claim every all: Bestiary {
+    if succeeds and all.was_read() and all.was_listed() {
+      every _, child in all.creatures {
+        if child.record.parent == name { allows_for(result, child.record) }
+      }
+    }
+  }
+
+  claim if succeeds {
+    every field: Text { result.reach(field).least <= 0 <= result.reach(field).most }
+  }
+
   var total = Summary {}
-  for child_name in @children(name) {
+  children = @children(name)
+  for at, child_name in children {
+    invariant every field: Text { total.reach(field).least <= 0 <= total.reach(field).most }
+    invariant every all: Bestiary {
+      if all.was_read() {
+        every done in children[..at] {
+          all.creatures.get(done) is some(child) and allows_for(total, child.record)
+        }
+      }
+    }
+
     child = @get(child_name)
     total.add_child(child.settings, child.summary)
   }
 
   total
+}
+
+spec fn allows_for(parent: Summary, child: Record) -> Bool {
+  every field: Text {
+    covers(parent.reach(field), child.setting(field), child.summary.reach(field))
+  }
 }
 
 // Goes from children to parents, so that even a large batch works out each summary only once.
