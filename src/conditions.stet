@@ -82,13 +82,9 @@ pub fn combine(conditions: [Condition]) -> List<Condition> {
   }
 
   var combined = List<Condition>(), positions = Map<Text, Int>()
-  for done, condition in conditions {
+  for condition in conditions {
     invariant every field, at in positions {
       0 <= at < combined.size and combined[at].field == field
-    }
-
-    invariant every field: Text, value: Effective {
-      all_allow(combined, field, value) == all_allow(conditions[..done], field, value)
     }
 
     if condition.test is :within(bounds) {

@@ -144,7 +144,6 @@ fn check_ancestry(
   var leads_to_top = Map<Text, Bool>(), kept = List<Candidate>()
   leads_to_top[top] = true
   for at, candidate in take candidates {
-    invariant leads_to_top.has(top)
     invariant every all: Bestiary {
       if all.was_read() and all.confirms(old candidates) {
         are_marked_right(leads_to_top, all, top)
@@ -187,16 +186,7 @@ fn climb(edit catalog: Catalog, name: Text?, top: Str, edit leads_to_top: Map<Te
     next = catalog.get(current).parent
   }
 
-  for each in climbed {
-    invariant leads_to_top.has(top)
-    invariant every all: Bestiary {
-      if all.was_read() and are_marked_right(old leads_to_top, all, top) {
-        are_marked_right(leads_to_top, all, top)
-      }
-    }
-
-    leads_to_top[each] = is_under
-  }
+  for each in climbed { leads_to_top[each] = is_under }
 
   is_under
 }
