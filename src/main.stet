@@ -31,6 +31,8 @@ claim never uses store.Store.commit except [make_changes]
 
 // Records are only written by a change that has been checked, or to bring a summary up to date.
 claim never uses catalog.Catalog.put except [changes.apply, catalog.Catalog.commit]
+claim never uses store.Store.put except [catalog.Catalog.put, catalog.Catalog.commit]
+claim never uses store.Store.remove except [catalog.Catalog.put]
 
 data RefusedRequest { reason: Refusal, line: Int? }
 
