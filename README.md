@@ -66,30 +66,51 @@ and their children. A creature's reach has an entry for each field that's adjust
 line of 2,000 creatures that each adjust a different field is slow: 1 s and up to 500 MB a command.
 
 ## What's proved
-These hold for every input, in calls that don't panic.
-- Passing a value from a parent to a child follows the rule for each kind of setting, and names the
-  creature that supplied or adjusted it.
-- In the line of descent that `show` resolves, a cleared field has no value until a creature below
-  replaces it.
-- A descent's step never goes past a replacement or a clearing. Along any one line that has neither,
-  its steps find a creature exactly when resolving that creature does, with the same sources,
-  provided that each reach allows for the child below it.
-- Adding a child to a summary widens the reach enough for that, and the widened bounds for the index
-  include every value that could lead to a match.
-- A batch of changes is committed at most once, and never after one of them was refused. Nothing
-  else commits.
-- A commit syncs before it replaces the head, removes an old data file only after that, and succeeds
-  only if the head was saved. Adding blocks never writes before the end of the earlier ones.
+These hold for every input, in calls that don't panic. None says that a command ends, or that its
+reads and writes succeed.
 
-Two rules are checked on every call: that a creature isn't among its new parent's ancestors, and that
-a block matches its checksum. Finding those ancestors is only tested.
+**Searches and changes.** These proofs stop at the catalog. They suppose that the records, lists of
+children and index entries that it hands over all come from one bestiary with no loops, whose
+summaries are up to date. `src/bestiary.stet` says that exactly, and tests check it on real runs.
+- Whatever its plan, a search finds just the creatures that resolving each one would find, and any
+  source that it gives is the true one. That's proved of the loops that descend and check upward,
+  and of how their results are put together.
+- A creature is never found by a field that it or an ancestor cleared, unless the field was replaced
+  on the way down.
+- No change forms a loop or leaves a creature whose parent is missing. A change is refused just when
+  it would, or when its name is unknown or taken, and then before it writes anything.
+- The line of descent that `show` is given is the creature's ancestors, in order.
+- When a summary is worked out, its reach allows for every child in every field.
+
+**Values and conditions.**
+- Passing a value from a parent to a child follows the rule for each kind of setting, and names the
+  creature that supplied or adjusted it. In `show`, a cleared field has no value until a creature
+  below replaces it.
+- In the text that `show` or `find` prints for a field with a number, that number is the base plus
+  the amounts printed after it. `show` lists every adjustment below the last replacement or clearing.
+- Once each condition has been read, none is lost or made stricter when they're combined.
+
+**Storage.**
+- A batch of changes is committed at most once, and never after one of them was refused. Nothing
+  else commits, and only a change or a commit writes a record.
+- A commit writes all of its blocks and then syncs them, before it saves a head with the new root and
+  end. It removes an old data file only after that, and succeeds only if the head was saved durably.
+  Adding blocks never writes before the end of the earlier ones.
+- Different names never share a record's key, and the keys for one parent, field or text never begin
+  as another's do. The widened bounds for the index include every value that could lead to a match.
+
+One rule is checked on every call: that a block, or the head, matches its checksum.
 
 ## What's only tested
-- That whole searches are right: walking the stored records, keeping indexes and summaries up to
-  date, checking upward and combining conditions. Every plan is compared with a plain model on
-  generated histories, and the built program on 20,000 creatures.
-- The B+tree and transactions, against plain maps.
+- That the catalog hands over what was saved: the B+tree and transactions, scanning the index, and
+  updating every index entry and summary that a change affects. Those are compared with plain maps
+  and a plain model on generated histories, and in the built program on 20,000 creatures.
+- That a change stores the settings and the parent that were typed.
+- That `find` lists each match once, in order, with every field that it tested, and that `show` lists
+  every field. Their whole output is compared with the model's, after generated commands.
 - That a change is whole or absent after a kill, a power cut or a failing disk at each file operation,
   and that two commands at once act as if one ran after the other. Those are simulated, and a script
   also kills the real program.
-- The planner's choices, reading commands, and the wording of results.
+- That a flipped bit or a file that's cut short gives an error or the right answer, and that `check`
+  reports it.
+- The planner's estimates, reading commands, `export`, exit codes, and the rest of the wording.
