@@ -363,6 +363,17 @@ test "the commit after fill_data_file writes a new data file" with scenarios {
   })
 }
 
+test "a backup that's kept in the folder survives a change" with scenarios {
+  backup: Text = each("db/data-2026", "db/data-1")
+  with_bestiary(() => {
+    fill_data_file()
+    script = output("export")
+    scenarios.write_file(backup, script)
+    _ = output("reparent boss dragon")
+    expect scenarios.read_file_bytes(backup) == script.bytes
+  })
+}
+
 test "a new parent takes effect whole, whatever fails" with scenarios {
   with_bestiary(() => check_all_or_nothing("db reparent boss dragon", reads: views))
 }
