@@ -154,3 +154,47 @@ test "a power cut at any step of a rewrite leaves the old store or the new one" 
   save("later", "2")
   expect io.list_names("db") == ["data-1", "head"]
 }
+
+// Commits until one of the commits has written a new data file.
+fn rewrite() {
+  generation = load_head("db").generation
+  while load_head("db").generation == generation { save("changed", "again") }
+}
+
+// The same, but the power fails at that change to the disk, if the rewrite gets so far.
+fn rewrite_until_power_cut(change: Int, seed: Int) {
+  while load_head("db").end <= tolerated_waste { save("changed", "again") }
+  Disk.power_loss_after = change
+  save("changed", "cut") catch _ {}
+  Disk.restart(seed)
+}
+
+type Change = Int where 0 <= it < 32
+
+// Something of the user's, with a name that's like a data file's.
+data Stray { number: Int where 0 <= it <= 5, digits: Digit, is_folder: Bool }
+
+data Round { strays: [Stray; 2], cut: Change?, seed: Digit }
+
+test "the store leaves other files alone, and leaves none of its own behind" (rounds: [Round; 3]) {
+  create("db")
+  var strays = Map<Text, Text>()
+  for round in rounds {
+    for stray in round.strays {
+      name = "data-{stray.number.zero_pad(stray.digits)}"
+      if io.exists("db/{name}") { continue }
+
+      strays[name] = if stray.is_folder { "db/{name}/notes" } else { "db/{name}" }
+      if stray.is_folder { io.make_folders("db/{name}") }
+      io.save(if stray.is_folder { "db/{name}/notes" } else { "db/{name}" }, name)
+    }
+
+    if round.cut is some(change) { rewrite_until_power_cut(change, round.seed) } else { rewrite() }
+    save("changed", "last")
+
+    expect saved("changed") == "last".bytes
+    for name, path in strays { expect Fs.files.get(path) == name.bytes }
+    own: List<Text> = [data_name(load_head("db").generation), "head"]
+    expect io.list_names("db") == (own + strays.keys()).sorted()
+  }
+}
