@@ -19,6 +19,7 @@
 5. What a result says about where its value came from is true, and adds up to that value.
 6. Commands that run at the same time act as if one ran after the other.
 7. A damaged file is reported, and never gives a wrong answer.
+8. A file of mine in the bestiary's folder is left alone, even if it's named like a data file.
 
 ## Other rules
 - An adjustment is always from the parent's value. `set boss armor+=2` replaces boss's own setting

@@ -3,6 +3,10 @@
 // The file `data-N` holds a tree, and `head` says which N, and where the root is. A commit adds
 // nodes to the data file, makes them durable, and then replaces the head in one step. Once most of
 // the data file is old nodes, a commit writes the whole tree to the next data file instead.
+//
+// The folder may hold other people's files too, even ones that are named like a data file. So a
+// rewrite first marks its old and its new file as the store's, each with an empty `.rewriting-N`,
+// and only a marked file is ever removed.
 import bytes { Bytes }
 import crc
 import io
@@ -117,10 +121,10 @@ pub fn Store.commit(take self) {
       and any Blocks.flush(flushed) returned _ { head.end == flushed.end }
   }
 
-  // The old data file stays until a head that names another is durable.
-  claim before io.remove(_, _) { save_head returned _ }
-  claim before remove_other_data_files(_, kept) {
-    last save_head(_, head) returned _ and head.generation == kept
+  // A data file stays until a head that names another is durable, unless no head has named it yet.
+  claim never uses io.remove except [remove_data_file, unmark]
+  claim before remove_data_file(_, removed) {
+    removed > @generation or (last save_head(_, head) returned _ and head.generation != removed)
   }
 
   waste = @tree.blocks.end - @tree.root.live_bytes
@@ -134,7 +138,7 @@ pub fn Store.commit(take self) {
   save_head(@folder, Head { generation: @generation, end: @tree.blocks.end, root: @tree.root })
 
   // The change has been made, so this mustn't fail it. The next commit will try again.
-  remove_other_data_files(@folder, @generation) catch e {
+  finish_rewrites(@folder, @generation) catch e {
     Log.line("the change was saved, but an old data file couldn't be removed: {e}")
   }
 }
@@ -147,19 +151,48 @@ fn Store.move_to_next_file(edit self) {
     true
   })
 
-  @generation += 1
-  file = io.open_to_write("{@folder}/{data_name(@generation)}")
+  var next = @generation + 1
+  while is_someone_elses(@folder, next) { next += 1 }
+  mark(@folder, @generation)
+  mark(@folder, next)
+
+  remove_data_file(@folder, next)  // An interrupted rewrite may have left one.
+  file = io.open_to_write("{@folder}/{data_name(next)}")
+  @generation = next
   @tree = Tree.new(Blocks.new(file, 0), Root {})
   @tree.update(entries)
 }
 
 fn data_name(generation: Size) -> Text { "data-{generation}" }
 
-fn remove_other_data_files(folder: Path, generation: Size) {
+const mark_prefix = ".rewriting-"
+
+fn mark_name(generation: Size) -> Text { "{mark_prefix}{generation}" }
+
+fn is_someone_elses(folder: Path, generation: Size) -> Bool {
+  io.exists("{folder}/{data_name(generation)}")
+    and not io.exists("{folder}/{mark_name(generation)}")
+}
+
+fn mark(folder: Path, generation: Size) {
+  path: Path = "{folder}/{mark_name(generation)}"
+  if not io.exists(path) { _ = io.create_new(path, replacing: none) }
+  io.sync(folder)
+}
+
+fn unmark(folder: Path, generation: Size) { io.remove("{folder}/{mark_name(generation)}") }
+
+fn remove_data_file(folder: Path, generation: Size) {
+  io.remove("{folder}/{data_name(generation)}")
+}
+
+// Removes each marked data file but the one that's in use, and then its mark.
+fn finish_rewrites(folder: Path, in_use: Size) {
   for name in io.list_names(folder) {
-    if name.strip_prefix("data-")?.parse_digits(10) is some(number) and number != generation {
-      io.remove("{folder}/{name}")
-    }
+    number = name.strip_prefix(mark_prefix)?.parse_digits(10) else continue
+    marked = Size.of(number) else continue
+    if marked != in_use { remove_data_file(folder, marked) }
+    unmark(folder, marked)
   }
 }
 

@@ -144,7 +144,7 @@ test "a power cut at any step of a rewrite leaves the old store or the new one" 
   save("kept", "1")
   while load_head("db").end <= tolerated_waste { save("changed", "old") }
 
-  Disk.power_loss_after = each(0..14)
+  Disk.power_loss_after = each(0..32)
   var is_saved = true
   save("changed", "new") catch _ { is_saved = false }
   Disk.restart(each(0..6))
