@@ -1,3 +1,4 @@
+import file_details
 import system { FakeDisk }
 
 with Fs, Disk, FileInfo, FileControl = FakeDisk.new()
@@ -196,5 +197,20 @@ test "the store leaves other files alone, and leaves none of its own behind" (ro
     for name, path in strays { expect Fs.files.get(path) == name.bytes }
     own: List<Text> = [data_name(load_head("db").generation), "head"]
     expect io.list_names("db") == (own + strays.keys()).sorted()
+  }
+}
+
+test "a private or a shared store stays so when it's rewritten" {
+  mode = each(0o600, 0o660, 0o666)
+  create("db")
+  for name in io.list_names("db") {
+    file_details.chmod("db/{name}", mode)
+    file_details.chown("db/{name}", none, 50)
+  }
+
+  rewrite()
+  for name in io.list_names("db") {
+    details = file_details.metadata("db/{name}", follow: false) else panic("it was just listed")
+    expect (details.mode, details.group) == (mode, 50)
   }
 }
