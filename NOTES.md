@@ -38,5 +38,6 @@
 - `apply` takes its lines in order, and each has to be allowed at that point. Lines are quoted as in a
   shell, and `#` begins a comment.
 - `init` refuses a folder that already has files in it, apart from empty or hidden ones.
+- The bestiary's files keep the permissions and the group that I give them.
 - A command waits while another is changing the bestiary, and a change waits for readers too.
 - After exit code 3 or a kill, a change may or may not have been made, but never part of it.

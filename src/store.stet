@@ -109,8 +109,12 @@ pub fn Store.scan<E>(edit self, prefix: [u8], start: [u8], visit: fn([u8], [u8])
 // them or none.
 pub fn Store.commit(take self) {
   // The head never points to nodes that a power cut could lose: each one was added before the
-  // flush, and was written before the sync.
+  // flush, and was written before the sync. A new file's name has been synced too.
   claim before save_head(_, _) { blocks.all_writes_are_synced() }
+  claim before save_head(_, _) {
+    after io.create_new(_, _) returned _ { io.sync_parent returned _ }
+  }
+
   claim before Blocks.add(_, _) { Blocks.flush never called }
   claim before io.File.write_at(_, _, _) { save_head never called }
   claim if succeeds { save_head returned _ }
@@ -157,7 +161,9 @@ fn Store.move_to_next_file(edit self) {
   mark(@folder, next)
 
   remove_data_file(@folder, next)  // An interrupted rewrite may have left one.
-  file = io.open_to_write("{@folder}/{data_name(next)}")
+  path: Path = "{@folder}/{data_name(next)}"
+  file = io.create_new(path, replacing: "{@folder}/{data_name(@generation)}")
+  io.sync_parent(path)
   @generation = next
   @tree = Tree.new(Blocks.new(file, 0), Root {})
   @tree.update(entries)
