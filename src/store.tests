@@ -18,14 +18,14 @@ fn Store.first_entries(
   entries
 }
 
-fn save(key: Str, value: [u8]) {
-  var store = open("db", :write)
+fn save(key: Str, value: [u8], folder: Path = "db") {
+  var store = open(folder, :write)
   store.put(key.bytes, value)
   store.commit()
 }
 
-fn saved(key: Str) -> List<u8>? {
-  var store = open("db", :read)
+fn saved(key: Str, folder: Path = "db") -> List<u8>? {
+  var store = open(folder, :read)
   store.get(key)
 }
 
@@ -213,4 +213,18 @@ test "a private or a shared store stays so when it's rewritten" {
     details = file_details.metadata("db/{name}", follow: false) else panic("it was just listed")
     expect (details.mode, details.group) == (mode, 50)
   }
+}
+
+// As `cp -al` does, and some backup programs.
+fn copy_by_links(from: Path, to: Path) {
+  io.make_folders(to)
+  for name in io.list_names(from) { file_details.make_hard_link("{from}/{name}", "{to}/{name}") }
+}
+
+test "changing a copy that was made of hard links doesn't destroy the original" {
+  create("db")
+  copy_by_links("db", "copy")
+  save("a", "1")
+  save("b", "2", "copy")
+  expect saved("a") == "1".bytes
 }
