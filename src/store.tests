@@ -228,3 +228,28 @@ test "changing a copy that was made of hard links doesn't destroy the original" 
   save("b", "2", "copy")
   expect saved("a") == "1".bytes
 }
+
+type CopyStep = save(in_store: u8, key: Digit, value: u8) | link(from_store: u8)
+
+test "each copy of a store holds just what was saved in it" (steps: [CopyStep; 12]) {
+  create("db0")
+  var models: List<Map<Text, List<u8>>> = [Map()]
+  for step in steps {
+    match step {
+      :save(in_store, key, value) => {
+        at = Int(in_store) % models.size
+        save("{key}", [value], "./db{at}")
+        models[at]["{key}"] = [value]
+      }
+      :link(from_store) => {
+        at = Int(from_store) % models.size
+        copy_by_links("./db{at}", "./db{models.size}")
+        models.push(copy models[at])
+      }
+    }
+
+    for at, model in models {
+      for key in ["0", "1", "2"] { expect saved(key, "./db{at}") == model.get(key) }
+    }
+  }
+}
