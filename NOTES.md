@@ -39,5 +39,6 @@
   shell, and `#` begins a comment.
 - `init` refuses a folder that already has files in it, apart from empty or hidden ones.
 - The bestiary's files keep the permissions and the group that I give them.
+- A copy of the folder is a separate bestiary, even if it's made of hard links.
 - A command waits while another is changing the bestiary, and a change waits for readers too.
 - After exit code 3 or a kill, a change may or may not have been made, but never part of it.

@@ -1,5 +1,6 @@
 // A data file, as blocks that are added at its end and never changed.
 import crc
+import file_details
 import io
 
 // Each flush starts on a new page, so a write that's torn can't harm an earlier one.
@@ -14,6 +15,8 @@ pub data Damaged { problem: Text }
 pub type Blocks { file: io.File, pub readonly end: Size, unwritten: List<u8> = [] }
 
 pub fn Blocks.new(take file: io.File, end: Size) -> Blocks { Blocks { file, end } }
+
+pub fn Blocks.has_other_names(self) -> Bool { file_details.metadata_of(@file).links > 1 }
 
 // Reads a block that has been flushed.
 pub fn Blocks.read(self, address: Address) -> List<u8> {

@@ -2,7 +2,8 @@
 //
 // The file `data-N` holds a tree, and `head` says which N, and where the root is. A commit adds
 // nodes to the data file, makes them durable, and then replaces the head in one step. Once most of
-// the data file is old nodes, a commit writes the whole tree to the next data file instead.
+// the data file is old nodes, a commit writes the whole tree to the next data file instead. So
+// does one whose data file is a hard link, since another store may have added to that file.
 //
 // The folder may hold other people's files too, even ones that are named like a data file. So a
 // rewrite first marks its old and its new file as the store's, each with an empty `.rewriting-N`,
@@ -132,7 +133,7 @@ pub fn Store.commit(take self) {
   }
 
   waste = @tree.blocks.end - @tree.root.live_bytes
-  if waste > max(@tree.root.live_bytes, tolerated_waste) {
+  if waste > max(@tree.root.live_bytes, tolerated_waste) or @tree.blocks.has_other_names() {
     @move_to_next_file()
   } else {
     @tree.update(@pending.iter().map((key, value) => Update { key, value }))
