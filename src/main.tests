@@ -329,6 +329,14 @@ test "a data file that's cut short is reported, and isn't added to" with scenari
   })
 }
 
+test "a bestiary that has lost its head is reported as damaged" with scenarios {
+  with_horde(data => {
+    scenarios.write_file("headless/data-0", data)
+    expect run_command("headless check")
+      == failure(3, "headless is damaged: the head file is missing")
+  })
+}
+
 test "check reports an index that has lost step with the records" with scenarios {
   var saved = Map<Text, List<u8>>()
   with Fs, Disk, FileInfo, FileControl = FakeDisk.new() {
