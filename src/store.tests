@@ -215,6 +215,21 @@ test "a private or a shared store stays so when it's rewritten" {
   }
 }
 
+test "a store that has lost any of its files is neither used nor taken for no store" {
+  create("db")
+  save("a", "1")
+  for _ in 0..each(0..3) { rewrite() }
+  lost = each(io.list_names("db"))
+  if each(true, false) { io.remove("db/{lost}") } else { io.save("db/{lost}", "") }
+
+  _ = open("db", each(Access.all)) catch e {
+    expect e is Damaged(_) | io.Error(_)
+    return
+  }
+
+  panic("the store was opened")
+}
+
 // As `cp -al` does, and some backup programs.
 fn copy_by_links(from: Path, to: Path) {
   io.make_folders(to)
