@@ -172,6 +172,8 @@ fn Store.move_to_next_file(edit self) {
 
 fn data_name(generation: Size) -> Text { "data-{generation}" }
 
+fn is_data_name(name: Str) -> Bool { name.strip_prefix("data-")?.parse_digits(10) is not none }
+
 const mark_prefix = ".rewriting-"
 
 fn mark_name(generation: Size) -> Text { "{mark_prefix}{generation}" }
@@ -214,6 +216,11 @@ fn save_head(folder: Path, head: Head) {
 
 fn load_head(folder: Path) -> Head {
   saved = io.read("{folder}/head") catch io.Error { reason: :missing, .. } {
+    // An interrupted `create` leaves an empty data file, and that's no store.
+    if io.list(folder).any(entry => is_data_name(entry.name) and entry.stat.size > 0) {
+      fail Damaged { problem: "the head file is missing" }
+    }
+
     fail FolderProblem.no_store
   }
 

@@ -75,11 +75,13 @@ test "transactions agree with a plain map" (
 
 test "a store is only made in a folder that holds nothing" {
   expect saved("a") fails FolderProblem.no_store
+  Fs.files["db/data-0"] = []
+  expect saved("a") fails FolderProblem.no_store
   create("db")
   save("a", "1")
   expect create("db") fails FolderProblem.already_a_store
   io.remove("db/head")
-  expect saved("a") fails FolderProblem.no_store
+  expect saved("a") fails Damaged { problem: "the head file is missing" }
   expect create("db") fails FolderProblem.not_empty
 }
 
