@@ -85,3 +85,8 @@ test "any text that can be set can be searched for" (text: Text) {
   effective = fields.Trace {}.passed_to("imp", :replace(value)).value()
   expect parse_condition("kind={text}").test.accepts(effective)
 }
+
+test "a number that's copied from a stat block doesn't become a text" {
+  word = each("xp=1,100", "strength=\u{2212}2", "strength=\u{2013}2", "armor=17\u{a0}")
+  expect parse_assignment(word) fails BadInput { .. }
+}
