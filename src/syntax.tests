@@ -90,3 +90,31 @@ test "a number that's copied from a stat block doesn't become a text" {
   word = each("xp=1,100", "strength=\u{2212}2", "strength=\u{2013}2", "armor=17\u{a0}")
   expect parse_assignment(word) fails BadInput { .. }
 }
+
+const spaces: List<Text> = [" ", "\u{a0}", "\u{2009}", "\u{202f}", "\u{3000}"]
+
+test "however a number is written, it's read as that number or refused" (size: u32, shift: u8) {
+  number = Int(size >> (shift % 32))
+  (sign, factor) = each(("", 1), ("+", 1), ("-", -1), ("\u{2212}", -1), ("\u{2013}", -1))
+  for separator in ["", ","] + spaces {
+    for space in [""] + spaces {
+      written = sign + number.with_commas().replace(",", separator)
+      for word in ["hp={space}{written}", "hp={written}{space}", "hp={written}.0"] {
+        wanted: Setting = :replace(:number(factor * number))
+        expect (setting_of(word) catch _ { wanted }) == wanted
+        expect parse_condition(word).test.accepts(:number(factor * number)) catch _ { true }
+      }
+    }
+  }
+}
+
+test "a text has no space of any kind at either end" {
+  space = each(spaces)
+  expect parse_assignment(each("kind={space}orc", "kind=orc{space}")) fails BadInput { .. }
+}
+
+test "a text may have numbers in it" {
+  text: Text =
+    each("30/120", "1,2,3", "1, 2", "1\u{2013}6", "1,100 gp", "4 4", "\u{2013}", "1000,200")
+  expect setting_of("note={text}") == :replace(:text(text))
+}
