@@ -31,7 +31,7 @@
   of their names.
 - A name is any printable text that doesn't begin with `-`. A field is one word with no `=`, `<`, `>`
   or `!`, and no `+` or `-` at either end. A text can't begin with one of the first four, have a space
-  at either end, or look like a number.
+  at either end, or look like a number, as `1,100` does, or `−2` with a typeset minus.
 - One command can't name a field twice.
 - `--under NAME` leaves out NAME itself. If `--under` or `--parent` is given twice, the last counts.
 - `find` adds up several adjustments, and names the last. `show` lists each one.

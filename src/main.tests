@@ -78,7 +78,7 @@ test "each kind of failure has its message and exit code" with scenarios {
     expect run_command("db init") == failure(1, "db already has a bestiary")
     expect run_command("typo add imp") == failure(1, "typo has no bestiary. Make one with init")
     expect run_command("db set boss armor=1.5")
-      == failure(2, "1.5: a number has to be whole, and fit in 64 bits")
+      == failure(2, "1.5: a number has to be whole, be written like -1200, and fit in 64 bits")
     scenarios.write_file("notes/monday", "six orcs")
     expect run_command("notes init") == failure(1, "notes already has other files")
     scenarios.write_file("lost/head", scenarios.read_file_bytes("db/head") else [])

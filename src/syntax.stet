@@ -1,5 +1,6 @@
 // Reads the names, assignments and conditions that a user types.
 import shlex
+import unicode
 import ./changes { Assignment }
 import ./conditions { Bounds, Condition }
 import ./fields { Setting, Value }
@@ -7,7 +8,6 @@ import ./fields { Setting, Value }
 pub data BadInput { message: Text }
 
 const operator_signs = ascii_set("=<>!")
-const digits = ascii_set("0123456789")
 
 // Every effective value is within this, and a bound that is can be shifted without overflow.
 const widest_bound = i128(1) << 120
@@ -42,11 +42,11 @@ fn parse_value(word: Str) -> Value {
 // A word that looks like a number can't be a text, since no comparison would find it.
 fn parse_text(word: Str) -> Text {
   if looks_like_a_number(word) {
-    fail bad(word, "a number has to be whole, and fit in 64 bits")
+    fail bad(word, "a number has to be whole, be written like -1200, and fit in 64 bits")
   }
 
   // A condition couldn't spell such a text.
-  if not is_printable(word) or word.find_in(operator_signs) == 0 or word.trim() != word {
+  if not is_printable(word) or word.find_in(operator_signs) == 0 or unicode.trim(word) != word {
     fail bad(
       word,
       "a text has to be printable, with no = < > or ! first, and no space at either end",
@@ -56,9 +56,29 @@ fn parse_text(word: Str) -> Text {
   word
 }
 
+// That includes a number as a book prints it, such as 1,100.
 fn looks_like_a_number(word: Str) -> Bool {
-  word.find_in(digits) is not none
-    and word.trim_chars(ascii_set(" +-")).replace(".", "").bytes.all(byte => byte.is_digit())
+  plain = with_plain_signs_and_spaces(word)
+  (whole, fraction) = plain.trim_chars(ascii_set(" +-")).cut('.')
+  groups = whole.split_in(ascii_set(", "))
+  is_in_thousands = 1 <= groups[0].size <= 3 and groups[1..].all(group => group.size == 3)
+  figures = groups.join("") + (fraction else "").replace(".", "")
+  (groups.size == 1 or is_in_thousands)
+    and not figures.is_empty()
+    and figures.bytes.all(byte => byte.is_digit())
+}
+
+fn with_plain_signs_and_spaces(word: Str) -> Text {
+  var plain = ""
+  for char in word.chars {
+    plain.push_char(match char {
+      '\u{2212}' | '\u{2013}' => '-'  // the minus sign and the en dash
+      _ if char.is_space() => ' '
+      else => char
+    })
+  }
+
+  plain
 }
 
 // Reads FIELD=VALUE, FIELD+=NUMBER or FIELD-=NUMBER.
