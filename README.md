@@ -74,7 +74,7 @@ children and index entries that it hands over all come from one bestiary with no
 summaries are up to date. `src/bestiary.stet` says that exactly, and tests check it on real runs.
 - Whatever its plan, a search finds just the creatures that resolving each one would find, and any
   source that it gives is the true one. That's proved of the loops that descend and check upward,
-  and of how their results are put together.
+  and of how their results are put together. It's refused only if `--under` names no creature.
 - A creature is never found by a field that it or an ancestor cleared, unless the field was replaced
   on the way down.
 - No change forms a loop or leaves a creature whose parent is missing. A change is refused just when
@@ -91,8 +91,8 @@ summaries are up to date. `src/bestiary.stet` says that exactly, and tests check
 - Once each condition has been read, none is lost or made stricter when they're combined.
 
 **Storage.**
-- A batch of changes is committed at most once, and never after one of them was refused. Nothing
-  else commits, and only a change or a commit writes a record.
+- A batch of changes is committed at most once, and only after every one of them has been made and
+  none refused. Nothing else commits, and only a change or a commit writes a record.
 - A commit writes all of its blocks and then syncs them, before it saves a head with the new root and
   end. It removes an old data file only after that, and succeeds only if the head was saved durably.
   Adding blocks never writes before the end of the earlier ones.

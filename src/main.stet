@@ -64,6 +64,11 @@ fn make_changes(folder: Path, batch: [Request]) {
   claim catalog.Catalog.commit.calls.size <= 1
   claim if succeeds { catalog.Catalog.commit returned _ }
 
+  // None of it is left out.
+  claim before catalog.Catalog.commit(_) {
+    every request in batch { changes.apply(change: request.change) returned _ }
+  }
+
   var records = catalog.open(folder, :write)
   for request in batch {
     changes.apply(edit records, request.change) catch Refusal(reason) {

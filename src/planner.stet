@@ -2,7 +2,7 @@
 // Costs are counted in records read. The choice never changes the answer.
 import ./bestiary { Bestiary }
 import ./catalog { Catalog, Totals }
-import ./changes
+import ./changes { Refusal }
 import ./downward
 import ./query { Candidate, Filter, names }
 import ./upward
@@ -28,6 +28,13 @@ pub fn search(edit catalog: Catalog, filters: [Filter], strategy: Strategy) -> A
   // Whatever the plan, the answer is the one from resolving every creature.
   claim every all: Bestiary {
     if succeeds and all.was_indexed() { all.is_answer(filters, result.found) }
+  }
+
+  // It's only refused for a name that it was given, and that has no record.
+  claim if fails Refusal(reason) {
+    reason is :unknown(name)
+      and filters.has(:under(name))
+      and Catalog.find(name: name) returned none
   }
 
   for filter in filters {
