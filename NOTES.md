@@ -4,10 +4,19 @@
 - **What does an adjustment give when there's no number to add to?** The parent's field may be
   cleared, never set, or a text. Here the creature then has no value. Counting from 0 would invent
   a number, and refusing would let any descendant block a change to its template.
+- **Should `set dragon armor+=1` add to the dragon's own `armor=19`?** Here it replaces that setting,
+  without a warning, so the 19 is gone. If the dragon has no parent, it then has no armor. It could
+  be refused, or give 20.
 - **Are fractions needed?** Here numbers are whole. `0.5` is refused, so that it can't become a text
-  that no comparison finds.
+  that no comparison finds. But `1/2` and `1,5` are texts, since a range such as `30/120` or a list
+  looks the same. So `find 'cr<1'` doesn't find `cr=1/2`.
 - **What happens to the creatures that are based on one that's removed?** Here the removal is
   refused until they've been moved or removed.
+- **Should a second `--under` or `--parent` be refused?** Here the last counts, without a warning.
+- **Should `apply` ask for a line that marks the end of a script?** Here it doesn't, so an export
+  that was cut short is loaded as far as it goes, and `armor=12` may become `armor=1`.
+- **Will thousands of creatures each have a field that no other has?** Here that's slow, as README.md
+  measures. The cure is to save each field's summary by itself, which changes the saved format.
 
 ## Rules that must always hold
 1. A search finds exactly the creatures that I'd find by working out each one by hand, with the same
@@ -33,10 +42,10 @@
   or `!`, and no `+` or `-` at either end. A text can't begin with one of the first four, have a space
   at either end, or look like a number, as `1,100` does, or `−2` with a typeset minus.
 - One command can't name a field twice.
-- `--under NAME` leaves out NAME itself. If `--under` or `--parent` is given twice, the last counts.
+- `--under NAME` leaves out NAME itself.
 - `find` adds up several adjustments, and names the last. `show` lists each one.
 - `apply` takes its lines in order, and each has to be allowed at that point. Lines are quoted as in a
-  shell, and `#` begins a comment.
+  shell, and `#` begins a comment, so `add Guard #2` adds `Guard`.
 - `init` refuses a folder that already has files in it, apart from empty or hidden ones.
 - The bestiary's files keep the permissions and the group that I give them.
 - A copy of the folder is a separate bestiary, even if it's made of hard links.

@@ -51,7 +51,8 @@ store or a failed read or write.
 ## How it works
 - **Storage** (`blocks`, `tree`, `store`). Records and indexes share a copy-on-write B+tree with
   checksums. A commit adds nodes, syncs them, and replaces a small head file in one step. The data
-  file is rewritten once most of it is old nodes.
+  file is rewritten once most of it is old nodes. The files are `head`, `data-N`, and during a
+  rewrite `.rewriting-N`.
 - **Indexes** (`catalog`, `index`, `summary`). Only explicit values are indexed. Each creature keeps
   its *reach*: how far its descendants' adjustments can move each field. That's how a search for
   armor above 15 knows to start at the goblin's 12, and which families it can skip.
@@ -62,8 +63,12 @@ store or a failed read or write.
 
 With 5,000 creatures, a search or a change took under 20 ms. With 500,000, a change took under 10 ms,
 a search 0.1 to 2.5 s, and loading them all 12 s and 640 MB. A change reads the creature's ancestors
-and their children. A creature's reach has an entry for each field that's adjusted below it, so a
-line of 2,000 creatures that each adjust a different field is slow: 1 s and up to 500 MB a command.
+and their children, so it took 0.2 s when all 500,000 had one parent.
+
+Each creature's summary has an entry for each field that's adjusted below it, or set or cleared by a
+template below it. So it's slow when thousands of creatures each have a field of their own. In one
+line of descent, 2,000 of them took up to 1 s and 500 MB a command, and 5,000 took 3 s and 3 GB.
+In a bushy family, a script that gave each a new parent took 4 s for 5,000, and 22 s for 15,000.
 
 ## What's proved
 These hold for every input, in calls that don't panic. None says that a command ends, or that its
@@ -94,8 +99,8 @@ summaries are up to date. `src/bestiary.stet` says that exactly, and tests check
 - A batch of changes is committed at most once, and only after every one of them has been made and
   none refused. Nothing else commits, and only a change or a commit writes a record.
 - A commit writes all of its blocks and then syncs them, before it saves a head with the new root and
-  end. It removes an old data file only after that, and succeeds only if the head was saved durably.
-  Adding blocks never writes before the end of the earlier ones.
+  end. It succeeds only if the head was saved durably, and never removes the data file in use until
+  that head names another. Adding blocks never writes before the end of this store's earlier ones.
 - Different names never share a record's key, and the keys for one parent, field or text never begin
   as another's do. The widened bounds for the index include every value that could lead to a match.
 
@@ -105,12 +110,15 @@ One rule is checked on every call: that a block, or the head, matches its checks
 - That the catalog hands over what was saved: the B+tree and transactions, scanning the index, and
   updating every index entry and summary that a change affects. Those are compared with plain maps
   and a plain model on generated histories, and in the built program on 20,000 creatures.
-- That a change stores the settings and the parent that were typed.
+- That a change stores the settings and the parent that were typed, and that a commit puts every
+  changed record in the tree.
 - That `find` lists each match once, in order, with every field that it tested, and that `show` lists
   every field. Their whole output is compared with the model's, after generated commands.
 - That a change is whole or absent after a kill, a power cut or a failing disk at each file operation,
   and that two commands at once act as if one ran after the other. Those are simulated, and a script
   also kills the real program.
-- That a flipped bit or a file that's cut short gives an error or the right answer, and that `check`
-  reports it.
+- That a flipped bit, or a file that's missing or cut short, gives an error or the right answer, and
+  that `check` reports it.
+- That other files in the folder are left alone, that permissions are kept, and that a copy made of
+  hard links is a separate bestiary.
 - The planner's estimates, reading commands, `export`, exit codes, and the rest of the wording.
