@@ -79,9 +79,22 @@ pub fn search(edit catalog: Catalog, filters: [Filter], strategy: Strategy) -> A
     candidates = kept
   }
 
-  var found = candidates else everything(edit catalog)
+  found = candidates else everything(edit catalog)
+  prove every all: Bestiary {
+    if all.was_indexed() { all.is_answer(filters, found) }
+  }
+
+  Answer { found: in_order_of_name(found), steps }
+}
+
+fn in_order_of_name(take found: List<Candidate>) -> List<Candidate> {
+  claim every name: Text { names(result).has(name) == names(old found).has(name) }
+  claim every all: Bestiary {
+    if all.confirms(old found) { all.confirms(result) }
+  }
+
   found.sort_by(candidate => candidate.name[..])
-  Answer { found, steps }
+  found
 }
 
 spec fn stands_for(all: Bestiary, applied: [Filter], candidates: List<Candidate>?) -> Bool {
