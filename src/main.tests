@@ -68,6 +68,33 @@ test "a cleared field stays so under a new parent, until it's told to inherit" w
   })
 }
 
+test "an adjustment doesn't destroy a creature's own value or clearing" with scenarios {
+  advice = "Give it a new value, or use --inherit first"
+  (words, problem) = each(
+    ("dragon cr=18 armor+=1", "armor can't be adjusted, since dragon sets it to 19"),
+    ("dragon armor+=0", "armor can't be adjusted, since dragon sets it to 19"),
+    ("ghost kind+=1", "kind can't be adjusted, since ghost sets it to the text undead"),
+    ("ghost armor-=1", "armor can't be adjusted, since ghost clears it"),
+  )
+  with_bestiary(() => {
+    before = output("export")
+    expect run_command("db set {words}") == failure(1, "{problem}. {advice}")
+    expect run_command("db apply", input: "add imp armor=13\nset {words}\n")
+      == failure(1, "line 2: {problem}. {advice}")
+    expect output("export") == before
+  })
+}
+
+test "a script's earlier lines decide whether a field can be adjusted" with scenarios {
+  with_bestiary(() => {
+    expect run_command("db apply", input: "set boss armor=16\nset boss armor+=2\n").exit_code == 1
+
+    script = "set boss armor=16\nset boss --inherit armor\nset boss armor+=2\nset boss armor+=3\n"
+    expect run_command("db apply", input: script) == CommandResult {}
+    expect output("show boss").contains("armor = 15 (12 from goblin, +3 from boss)")
+  })
+}
+
 test "each kind of failure has its message and exit code" with scenarios {
   with_bestiary(() => {
     expect run_command("db reparent goblin king")
