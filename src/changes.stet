@@ -25,6 +25,16 @@ pub fn apply(edit catalog: Catalog, change: Change) {
     }
   }
 
+  // A creature's own value or clearing stays, unless the change asks for something in its place
+  // that isn't an adjustment.
+  claim before Catalog.put(_, name, record) {
+    every all: Bestiary {
+      if all.was_looked_up() and all.creatures.get(name) is some(was) and record is some(now) {
+        loses_nothing(was.record, now, change)
+      }
+    }
+  }
+
   // A change is one write, or is refused before it writes anything.
   claim Catalog.put.calls.size <= 1
   claim if succeeds { Catalog.put returned _ }
@@ -57,6 +67,17 @@ pub fn apply(edit catalog: Catalog, change: Change) {
       }
 
       catalog.put(name, none)
+    }
+  }
+}
+
+spec fn loses_nothing(before: Record, after: Record, change: Change) -> Bool {
+  every field: Text {
+    if before.setting(field) is :replace(_) | :clear {
+      after.setting(field) == before.setting(field)
+        or (after.setting(field) is not :adjust(_)
+          and change is :assign(_, assignments)
+          and assignments.has(Assignment { field, setting: after.setting(field) }))
     }
   }
 }

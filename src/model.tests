@@ -8,7 +8,8 @@ import ./fields { Adjustments, Effective, Setting, Trace }
 pub data Creature { parent: Text?, settings: Map<Text, Setting> = Map() }
 pub data Model { creatures: Map<Text, Creature> = Map() }
 
-// Makes the change and returns true, unless the result would have a loop or a missing parent.
+// Makes the change and returns true, unless the result would have a loop or a missing parent, or
+// the change adjusts a field that the creature itself sets or clears.
 pub fn Model.apply(edit self, change: Change) -> Bool {
   var next = copy self
   match change {
@@ -19,6 +20,11 @@ pub fn Model.apply(edit self, change: Change) -> Bool {
     }
     :assign(name, assignments) => {
       if not @creatures.has(name) { return false }
+      for each in assignments {
+        own = @creatures[name].settings.get(each.field)
+        if each.setting is :adjust(_) and own is some(:replace(_) | :clear) { return false }
+      }
+
       next.assign(name, assignments)
     }
     :reparent(name, parent) => {
