@@ -4,9 +4,6 @@
 - **What does an adjustment give when there's no number to add to?** The parent's field may be
   cleared, never set, or a text. Here the creature then has no value. Counting from 0 would invent
   a number, and refusing would let any descendant block a change to its template.
-- **Should `set dragon armor+=1` add to the dragon's own `armor=19`?** Here it replaces that setting,
-  without a warning, so the 19 is gone. If the dragon has no parent, it then has no armor. It could
-  be refused, or give 20.
 - **Are fractions needed?** Here numbers are whole. `0.5` is refused, so that it can't become a text
   that no comparison finds. But `1/2` and `1,5` are texts, since a range such as `30/120` or a list
   looks the same. So `find 'cr<1'` doesn't find `cr=1/2`.
@@ -29,10 +26,10 @@
 6. Commands that run at the same time act as if one ran after the other.
 7. A damaged file is reported, and never gives a wrong answer.
 8. A file of mine in the bestiary's folder is left alone, even if it's named like a data file.
+9. An adjustment never removes a value or a clearing that the creature itself has.
 
 ## Other rules
-- An adjustment is always from the parent's value. `set boss armor+=2` replaces boss's own setting
-  for armor, so running it twice still gives +2. `armor=+2` sets the number 2.
+- `armor=+2` sets the number 2, and isn't an adjustment.
 - A number that's set or added fits in 64 bits. Their sum along a line may be larger, and is exact.
 - A field with no value meets no condition, and a text meets no comparison of numbers.
 - A field needn't be declared, so a condition on one that nobody has finds nothing, and isn't an error.

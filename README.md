@@ -48,6 +48,10 @@ text. A condition is `FIELD=VALUE`, or compares a number by `<`, `<=`, `>` or `>
 the shell leaves it alone. The exit code is 1 for a refusal, 2 for bad input, and 3 for a damaged
 store or a failed read or write.
 
+An adjustment is always from the parent's value. A new one replaces the creature's own earlier one, so
+`set boss armor+=2` run twice still gives +2. Adjusting a field that the creature itself sets or
+clears is refused, even by 0: give the field a new value, or `--inherit` it in an earlier command.
+
 ## How it works
 - **Storage** (`blocks`, `tree`, `store`). Records and indexes share a copy-on-write B+tree with
   checksums. A commit adds nodes, syncs them, and replaces a small head file in one step. The data
@@ -83,7 +87,10 @@ summaries are up to date. `src/bestiary.stet` says that exactly, and tests check
 - A creature is never found by a field that it or an ancestor cleared, unless the field was replaced
   on the way down.
 - No change forms a loop or leaves a creature whose parent is missing. A change is refused just when
-  it would, or when its name is unknown or taken, and then before it writes anything.
+  it would, when its name is unknown or taken, or when it adjusts a field that the creature itself
+  sets or clears, and then before it writes anything.
+- The record that a change writes keeps each value and clearing that the creature had, unless the
+  change sets, clears or inherits that field. An adjustment never takes its place.
 - The line of descent that `show` is given is the creature's ancestors, in order.
 - When a summary is worked out, its reach allows for every child in every field.
 

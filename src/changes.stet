@@ -1,7 +1,7 @@
 // The changes that a user can make, and the reasons for refusing one.
 import ./bestiary { Bestiary }
 import ./catalog { Catalog, Record }
-import ./fields { Setting }
+import ./fields { Setting, Value }
 
 pub data Assignment { field: Text, setting: Setting }
 
@@ -16,6 +16,7 @@ pub type Refusal =
   | name_taken(name: Text)
   | would_loop(name: Text, parent: Text)
   | has_child(name: Text, child: Text)
+  | would_lose(name: Text, field: Text, value: Value?)  // `value` is none for a clearing
 
 pub fn apply(edit catalog: Catalog, change: Change) {
   // No change forms a loop, or leaves a creature whose parent is missing.
@@ -57,6 +58,7 @@ pub fn apply(edit catalog: Catalog, change: Change) {
     }
     :assign(name, assignments) => {
       record = existing(edit catalog, name)
+      check_adjustments(name, record, assignments)
       catalog.put(name, with_assignments(record, assignments))
     }
     :reparent(name, parent) => reparent(edit catalog, name, parent)
@@ -85,9 +87,17 @@ spec fn loses_nothing(before: Record, after: Record, change: Change) -> Bool {
 spec fn is_allowed(all: Bestiary, change: Change) -> Bool {
   match change {
     :add(name, parent, _) => not all.creatures.has(name) and all.can_base(name, parent)
-    :assign(name, _) => all.creatures.has(name)
+    :assign(name, assignments) =>
+      all.creatures.get(name) is some(creature) and can_adjust(creature.record, assignments)
     :reparent(name, parent) => all.creatures.has(name) and all.can_base(name, parent)
     :remove(name) => all.creatures.has(name) and all.is_childless(name)
+  }
+}
+
+// Whether each field that's adjusted is one that the record inherits, or adjusts already.
+spec fn can_adjust(record: Record, assignments: [Assignment]) -> Bool {
+  every each in assignments {
+    each.setting is not :adjust(_) or record.setting(each.field) is :inherit | :adjust(_)
   }
 }
 
@@ -113,7 +123,28 @@ fn reparent(edit catalog: Catalog, name: Str, parent: Text?) {
   catalog.put(name, Record { ..record, parent })
 }
 
+// An adjustment is from the parent's value, so it would take the place of the record's own.
+fn check_adjustments(name: Str, record: Record, assignments: [Assignment]) {
+  claim succeeds == can_adjust(record, assignments)
+
+  for assignment in assignments {
+    if assignment.setting is not :adjust(_) { continue }
+
+    match record.setting(assignment.field) {
+      :replace(value) => fail Refusal.would_lose(name, assignment.field, value)
+      :clear => fail Refusal.would_lose(name, assignment.field, none)
+      :inherit | :adjust(_) => {}
+    }
+  }
+}
+
 fn with_assignments(take record: Record, assignments: [Assignment]) -> Record {
+  // Each field is as it was, or as an assignment says.
+  claim every field: Text {
+    result.setting(field) == (old record).setting(field)
+      or assignments.has(Assignment { field, setting: result.setting(field) })
+  }
+
   for assignment in assignments { record.assign(assignment.field, assignment.setting) }
   record
 }

@@ -180,5 +180,15 @@ pub fn refusal(reason: Refusal) -> Text {
     :name_taken(name) => "there's already a creature called {name}"
     :would_loop(name, parent) => "basing {name} on {parent} would form a loop"
     :has_child(name, child) => "{name} can't be removed, since {child} is based on it"
+    :would_lose(name, field, value) => {
+      setting = match value {
+        some(:number(number)) => "sets it to {number}"
+        some(:text(text)) => "sets it to the text {text}"
+        none => "clears it"
+      }
+
+      advice = "Give it a new value, or use --inherit first"
+      "{field} can't be adjusted, since {name} {setting}. {advice}"
+    }
   }
 }
