@@ -138,6 +138,42 @@ test "find gives the same lines whichever plan it uses" with scenarios {
   })
 }
 
+test "find warns once about each field whose texts it passes over" with scenarios {
+  plan = each("auto", "descend", "upward")
+  about_hp = "bestiary: warning: orc sets hp to the text 15 (2d8+6), and texts weren't compared\n"
+  about_cr = "bestiary: warning: goblin sets cr to the text 1/4, and texts weren't compared\n"
+  with_bestiary(() => {
+    script = "add orc hp='15 (2d8+6)'\nset goblin cr=1/4\nset boss cr=1\nset king --clear cr\n"
+    expect run_command("db apply", input: script) == CommandResult {}
+
+    boss = "boss: cr = 1 (from boss)\n"
+    for (words, stdout, stderr) in [
+      ("'hp>10'", "", about_hp),
+      ("'cr<=2'", boss, about_cr),
+      ("cr=1", boss, about_cr),
+      ("'cr>0' 'cr<2'", boss, about_cr),
+      ("'cr>2' 'cr<0' --under dragon", "", about_cr),
+      ("'armor>99' 'hp>10' 'cr<2' 'hp<20'", "", about_hp + about_cr),
+      ("cr=1/4", "goblin: cr = 1/4 (from goblin)\n", ""),
+      ("'c>0' 'crit>0'", "", ""),
+    ] {
+      expect run_command("db find {words} --plan {plan}") == CommandResult { stdout, stderr }
+    }
+
+    _ = output("set goblin cr=0")
+    expect output("find cr=1 --plan {plan}") == boss
+  })
+}
+
+test "a warning gives a long name and a long text whole" with scenarios {
+  (name, text) = ("n".repeat(1500), "t".repeat(1500))
+  with_bestiary(() => {
+    _ = output("add {name} hp={text}")
+    expect run_command("db find hp=1").stderr
+      == "bestiary: warning: {name} sets hp to the text {text}, and texts weren't compared\n"
+  })
+}
+
 test "names, fields and texts that differ only in case, or far along, are kept apart"
     with scenarios {
   long = "x".repeat(300)
