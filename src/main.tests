@@ -286,7 +286,14 @@ fn expect_same_search(expected: Model, questions: [Question], plan: planner.Stra
     expect run_command("db {search}") == failure(1, "there's no creature called {top}")
   } else {
     counted = questions.filter(question => question is not :under(top) or top.name == tops.last())
-    expect output(search) == transcript.found(expected, counted)
+    result = run_command("db {search}")
+    expect result.exit_code == 0
+    expect result.stdout == transcript.found(expected, counted)
+
+    printed = result.stderr.lines()
+    wanted = transcript.warnings(expected, questions)
+    expect printed.size == wanted.size
+    for at, choices in wanted { expect choices.has(printed[at]) }
   }
 }
 

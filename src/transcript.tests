@@ -68,6 +68,20 @@ pub fn found(bestiary: Model, questions: [Question]) -> Text {
   out
 }
 
+// For each field that's compared with a number and has a text, the warnings that would be right.
+pub fn warnings(bestiary: Model, questions: [Question]) -> List<List<Text>> {
+  compared = questions.filter(question => question is not :says(..))
+  fields = Set.of(compared.filter_map(question => question.field())).keys()
+  fields.map(field => warnings_about(bestiary, field.name)).filter(lines => not lines.is_empty())
+}
+
+fn warnings_about(bestiary: Model, field: Str) -> List<Text> {
+  bestiary.creatures.filter_map((name, creature) => {
+    :replace(:text(text)) = try creature.settings.get(field) else return none
+    "bestiary: warning: {name} sets {field} to the text {text}, and texts weren't compared"
+  })
+}
+
 fn explained(bestiary: Model, name: Str, field: Str, is_brief: Bool) -> Text {
   var origin = "never set", added = List<(Text, i128)>()
   for each in line_from(bestiary, name) {
