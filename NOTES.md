@@ -27,11 +27,14 @@
 7. A damaged file is reported, and never gives a wrong answer.
 8. A file of mine in the bestiary's folder is left alone, even if it's named like a data file.
 9. An adjustment never removes a value or a clearing that the creature itself has.
+10. If a comparison with a number leaves a creature out because its value is a text, I'm warned
+    about that field.
 
 ## Other rules
 - `armor=+2` sets the number 2, and isn't an adjustment.
 - A number that's set or added fits in 64 bits. Their sum along a line may be larger, and is exact.
 - A field with no value meets no condition, and a text meets no comparison of numbers.
+- A search's warnings come before its results. One that's refused compares nothing, and gives none.
 - A field needn't be declared, so a condition on one that nobody has finds nothing, and isn't an error.
 - Names, fields and texts are compared exactly, including their case. Results are in the byte order
   of their names.

@@ -52,6 +52,11 @@ An adjustment is always from the parent's value. A new one replaces the creature
 `set boss armor+=2` run twice still gives +2. Adjusting a field that the creature itself sets or
 clears is refused, even by 0: give the field a new value, or `--inherit` it in an earlier command.
 
+A text, such as `1/4` or `15 (2d8+6)`, is never compared with a number, so `find 'cr<=2'` leaves out
+a creature with `cr=1/4`. For each field that a search compares with a number, even by `=`, it prints
+one warning on standard error if any creature in the bestiary sets that field to a text. The warning
+names one such creature, which may not be one that the rest of the search would have kept.
+
 ## How it works
 - **Storage** (`blocks`, `tree`, `store`). Records and indexes share a copy-on-write B+tree with
   checksums. A commit adds nodes, syncs them, and replaces a small head file in one step. The data

@@ -5,7 +5,7 @@ import ./blocks { Damaged }
 import ./conditions { Condition }
 import ./descent { covers }
 import ./fields { Setting }
-import ./index { Seed }
+import ./index { ExplicitText, Seed }
 import ./keys
 import ./store { Store }
 import ./summary { Summary }
@@ -125,6 +125,10 @@ pub fn Catalog.seeds(edit self, condition: Condition) -> List<Seed> {
   })
 
   seeds
+}
+
+pub fn Catalog.first_text(edit self, field: Str) -> ExplicitText? {
+  index.first_text(edit @store, field)
 }
 
 // Returns a record's line of descent, which ends with the record itself.

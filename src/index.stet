@@ -20,6 +20,9 @@ Outlook is Bytes { is_saved = true }
 // A record at which a descent starts, and the most records that it reads from there.
 pub data Seed { name: Text, probe: Probe, reads: Int }
 
+// A text that the record `name` itself gives a field.
+pub data ExplicitText { name: Text, field: Text, text: Text }
+
 // A reach is a sum of fewer than 2^56 amounts of 64 bits, so the last band's margin holds any.
 const last_band = 120
 
@@ -102,6 +105,19 @@ fn each_entry(
       if is_stopped { return }
     }
   }
+}
+
+// Returns one of the texts that records give this field, if there are any, by reading one entry.
+pub fn first_text(edit store: Store, field: Str) -> ExplicitText? {
+  prefix = keys.all_texts(field)
+  var first: ExplicitText? = none
+  store.scan(prefix, prefix, (key, _) => {
+    (text, name) = keys.text_and_name_after(key, prefix.size)
+    first = ExplicitText { name, field, text }
+    false
+  })
+
+  first
 }
 
 // Where a scan of explicit numbers starts. Those have 64 bits, and bounds may go beyond them.

@@ -18,8 +18,11 @@ pub fn child(parent: Str, name: Str) -> List<u8> { concat([children(parent), nam
 // `ordered_number` of the value, and then the record's name.
 pub fn numbers(field: Str, band: u8) -> List<u8> { with_text(['n'], field) + [band] }
 
+// The explicit texts of a field. Each key goes on with what `text_and_name_after` reads.
+pub fn all_texts(field: Str) -> List<u8> { with_text(['t'], field) }
+
 // The records that set a field to this text. Each key goes on with the record's name.
-pub fn texts(field: Str, text: Str) -> List<u8> { with_text(with_text(['t'], field), text) }
+pub fn texts(field: Str, text: Str) -> List<u8> { with_text(all_texts(field), text) }
 
 // Different names never share a key, and a scan never strays into another parent's, field's or
 // text's entries. `rest` is whatever a key goes on with.
@@ -35,6 +38,7 @@ pub proof fn numbers_are_apart(a: Str, a_band: u8, b: Str, b_band: u8, rest: [u8
 
 pub proof fn texts_are_apart(a: Str, a_text: Str, b: Str, b_text: Str, rest: [u8]) {
   claim texts(b, b_text).is_prefix_of(texts(a, a_text) + rest) == (a == b and a_text == b_text)
+  claim all_texts(b).is_prefix_of(texts(a, a_text) + rest) == (a == b)
 }
 
 const sign_bit: u64 = 1 << 63
@@ -50,6 +54,13 @@ claim every number: Int { number_from_ordered(ordered_number(number)) == number 
 // Reads the name that a key ends with.
 pub fn name_after(key: [u8], at: Size) -> Text {
   key[at..].utf8() else fail Damaged { problem: "a name can't be read" }
+}
+
+pub fn text_and_name_after(key: [u8], at: Size) -> (Text, Text) {
+  var reader = cursor.new(key[at..])
+  saved = reader.length_prefixed() catch _ { fail Damaged { problem: "an index key is cut short" } }
+  text = saved.utf8() else fail Damaged { problem: "a text can't be read" }
+  (text, name_after(reader.rest, 0))
 }
 
 // A text in the middle of a key comes after its size, so that "orc" isn't a prefix of "orca".

@@ -87,8 +87,18 @@ fn show(folder: Path, name: Str) -> Text {
 
 fn find(folder: Path, conditions: [Text], options: FindOptions) -> Text {
   filters = commands.filters(conditions, options)
-  var records = catalog.open(folder, :read)
-  answer = planner.search(edit records, filters, options.plan)
+  (answer, texts) = {  // The store is released at the end of this block.
+    var records = catalog.open(folder, :read)
+    (
+      planner.search(edit records, filters, options.plan),
+      planner.uncompared_texts(edit records, filters),
+    )
+  }
+
+  for text in texts {
+    Log.line("bestiary: {system.unquoted_line(report.warning(text))}")
+  }
+
   plan = if options.explain { report.plan(answer.steps) } else { "" }
   plan + report.matches(answer.found)
 }

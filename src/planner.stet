@@ -4,6 +4,7 @@ import ./bestiary { Bestiary }
 import ./catalog { Catalog, Totals }
 import ./changes { Refusal }
 import ./downward
+import ./index { ExplicitText }
 import ./query { Candidate, Filter, names }
 import ./upward
 
@@ -85,6 +86,19 @@ pub fn search(edit catalog: Catalog, filters: [Filter], strategy: Strategy) -> A
   }
 
   Answer { found: in_order_of_name(found), steps }
+}
+
+// A text meets no comparison with a number. So for each filter that makes one, this returns a text
+// that some record gives its field, if any does.
+pub fn uncompared_texts(edit catalog: Catalog, filters: [Filter]) -> List<ExplicitText> {
+  var texts = List<ExplicitText>()
+  for filter in filters {
+    if filter is :meets(condition) and condition.test is :within(_) {
+      if catalog.first_text(condition.field) is some(text) { texts.push(text) }
+    }
+  }
+
+  texts
 }
 
 fn in_order_of_name(take found: List<Candidate>) -> List<Candidate> {

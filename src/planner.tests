@@ -187,3 +187,9 @@ test "the planner takes the cheaper way" {
   expect plan(edit records, [at_least("armor", 19), at_least("rank", 0)])
     == [(:descend(20), 20, 20), (:descend(100), 100, 2)]
 }
+
+test "looking for texts reads no record" {
+  var records = families()
+  expect uncompared_texts(edit records, [at_least("armor", 0)]) == []
+  expect records.reads == 0
+}

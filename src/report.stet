@@ -3,6 +3,7 @@ import ./catalog { Row }
 import ./changes { Refusal }
 import ./conditions { Bounds }
 import ./fields { Link, Trace }
+import ./index { ExplicitText }
 import ./planner { Step }
 import ./query { Candidate, Filter }
 
@@ -172,6 +173,10 @@ fn origin(trace: Trace) -> Text {
 
 fn signed(amount: i128) -> Text {
   if amount < 0 { "{amount}" } else { "+{amount}" }
+}
+
+pub fn warning(found: ExplicitText) -> Text {
+  "warning: {found.name} sets {found.field} to the text {found.text}, and texts weren't compared"
 }
 
 pub fn refusal(reason: Refusal) -> Text {
