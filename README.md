@@ -91,6 +91,8 @@ summaries are up to date. `src/bestiary.stet` says that exactly, and tests check
   and of how their results are put together. It's refused only if `--under` names no creature.
 - A creature is never found by a field that it or an ancestor cleared, unless the field was replaced
   on the way down.
+- For each field that's compared with a number, a creature that sets it to a text is found to warn
+  about, if there is one. If there's none, no creature's value for it is a text.
 - No change forms a loop or leaves a creature whose parent is missing. A change is refused just when
   it would, when its name is unknown or taken, or when it adjusts a field that the creature itself
   sets or clears, and then before it writes anything.
@@ -125,7 +127,7 @@ One rule is checked on every call: that a block, or the head, matches its checks
 - That a change stores the settings and the parent that were typed, and that a commit puts every
   changed record in the tree.
 - That `find` lists each match once, in order, with every field that it tested, and that `show` lists
-  every field. Their whole output is compared with the model's, after generated commands.
+  every field. That `find` prints its warnings, one for each field. Their whole output is compared with the model's, after generated commands.
 - That a change is whole or absent after a kill, a power cut or a failing disk at each file operation,
   and that two commands at once act as if one ran after the other. Those are simulated, and a script
   also kills the real program.

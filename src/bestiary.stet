@@ -6,7 +6,7 @@
 import ./catalog { Catalog, Record, Row }
 import ./descent { covers, is_hopeless }
 import ./fields { Trace }
-import ./index { Seed }
+import ./index { ExplicitText, Seed }
 import ./query { Candidate, Filter, names }
 import ./conditions { Condition }
 
@@ -173,6 +173,37 @@ pub proof fn cleared_field_is_not_found(all: Bestiary, top: Text, name: Text, wa
   if name != top and all.creatures[name].record.parent is some(parent) {
     cleared_field_is_not_found(all, top, parent, wanted)
   }
+}
+
+pub spec fn Bestiary.has_text(self, found: ExplicitText) -> Bool {
+  @creatures.get(found.name) is some(creature)
+    and creature.record.setting(found.field) is :replace(:text(text))
+    and text == found.text
+}
+
+pub spec fn Bestiary.sets_no_text(self, field: Str) -> Bool {
+  every _, creature in @creatures { creature.record.setting(field) is not :replace(:text(_)) }
+}
+
+// Whether all that the catalog has said about which fields have texts fits too.
+pub spec fn Bestiary.had_texts_looked_up(self) -> Bool {
+  @was_read()
+    and every Catalog.first_text(_, field) returned first {
+      if first is some(found) {
+        found.field == field and @has_text(found)
+      } else {
+        @sets_no_text(field)
+      }
+    }
+}
+
+// A creature's value can only come from a text if some creature sets the field to one.
+pub proof fn every_text_is_set(all: Bestiary, name: Text, field: Text) {
+  require all.is_forest(), all.is_resolved(), all.creatures.has(name), all.sets_no_text(field)
+  claim all.trace(name, field).origin is not :replaced(_, :text(_))
+  decreases all.creatures[name].ancestors.size
+
+  if all.creatures[name].record.parent is some(parent) { every_text_is_set(all, parent, field) }
 }
 
 // Whether all that the catalog has said about which names exist, and have children, fits too.

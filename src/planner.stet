@@ -91,6 +91,18 @@ pub fn search(edit catalog: Catalog, filters: [Filter], strategy: Strategy) -> A
 // A text meets no comparison with a number. So for each filter that makes one, this returns a text
 // that some record gives its field, if any does.
 pub fn uncompared_texts(edit catalog: Catalog, filters: [Filter]) -> List<ExplicitText> {
+  // Each text is really set, and a field that's compared is left out only if nothing sets it to
+  // one. Then no creature has a text there, as `every_text_is_set` shows.
+  claim every all: Bestiary {
+    if succeeds and all.had_texts_looked_up() {
+      (every text in result { all.has_text(text) }) and every filter in filters {
+        if filter is :meets(condition) and condition.test is :within(_) {
+          all.sets_no_text(condition.field) or any text in result { text.field == condition.field }
+        }
+      }
+    }
+  }
+
   var texts = List<ExplicitText>()
   for filter in filters {
     if filter is :meets(condition) and condition.test is :within(_) {

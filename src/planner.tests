@@ -106,11 +106,12 @@ test "every line of up to four settings is searched rightly" {
   }
 }
 
-// The claim on `search` would say nothing if no bestiary agreed with the catalog.
+// The claims on a search would say nothing if no bestiary agreed with the catalog.
 fn search_within(all: Bestiary, edit records: Catalog, filters: [Filter], strategy: Strategy) {
-  tested claim if succeeds { all.was_indexed() }
+  tested claim if succeeds { all.was_indexed() and all.had_texts_looked_up() }
 
   _ = search(edit records, filters, strategy)
+  _ = uncompared_texts(edit records, filters)
 }
 
 test "what the proofs assume of the catalog is true of real searches" (
