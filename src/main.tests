@@ -247,6 +247,28 @@ test "what export prints, apply makes again" with scenarios {
   })
 }
 
+fn cut_short(line: Int) -> CommandResult {
+  failure(2, "line {line}: the export that begins here was cut short, and has no '# end of export'")
+}
+
+test "an export that was cut short isn't loaded" with scenarios {
+  with_bestiary(() => {
+    script = output("export")
+    (start, some(_)) = script.cut_text("2 kind=humanoid") else panic("the goblin has armor=12")
+    expect run_command("copy init") == CommandResult {}
+    expect run_command("copy apply", input: start) == cut_short(1)
+    expect run_command("copy export").stdout == "# bestiary export\n# end of export\n"
+  })
+}
+
+test "a cut is reported before anything else that's wrong with a script" with scenarios {
+  wrong: List<u8> = each(copy "fly a".bytes, copy "remove x".bytes, copy "add 'a".bytes, [0xc3])
+  with_bestiary(() => {
+    expect run_command("db apply", input: concat([wrong, "\n# bestiary export\n"])) == cut_short(2)
+    expect run_command("db apply", input: concat(["# bestiary export\n", wrong])) == cut_short(1)
+  })
+}
+
 test "a script with a refused line changes nothing" with scenarios {
   with_bestiary(() => {
     before = output("export")
