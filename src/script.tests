@@ -1,5 +1,6 @@
 import ./catalog { Record }
 import ./changes { Assignment }
+import ./model { Choice, Name, Step }
 
 fn is_allowed(name: Str, field: Str, setting: Setting) -> Bool {
   {
@@ -38,4 +39,60 @@ test "a bad line is named by its number" {
   expect parse("# note\n\nadd 'a") fails BadInput { message: "line 3: a quote is left open" }
   expect parse("show a") fails BadInput { message: "line 1: show can't be used in a script" }
   expect parse("fly a") fails BadInput { message: "line 1: unknown command fly" }
+}
+
+fn changes_in(script: Str) -> List<Change> { parse(script).map(request => request.change) }
+
+// Returns an export of these creatures, and the changes that add them.
+fn exported(creatures: [(Name, Name?, Choice)]) -> (Text, List<Change>) {
+  var rows = List<Row>(), changes = List<Change>()
+  for (name, parent, choice) in creatures {
+    change = Step.add(name, parent, if choice is :inherit { [] } else { [(:hp, choice)] }).change()
+    :add(_, _, assignments) = change else panic("the step adds a creature")
+    settings = Map.of(assignments, each => (copy each.field, copy each.setting))
+    rows.push(Row { name: name.name, record: Record { parent: parent?.name, settings } })
+    changes.push(change)
+  }
+
+  (write(rows), changes)
+}
+
+type FewCreatures = List<(Name, Name?, Choice)> where it.size <= 4
+
+test "an export that's cut anywhere loads all of its creatures or none" (
+  creatures: FewCreatures,
+  is_from_windows: Bool,
+) {
+  (plain, all) = exported(creatures)
+  whole = if is_from_windows { "\u{feff}" + plain.replace("\n", "\r\n") } else { plain }
+  expect changes_in(whole) == all
+
+  // Another export may be joined to it, even in the middle of a line.
+  for (rest, later) in [("", []), exported([(:f, none, :clear)])] {
+    for size in 0..whole.size {
+      loaded = changes_in(whole.first_bytes(size) + rest) catch _ { continue }
+      expect loaded == all + later or loaded == later or loaded.is_empty()
+    }
+  }
+}
+
+table Line | spelling: Str {
+  opens    | "# bestiary export"
+  closes   | "# end of export"
+  adds     | "add imp"
+  comments | "# bestiary export, or the # end of export, is only mentioned here"
+}
+
+test "a script is refused just when an opening line isn't closed before the next" (
+  lines: List<Line>,
+) {
+  ending = each("\n", "\r\n")
+  script = lines.map(line => line.spelling).join(ending) + each("", ending)
+  marks = lines.filter(line => line is :opens | :closes)
+  is_whole = every at in 0..marks.size { marks[at] != :opens or marks.get(at + 1) == :closes }
+  if is_whole {
+    expect parse(script).size == lines.count(line => line == :adds)
+  } else {
+    expect parse(script) fails BadInput { .. }
+  }
 }
