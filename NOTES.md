@@ -10,8 +10,9 @@
 - **What happens to the creatures that are based on one that's removed?** Here the removal is
   refused until they've been moved or removed.
 - **Should a second `--under` or `--parent` be refused?** Here the last counts, without a warning.
-- **Should `apply` ask for a line that marks the end of a script?** Here it doesn't, so an export
-  that was cut short is loaded as far as it goes, and `armor=12` may become `armor=1`.
+- **Should `apply` refuse a closing line that has no opening line?** Here it's only a comment, since
+  a script with no opening line needn't be an export. So an export that has lost its first line
+  isn't checked, and nor is one that's joined to the end of a comment with no newline between them.
 - **Will thousands of creatures each have a field that no other has?** Here that's slow, as README.md
   measures. The cure is to save each field's summary by itself, which changes the saved format.
 
@@ -29,6 +30,7 @@
 9. An adjustment never removes a value or a clearing that the creature itself has.
 10. If a comparison with a number leaves a creature out because its value is a text, I'm warned
     about that field.
+11. An export that's cut anywhere loads all of its creatures or none.
 
 ## Other rules
 - `armor=+2` sets the number 2, and isn't an adjustment.
@@ -46,6 +48,11 @@
 - `find` adds up several adjustments, and names the last. `show` lists each one.
 - `apply` takes its lines in order, and each has to be allowed at that point. Lines are quoted as in a
   shell, and `#` begins a comment, so `add Guard #2` adds `Guard`.
+- Spaces around an export's opening or closing line don't count. One that's cut inside its opening
+  line is only a comment, so `apply` loads nothing and exits with 0.
+- Inside an export, a line that ends with `# bestiary export` is a cut with another export joined to
+  it, and is refused, unless all that's before those words is the closing line.
+- A script that was cut short is reported as that, even if it also isn't UTF-8.
 - `init` refuses a folder that already has files in it, apart from empty or hidden ones.
 - The bestiary's files keep the permissions and the group that I give them.
 - A copy of the folder is a separate bestiary, even if it's made of hard links.

@@ -57,6 +57,11 @@ a creature with `cr=1/4`. For each field that a search compares with a number, e
 one warning on standard error if any creature in the bestiary sets that field to a text. The warning
 names one such creature, which may not be one that the rest of the search would have kept.
 
+An export begins with the line `# bestiary export` and ends with `# end of export`. If a script has
+the first without the second, before its end or the next export, `apply` says that the export was
+cut short and changes nothing. You can edit an export's commands, and put others before or after it.
+A script with no opening line, such as an older export, needs no closing one.
+
 ## How it works
 - **Storage** (`blocks`, `tree`, `store`). Records and indexes share a copy-on-write B+tree with
   checksums. A commit adds nodes, syncs them, and replaces a small head file in one step. The data
@@ -135,4 +140,5 @@ One rule is checked on every call: that a block, or the head, matches its checks
   that `check` reports it.
 - That other files in the folder are left alone, that permissions are kept, and that a copy made of
   hard links is a separate bestiary.
+- That an export that's cut at any byte loads all of its creatures or none.
 - The planner's estimates, reading commands, `export`, exit codes, and the rest of the wording.

@@ -43,7 +43,7 @@ fn run(folder: Path, command: Command) -> Text {
     :add(..) | :set(..) | :reparent(..) | :detach(_) | :remove(_) => make_changes(folder, [
       Request { change: command.change() else panic("each of these is a change") },
     ])
-    :apply => make_changes(folder, read_script())
+    :apply => make_changes(folder, script.parse(io.read_stdin()))
     :export => return export(folder)
     :check => return check(folder)
     :show(name) => return show(folder, name)
@@ -51,11 +51,6 @@ fn run(folder: Path, command: Command) -> Text {
   }
 
   ""
-}
-
-fn read_script() -> List<Request> {
-  text = io.read_stdin().into_text() else fail BadInput { message: "the script isn't UTF-8" }
-  script.parse(text)
 }
 
 fn make_changes(folder: Path, batch: [Request]) {

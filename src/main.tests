@@ -234,11 +234,13 @@ test "what export prints, apply makes again" with scenarios {
   with_bestiary(() => {
     script = output("export")
     expect script == """
+      # bestiary export
       add goblin armor=12 kind=humanoid speed=30
       add boss --parent goblin armor+=5
       add dragon armor=19 speed=40
       add king --parent boss armor+=2 speed-=5
       add ghost --parent king --clear armor kind=undead
+      # end of export
 
       """
     expect run_command("copy init") == CommandResult {}

@@ -10,7 +10,18 @@ import ./syntax { BadInput }
 // `line` is none for a change that was given on the command line.
 pub data Request { change: Change, line: Int? = none }
 
-pub fn parse(script: Str) -> List<Request> {
+// The first and last lines of an export. To the rest of `parse` they're comments.
+const opening = "# bestiary export"
+const closing = "# end of export"
+
+pub fn parse(input: [u8]) -> List<Request> {
+  // This comes first, since a cut may leave half a command, or half a character.
+  if unclosed_export(input.utf8_lossy()) is some(line) {
+    problem = "the export that begins here was cut short, and has no '{closing}'"
+    fail BadInput { message: "line {line}: {problem}" }
+  }
+
+  script = input.utf8() else fail BadInput { message: "the script isn't UTF-8" }
   var requests = List<Request>()
   for at, text in script.lines() {
     line = at + 1
@@ -19,6 +30,24 @@ pub fn parse(script: Str) -> List<Request> {
   }
 
   requests
+}
+
+// Returns the line number of the first export that isn't closed before the next, or the end.
+fn unclosed_export(script: Str) -> Int? {
+  var opened_at: Int? = none
+  for at, text in script.lines() {
+    line = text.trim()
+    if opened_at is none {
+      if line == opening { opened_at = at + 1 }
+    } else if line == closing {
+      opened_at = none
+    } else if line.strip_suffix(opening) is some(start) and start != closing {
+      // An export that's joined to one that was cut begins in the middle of a line.
+      break
+    }
+  }
+
+  opened_at
 }
 
 // Returns none for a blank line or a comment.
@@ -33,7 +62,7 @@ fn parse_line(line: Str) -> Change? {
 
 // Returns the script that adds these records, in this order.
 pub fn write(rows: [Row]) -> Text {
-  var script = ""
+  var script = "{opening}\n"
   for row in rows {
     script.add("add {shlex.quote(row.name)}")
     if row.record.parent is some(parent) { script.add(" --parent {shlex.quote(parent)}") }
@@ -44,7 +73,7 @@ pub fn write(rows: [Row]) -> Text {
     script.add("\n")
   }
 
-  script
+  script + "{closing}\n"
 }
 
 // The two sides are quoted separately, since a whole word with = in it would always get quotes.

@@ -15,7 +15,7 @@ fn is_allowed(name: Str, field: Str, setting: Setting) -> Bool {
 fn expect_round_trip(name: Str, field: Str, setting: Setting) {
   record = Record { parent: name, settings: Map.of_pairs([(field, setting)]) }
   change = Change.add(name, name, [Assignment { field, setting }])
-  expect parse(write([Row { name, record }])) == [Request { change, line: 1 }]
+  expect parse(write([Row { name, record }])) == [Request { change, line: 2 }]
 }
 
 test "any record that can be typed is read back as it was written" (
@@ -41,7 +41,7 @@ test "a bad line is named by its number" {
   expect parse("fly a") fails BadInput { message: "line 1: unknown command fly" }
 }
 
-fn changes_in(script: Str) -> List<Change> { parse(script).map(request => request.change) }
+fn changes_in(script: [u8]) -> List<Change> { parse(script).map(request => request.change) }
 
 // Returns an export of these creatures, and the changes that add them.
 fn exported(creatures: [(Name, Name?, Choice)]) -> (Text, List<Change>) {
@@ -70,7 +70,7 @@ test "an export that's cut anywhere loads all of its creatures or none" (
   // Another export may be joined to it, even in the middle of a line.
   for (rest, later) in [("", []), exported([(:f, none, :clear)])] {
     for size in 0..whole.size {
-      loaded = changes_in(whole.first_bytes(size) + rest) catch _ { continue }
+      loaded = changes_in(concat([whole.bytes[..size], rest])) catch _ { continue }
       expect loaded == all + later or loaded == later or loaded.is_empty()
     }
   }
@@ -96,3 +96,15 @@ test "a script is refused just when an opening line isn't closed before the next
     expect parse(script) fails BadInput { .. }
   }
 }
+
+test "an export's marks may have spaces around them" {
+  expect parse("  # bestiary export \nadd imp") fails BadInput { .. }
+  expect parse("# bestiary export\nadd imp\n\t# end of export \r").size == 1
+}
+
+test "whole exports can be joined, even with no newline between them" {
+  (script, changes) = exported([(:a, none, :clear)])
+  expect changes_in(script.trim() + each("", "\n") + script) == changes + changes
+}
+
+expect parse("add imp  # bestiary export").size == 1
