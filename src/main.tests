@@ -116,6 +116,21 @@ test "each kind of failure has its message and exit code" with scenarios {
   })
 }
 
+test "a second --parent, --under or --plan is bad input" with scenarios {
+  (command, option) = each(
+    ("add x --parent goblin --parent dragon", "--parent"),
+    ("find --under goblin --under dragon", "--under"),
+    ("find --plan auto --plan=auto", "--plan"),
+  )
+  with_bestiary(() => {
+    before = output("export")
+    expect run_command("db {command}") == failure(2, "{option} was given twice (see --help)")
+    expect run_command("db apply", input: "add imp\n{command}\n")
+      == failure(2, "line 2: {option} was given twice")
+    expect output("export") == before
+  })
+}
+
 test "find gives the same lines whichever plan it uses" with scenarios {
   plan = each("auto", "descend", "upward")
   with_bestiary(() => {
