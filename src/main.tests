@@ -131,6 +131,63 @@ test "a second --parent, --under or --plan is bad input" with scenarios {
   })
 }
 
+// Every option that takes a value, with two values that it would accept.
+table Valued | command: Str | option: Str | one: Str | other: Str | can_repeat: Bool {
+  parent     | "add imp"    | "--parent"  | "goblin" | "dragon"   | false
+  add_clear  | "add imp"    | "--clear"   | "armor"  | "speed"    | true
+  set_clear  | "set king"   | "--clear"   | "armor"  | "speed"    | true
+  inherit    | "set king"   | "--inherit" | "armor"  | "speed"    | true
+  under      | "find"       | "--under"   | "goblin" | "dragon"   | false
+  plan       | "find"       | "--plan"    | "auto"   | "upward"   | false
+}
+
+type Spelling = apart | joined | quoted
+
+fn spelled(option: Str, value: Str, spelling: Spelling) -> Text {
+  match spelling {
+    :apart => "{option} {value}"
+    :joined => "{option}={value}"
+    :quoted => "'{option}' '{value}'"
+  }
+}
+
+test "an option that's given twice is refused by name, or both values count" (
+  first: Spelling,
+  second: Spelling,
+  is_same: Bool,
+) with scenarios {
+  valued = each(Valued.all)
+  is_script = each(false, true)
+  last = if is_same and not valued.can_repeat { valued.one } else { valued.other }
+  options = [spelled(valued.option, valued.one, first), spelled(valued.option, last, second)]
+  line = "{valued.command} {options.join(" hp=1 ")}"
+  with_bestiary(() => {
+    before = output("export")
+    result = if is_script { run_command("db apply", input: line) } else { run_command("db {line}") }
+    after = output("export")
+    if valued.can_repeat {
+      expect result == CommandResult {}
+      expect after.contains(match valued {
+        :inherit => "add king --parent boss hp=1\n"
+        else => "--clear armor hp=1 --clear speed\n"
+      })
+    } else {
+      expect result.exit_code == 2 and result.stdout == "" and after == before
+      expect result.stderr.contains("{valued.option} was given twice")
+    }
+  })
+}
+
+test "a flag can be repeated, and an operand or a value isn't an option" with scenarios {
+  with_bestiary(() => {
+    expect output("find hp=1 --explain --explain") == output("find hp=1 --explain")
+    script =
+      "add imp --parent goblin note=--parent  # --parent dragon\nadd orc -- --parent --parent"
+    expect run_command("db apply", input: script)
+      == failure(2, "line 2: --parent: expected FIELD=VALUE, FIELD+=NUMBER or FIELD-=NUMBER")
+  })
+}
+
 test "find gives the same lines whichever plan it uses" with scenarios {
   plan = each("auto", "descend", "upward")
   with_bestiary(() => {
@@ -320,14 +377,14 @@ fn expect_same_search(expected: Model, questions: [Question], plan: planner.Stra
   words += tops.map(top => "--under {top}")
   search = "find {words.join(" ")} --plan {plan.name}"
 
-  // Only the last --under counts.
-  if tops.last() is some(top) and not expected.creatures.has(top) {
+  if tops.size > 1 {
+    expect run_command("db {search}") == failure(2, "--under was given twice (see --help)")
+  } else if tops.first() is some(top) and not expected.creatures.has(top) {
     expect run_command("db {search}") == failure(1, "there's no creature called {top}")
   } else {
-    counted = questions.filter(question => question is not :under(top) or top.name == tops.last())
     result = run_command("db {search}")
     expect result.exit_code == 0
-    expect result.stdout == transcript.found(expected, counted)
+    expect result.stdout == transcript.found(expected, questions)
 
     printed = result.stderr.lines()
     wanted = transcript.warnings(expected, questions)
