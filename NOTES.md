@@ -9,7 +9,6 @@
   looks the same. So `find 'cr<1'` doesn't find `cr=1/2`.
 - **What happens to the creatures that are based on one that's removed?** Here the removal is
   refused until they've been moved or removed.
-- **Should a second `--under` or `--parent` be refused?** Here the last counts, without a warning.
 - **Should `apply` refuse a closing line that has no opening line?** Here it's only a comment, since
   a script with no opening line needn't be an export. So an export that has lost its first line
   isn't checked, and nor is one that's joined to the end of a comment with no newline between them.

@@ -45,8 +45,9 @@ bestiary: basing dragon on ghost would form a loop
 
 An assignment is `FIELD=VALUE`, `FIELD+=NUMBER` or `FIELD-=NUMBER`. A value is a whole number or a
 text. A condition is `FIELD=VALUE`, or compares a number by `<`, `<=`, `>` or `>=`, in quotes so that
-the shell leaves it alone. The exit code is 1 for a refusal, 2 for bad input, and 3 for a damaged
-store or a failed read or write.
+the shell leaves it alone. `--clear` and `--inherit` can be repeated for different fields, but a
+second `--parent`, `--under` or `--plan` is bad input. The exit code is 1 for a refusal, 2 for bad
+input, and 3 for a damaged store or a failed read or write.
 
 An adjustment is always from the parent's value. A new one replaces the creature's own earlier one, so
 `set boss armor+=2` run twice still gives +2. Adjusting a field that the creature itself sets or

@@ -42,6 +42,17 @@ pub FindOptions is cli.Cli { under as "--under NAME", plan as "--plan" }
 pub AddOptions is cli.Cli { parent as "--parent NAME", clear as "--clear FIELD" }
 pub SetOptions is cli.Cli { clear as "--clear FIELD", inherit as "--inherit FIELD" }
 
+// Returns an option that takes only one value, and that these words give twice. `cli.read` can
+// refuse those itself, but `cli.parse` just keeps the last.
+pub fn repeated_option(words: [Text]) -> Text? {
+  before_dashes = words[..words.find("--") else words.size]  // What follows -- isn't an option.
+  for option in ["--parent", "--under", "--plan"] {
+    if before_dashes.count(word => word.cut('=').0 == option) > 1 { return option }
+  }
+
+  none
+}
+
 // Returns none for a command that isn't a change to a creature.
 pub fn Command.change(self) -> Change? {
   match self {

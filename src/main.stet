@@ -114,7 +114,7 @@ fn complain(exit_code: u8, message: Str) -> u8 {
 }
 
 fn main() -> u8 {
-  options = cli.read<Options>("bestiary") catch e { return cli.report(e) }
+  options = cli.read<Options>("bestiary", reject_repeats: true) catch e { return cli.report(e) }
   folder = options.folder.text()
   io.write_stdout(run(options.folder.path(), options.command)) catch e {
     return match e {

@@ -57,6 +57,10 @@ fn parse_line(line: Str) -> Change? {
   if words.is_empty() { return none }
 
   command = cli.parse<Command>("bestiary", words) catch e { fail BadInput { message: "{e}" } }
+  if commands.repeated_option(words) is some(option) {
+    fail BadInput { message: "{option} was given twice" }
+  }
+
   command.change() else fail BadInput { message: "{words[0]} can't be used in a script" }
 }
 
