@@ -590,3 +590,42 @@ test "two commands at once act as if one ran after the other" (
     check_concurrent(first.arguments, second.arguments, reads: views)
   })
 }
+
+test "a session that meets each refusal and warning keeps every value" with scenarios {
+  scenarios.run(main, autostart: false, () => {
+    _ = output("init")
+    script = """
+      add goblin armor=12 cr=1/4
+      add boss --parent goblin armor=16 cr=1
+      set boss --inherit armor
+      set boss armor+=2
+      set boss armor+=5
+      add ghost --parent boss --clear armor cr=4
+      add dragon armor=19 cr=17
+
+      """
+    expect run_command("db apply", input: script) == CommandResult {}
+
+    for (command, input, exit_code, stdout, mention) in [
+      ("set dragon cr=18 armor+=1", "", 1, "", "--inherit"),
+      ("apply", "add imp armor=13\nset ghost armor-=1\n", 1, "", "--inherit"),
+      ("find 'cr<=2'", "", 0, "boss: cr = 1 (from boss)\n", "goblin"),
+      ("apply", "# bestiary export\nadd ogre armor=11\nadd troll armor=1", 2, "", "short"),
+      ("add x --parent goblin --parent dragon", "", 2, "", "--parent"),
+    ] {
+      result = run_command("db {command}", input: input)
+      expect result.exit_code == exit_code and result.stdout == stdout
+      expect result.stderr.contains(mention)
+    }
+
+    expect output("export") == """
+      # bestiary export
+      add goblin armor=12 cr=1/4
+      add boss --parent goblin armor+=5 cr=1
+      add dragon armor=19 cr=17
+      add ghost --parent boss --clear armor cr=4
+      # end of export
+
+      """
+  })
+}

@@ -110,6 +110,18 @@ def compare_long_sum():
         assert found == f"{last}: {describe(last, 'luck', is_brief=True)}\n", plan
 
 
+def restore_backup():
+    """Loads an export into another bestiary: first cut in several places, and then whole."""
+    backup = run("export")
+    subprocess.run([PROGRAM, "copy", "init"], check=True)
+    for size in [len(backup) // 3, backup.rindex("#"), len(backup) - 2]:
+        cut = subprocess.run([PROGRAM, "copy", "apply"], input=backup[:size], capture_output=True, text=True)
+        assert cut.returncode == 2 and "cut short" in cut.stderr, size
+
+    subprocess.run([PROGRAM, "copy", "apply"], input=backup, text=True, check=True)
+    assert subprocess.check_output([PROGRAM, "copy", "export"], text=True) == backup
+
+
 def reparent_and_kill(delay):
     """Moves a family, kills the program after `delay` seconds, and sees which parent it has."""
     number = rng.randrange(10, 200)
@@ -136,6 +148,7 @@ for attempt in range(150):
     reparent_and_kill(attempt % 30 / 2000)
 compare_searches()
 compare_long_sum()
+restore_backup()
 
 # A creature at the top of the long line can't be based on the one at its bottom.
 looping = [PROGRAM, "db", "reparent", f"c{CREATURES - LONG_LINE}", f"c{CREATURES - 1}"]
