@@ -1,19 +1,9 @@
 # Notes
 
 ## Open questions about the spec
-- **What does an adjustment give when there's no number to add to?** The parent's field may be
-  cleared, never set, or a text. Here the creature then has no value. Counting from 0 would invent
-  a number, and refusing would let any descendant block a change to its template.
-- **Are fractions needed?** Here numbers are whole. `0.5` is refused, so that it can't become a text
-  that no comparison finds. But `1/2` and `1,5` are texts, since a range such as `30/120` or a list
-  looks the same. So `find 'cr<1'` doesn't find `cr=1/2`.
-- **What happens to the creatures that are based on one that's removed?** Here the removal is
-  refused until they've been moved or removed.
 - **Should `apply` refuse a closing line that has no opening line?** Here it's only a comment, since
   a script with no opening line needn't be an export. So an export that has lost its first line
   isn't checked, and nor is one that's joined to the end of a comment with no newline between them.
-- **Will thousands of creatures each have a field that no other has?** Here that's slow, as README.md
-  measures. The cure is to save each field's summary by itself, which changes the saved format.
 
 ## Rules that must always hold
 1. A search finds exactly the creatures that I'd find by working out each one by hand, with the same
@@ -32,6 +22,9 @@
 11. An export that's cut anywhere loads all of its creatures or none.
 
 ## Other rules
+- An adjustment gives no value if there's no number to add to, because the parent's field is cleared,
+  never set, or a text.
+- Numbers are whole, so `0.5` is refused. `1/2` and `1,5` are texts.
 - `armor=+2` sets the number 2, and isn't an adjustment.
 - A number that's set or added fits in 64 bits. Their sum along a line may be larger, and is exact.
 - A field with no value meets no condition, and a text meets no comparison of numbers.
