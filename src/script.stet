@@ -77,7 +77,8 @@ pub fn write(rows: [Row]) -> Text {
     script.add("\n")
   }
 
-  script + "{closing}\n"
+  script.add("{closing}\n")
+  script
 }
 
 // The two sides are quoted separately, since a whole word with = in it would always get quotes.
