@@ -133,7 +133,8 @@ One rule is checked on every call: that a block, or the head, matches its checks
 - That a change stores the settings and the parent that were typed, and that a commit puts every
   changed record in the tree.
 - That `find` lists each match once, in order, with every field that it tested, and that `show` lists
-  every field. That `find` prints its warnings, one for each field. Their whole output is compared with the model's, after generated commands.
+  every field. That `find` prints the warnings that were found, one for each field. Their whole
+  output is compared with the model's, after generated commands.
 - That a change is whole or absent after a kill, a power cut or a failing disk at each file operation,
   and that two commands at once act as if one ran after the other. Those are simulated, and a script
   also kills the real program.
