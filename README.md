@@ -60,8 +60,9 @@ names one such creature, which may not be one that the rest of the search would 
 
 An export begins with the line `# bestiary export` and ends with `# end of export`. If a script has
 the first without the second, before its end or the next export, `apply` says that the export was
-cut short and changes nothing. You can edit an export's commands, and put others before or after it.
-A script with no opening line, such as an older export, needs no closing one.
+cut short and changes nothing. So it does for a closing line with no opening line to match. You can
+edit an export's commands, and put others before or after it. A script may have neither line, as an
+older export does.
 
 ## How it works
 - **Storage** (`blocks`, `tree`, `store`). Records and indexes share a copy-on-write B+tree with

@@ -335,6 +335,16 @@ test "an export that was cut short isn't loaded" with scenarios {
   })
 }
 
+test "a closing line with no opening line is refused" with scenarios {
+  problem = "the export that ends here was cut short, and has no '# bestiary export'"
+  with_bestiary(() => {
+    before = output("export")
+    expect run_command("db apply", input: "add imp\n# end of export\n")
+      == failure(2, "line 2: {problem}")
+    expect output("export") == before
+  })
+}
+
 test "a cut is reported before anything else that's wrong with a script" with scenarios {
   wrong: List<u8> = each(copy "fly a".bytes, copy "remove x".bytes, copy "add 'a".bytes, [0xc3])
   with_bestiary(() => {

@@ -16,10 +16,7 @@ const closing = "# end of export"
 
 pub fn parse(input: [u8]) -> List<Request> {
   // This comes first, since a cut may leave half a command, or half a character.
-  if unclosed_export(input.utf8_lossy()) is some(line) {
-    problem = "the export that begins here was cut short, and has no '{closing}'"
-    fail BadInput { message: "line {line}: {problem}" }
-  }
+  check_marks(input.utf8_lossy())
 
   script = input.utf8() else fail BadInput { message: "the script isn't UTF-8" }
   var requests = List<Request>()
@@ -32,22 +29,29 @@ pub fn parse(input: [u8]) -> List<Request> {
   requests
 }
 
-// Returns the line number of the first export that isn't closed before the next, or the end.
-fn unclosed_export(script: Str) -> Int? {
+// Each export has to be opened, and then closed before the next one or the end.
+fn check_marks(script: Str) {
   var opened_at: Int? = none
   for at, text in script.lines() {
     line = text.trim()
-    if opened_at is none {
+    joined_to = line.strip_suffix(opening)  // An export may begin in the middle of a line.
+    if line == closing or joined_to == closing {
+      if opened_at is none { fail cut_short(at + 1, "ends", opening) }
+      opened_at = if line == closing { none } else { at + 1 }
+    } else if opened_at is none {
       if line == opening { opened_at = at + 1 }
-    } else if line == closing {
-      opened_at = none
-    } else if line.strip_suffix(opening) is some(start) and start != closing {
-      // An export that's joined to one that was cut begins in the middle of a line.
+    } else if joined_to is not none {
       break
     }
   }
 
-  opened_at
+  if opened_at is some(line) { fail cut_short(line, "begins", closing) }
+}
+
+fn cut_short(line: Int, verb: Str, missing: Str) -> BadInput {
+  BadInput {
+    message: "line {line}: the export that {verb} here was cut short, and has no '{missing}'",
+  }
 }
 
 // Returns none for a blank line or a comment.

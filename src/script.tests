@@ -76,6 +76,23 @@ test "an export that's cut anywhere loads all of its creatures or none" (
   }
 }
 
+test "an export that has lost its beginning loads all of its creatures or none" (
+  creatures: FewCreatures,
+) {
+  (whole, all) = exported(creatures)
+  (other, others) = exported([(:f, none, :clear)])
+  for lost in 1..whole.size {
+    for (script, kept) in [
+      (copy whole[lost..], List<Change>()),
+      (other + whole[lost..], copy others),
+      (whole[lost..].trim() + other, copy others),
+    ] {
+      loaded = changes_in(script) catch _ { continue }
+      expect loaded == kept or loaded == kept + all
+    }
+  }
+}
+
 table Line | spelling: Str {
   opens    | "# bestiary export"
   closes   | "# end of export"
@@ -83,13 +100,13 @@ table Line | spelling: Str {
   comments | "# bestiary export, or the # end of export, is only mentioned here"
 }
 
-test "a script is refused just when an opening line isn't closed before the next" (
+test "a script is refused just when its opening and closing lines aren't in pairs" (
   lines: List<Line>,
 ) {
   ending = each("\n", "\r\n")
   script = lines.map(line => line.spelling).join(ending) + each("", ending)
   marks = lines.filter(line => line is :opens | :closes)
-  is_whole = every at in 0..marks.size { marks[at] != :opens or marks.get(at + 1) == :closes }
+  is_whole = marks.chunks(2).all(pair => pair is [:opens, :closes])
   if is_whole {
     expect parse(script).size == lines.count(line => line == :adds)
   } else {
@@ -99,6 +116,7 @@ test "a script is refused just when an opening line isn't closed before the next
 
 test "an export's marks may have spaces around them" {
   expect parse("  # bestiary export \nadd imp") fails BadInput { .. }
+  expect parse("add imp\n  # end of export ") fails BadInput { .. }
   expect parse("# bestiary export\nadd imp\n\t# end of export \r").size == 1
 }
 
