@@ -10,7 +10,7 @@ import ./changes { Refusal }
 import ./commands { Command, FindOptions }
 import ./planner
 import ./report
-import ./script { Request }
+import ./script { Request, RetiredField }
 import ./store { FolderProblem }
 import ./syntax { BadInput }
 
@@ -123,6 +123,7 @@ fn main() -> u8 {
         place = if refused.line is some(line) { "line {line}: " } else { "" }
         complain(exit_refused, place + report.refusal(refused.reason))
       }
+      RetiredField(found) => complain(exit_refused, report.cannot_export(found))
       FolderProblem(:no_store) =>
         complain(exit_refused, "{folder} has no bestiary. Make one with init")
       FolderProblem(:already_a_store) => complain(exit_refused, "{folder} already has a bestiary")

@@ -639,3 +639,37 @@ test "a session that meets each refusal and warning keeps every value" with scen
       """
   })
 }
+
+// The files in test/old were saved by the build from before fractions and scalings, from:
+//   add goblin cr=1/4 hp=7 range=80/320
+//   add boss --parent goblin cr+=1 hp+=14
+//   add minion --parent goblin
+//   add kobold cr=1/8 hp=5
+//   add dragon cr=17 hp=200
+//   add riddle cr=1/7
+//   add typo --parent boss hp*=2 --clear speed/
+const old_head: [u8] = embed "../test/old/head"
+const old_data: [u8] = embed "../test/old/data-0"
+
+fn with_old_bestiary(scene: fn()) {
+  scenarios.run(main, autostart: false, () => {
+    scenarios.write_file("db/head", old_head)
+    scenarios.write_file("db/data-0", old_data)
+    scene()
+  })
+}
+
+test "an old field that ends in * or / stops an export, until it's removed" with scenarios {
+  with_old_bestiary(() => {
+    expect output("show typo").contains("  hp* = 2 (from typo)\n")
+    for field in ["hp*", "speed/"] {
+      problem = "typo has the field {field}, whose name can no longer end in * or /"
+      expect run_command("db export")
+        == failure(1, "can't export, since {problem}. Remove it with --inherit first")
+      _ = output("set typo --inherit '{field}'")
+    }
+
+    expect output("export").contains("add typo --parent boss\n")
+    expect output("check") == "ok: 7 creatures\n"
+  })
+}

@@ -6,6 +6,7 @@ import ./fields { Link, Trace }
 import ./index { ExplicitText }
 import ./planner { Step }
 import ./query { Candidate, Filter }
+import ./script { RetiredField }
 
 // Describes the last record of a line of descent, with every field that the line mentions.
 pub fn creature(line: [Row]) -> Text {
@@ -177,6 +178,11 @@ fn signed(amount: i128) -> Text {
 
 pub fn warning(found: ExplicitText) -> Text {
   "warning: {found.name} sets {found.field} to the text {found.text}, and texts weren't compared"
+}
+
+pub fn cannot_export(found: RetiredField) -> Text {
+  problem = "{found.name} has the field {found.field}, whose name can no longer end in * or /"
+  "can't export, since {problem}. Remove it with --inherit first"
 }
 
 pub fn refusal(reason: Refusal) -> Text {

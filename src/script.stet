@@ -10,6 +10,9 @@ import ./syntax { BadInput }
 // `line` is none for a change that was given on the command line.
 pub data Request { change: Change, line: Int? = none }
 
+// A field that a script can't name, and the creature that has it.
+pub data RetiredField { name: Text, field: Text }
+
 // The first and last lines of an export. To the rest of `parse` they're comments.
 const opening = "# bestiary export"
 const closing = "# end of export"
@@ -75,6 +78,7 @@ pub fn write(rows: [Row]) -> Text {
     script.add("add {shlex.quote(row.name)}")
     if row.record.parent is some(parent) { script.add(" --parent {shlex.quote(parent)}") }
     for field in row.record.settings.keys().sorted() {
+      if syntax.is_retired_field(field) { fail RetiredField { name: row.name, field } }
       script.add(" {setting_words(shlex.quote(field), row.record.setting(field))}")
     }
 

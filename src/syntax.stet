@@ -27,6 +27,20 @@ pub fn parse_name(word: Str) -> Text {
 }
 
 pub fn parse_field(word: Str) -> Text {
+  if is_retired_field(word) {
+    fail bad(
+      word,
+      "a field's name can't end in * or /. To divide, use *= with a fraction, as in hp*=1/2",
+    )
+  }
+
+  parse_saved_field(word)
+}
+
+// An old bestiary may have a field with such a name, from before there were scalings.
+pub fn is_retired_field(field: Str) -> Bool { field.ends_with("*") or field.ends_with("/") }
+
+fn parse_saved_field(word: Str) -> Text {
   has_signs = word.find_in(operator_signs) is not none or word.trim_chars(ascii_set("+-")) != word
   if not is_printable(word) or has_signs or word.chars.any(char => char.is_space()) {
     fail bad(word, "a field's name is one word with no = < > or !, and no + or - at either end")
@@ -100,7 +114,7 @@ pub fn parse_assignment(word: Str) -> Assignment {
 pub fn parse_assignments(words: [Text], cleared: [Text], inherited: [Text]) -> List<Assignment> {
   assignments = words.map(word => parse_assignment(word))
     + cleared.map(field => Assignment { field: parse_field(field), setting: :clear })
-    + inherited.map(field => Assignment { field: parse_field(field), setting: :inherit })
+    + inherited.map(field => Assignment { field: parse_saved_field(field), setting: :inherit })
 
   var seen = Set<Text>()
   for assignment in assignments {

@@ -30,6 +30,9 @@ test "words that aren't assignments" {
     "a=9223372036854775808",
     "a+=9223372036854775808",
     "a=line\nbreak",
+    "a/=2",
+    "a*+=1",
+    "a/-=1",
   )
   expect parse_assignment(word) fails BadInput { .. }
 }
@@ -37,6 +40,14 @@ test "words that aren't assignments" {
 expect parse_assignments(["a=1"], ["a"], []) fails BadInput {
   message: "a: the field is named twice",
 }
+
+test "only --inherit can name a field that ends in * or /" {
+  field: Text = each("hp*", "hp/", "*")
+  expect parse_assignments([], [field], []) fails BadInput { .. }
+  expect parse_assignments([], [], [field]) == [Assignment { field, setting: :inherit }]
+}
+
+expect parse_assignment("*uses/day=3").field == "*uses/day"
 
 expect parse_name("Ancient Red Dragon") == "Ancient Red Dragon"
 
@@ -74,6 +85,8 @@ test "words that aren't conditions" {
     "hp>x",
     "hp=0.5",
     "hp+=1",
+    "hp*=2",
+    "hp/>2",
     "hp>{i128.max_value()}",
   )
   expect parse_condition(word) fails BadInput { .. }
