@@ -1,0 +1,39 @@
+// Whole numbers and fractions. Every denominator divides 120, so a number is held as a count of
+// 120ths, and sums are exact.
+
+pub const one = 120
+
+// A value, in 120ths. Adjustments add up in 128 bits, which no chain of them can fill.
+pub type Number = i128
+
+const lowest = i128(Int.min_value()) * one
+const highest = i128(Int.max_value()) * one
+
+// A number in the range of 64-bit whole numbers, as each one that's set or added is.
+pub type Amount = i128 where lowest <= it <= highest
+
+pub fn whole(n: Int) -> Amount { i128(n) * one }
+
+// Reads a whole number that fits in 64 bits, or a fraction.
+pub fn parse(word: Str) -> Amount? {
+  if word.to_int() is some(n) { whole(n) } else { parse_fraction(word) }
+}
+
+// A fraction has only one spelling, which is the one that it's printed with.
+pub fn parse_fraction(word: Str) -> Amount? {
+  (top, bottom) = word.cut('/')
+  divisor = try (try bottom).to_int()
+  if divisor <= 1 or one % divisor != 0 { return none }
+
+  number = Amount(i128(try top.to_int()) * (one / divisor))
+  if text(number) == word { number } else { none }
+}
+
+// In lowest terms, so it's 1 for a whole number.
+pub fn denominator(number: Number) -> Int { one / Int(number.floor_mod(one)).gcd(one) }
+
+pub fn text(number: Number) -> Text {
+  bottom = denominator(number)
+  top = number / (one / bottom)
+  if bottom == 1 { "{top}" } else { "{top}/{bottom}" }
+}

@@ -1,0 +1,58 @@
+test "a fraction is read exactly, and printed as it was written" {
+  (word, number) = each(
+    ("1/4", i128(30)),
+    ("3/2", i128(180)),
+    ("-1/8", i128(-15)),
+    ("119/120", i128(119)),
+    ("9223372036854775807/2", i128(Int.max_value()) * 60),
+    ("-9223372036854775808/3", i128(Int.min_value()) * 40),
+  )
+  expect parse(word) == number and text(number) == word
+}
+
+test "words with a slash that aren't fractions" {
+  word = each(
+    "80/320",
+    "1/7",
+    "3/day",
+    "2/4",
+    "4/2",
+    "4/1",
+    "0/2",
+    "-0/2",
+    "1/0",
+    "1/240",
+    "+1/2",
+    "1/+2",
+    "1/-2",
+    "01/2",
+    "1/02",
+    "1 /2",
+    "1/2/3",
+    "1.5/2",
+    "/2",
+    "1/",
+    "9223372036854775809/2",
+  )
+  expect parse(word) is none
+}
+
+test "a slash makes a number just when it's in lowest terms, with a denominator that divides 120" {
+  for top in -250..=250 {
+    for bottom in 0..=250 {
+      is_lowest = not any factor in 2..=bottom { top % factor == 0 and bottom % factor == 0 }
+      if bottom > 1 and 120 % bottom == 0 and is_lowest {
+        expect parse("{top}/{bottom}") is some(number) and number * bottom == top * 120
+      } else {
+        expect parse("{top}/{bottom}") is none
+      }
+    }
+  }
+}
+
+test "a number is read back as it was printed" (n: Int) {
+  expect text(whole(n)) == "{n}" and parse("{n}") == whole(n)
+  expect parse(text(n)) == n
+}
+
+expect text(whole(Int.max_value()) * 2 + 60) == "36893488147419103229/2"
