@@ -7,6 +7,7 @@ import ./descent { covers }
 import ./fields { Setting }
 import ./index { ExplicitText, Seed }
 import ./keys
+import ./old_format { RecordV1 }
 import ./store { Store }
 import ./summary { Summary }
 
@@ -18,7 +19,11 @@ pub data Record {
   summary: Summary = Summary {},
 }
 
-Record is Bytes { is_saved = true }
+Record is Bytes {
+  is_saved = true
+  version = 2
+  fn upgrade(take old: RecordV1) -> Record { old.upgraded() }
+}
 
 pub fn Record.setting(self, field: Str) -> Setting { @settings.get(field) else :inherit }
 
@@ -260,7 +265,7 @@ pub fn Catalog.audit(edit self) {
     }
 
     for (key, value) in entries_for(row.name, row.record) {
-      if @store.get(key) != value {
+      if not @has_entry(key, value) {
         fail Damaged { problem: "an index is wrong about {row.name}" }
       }
 
@@ -283,6 +288,14 @@ pub fn Catalog.audit(edit self) {
   if stored_count != entry_count {
     fail Damaged { problem: "an index has an entry for no record" }
   }
+}
+
+// Whether the store has this entry, or what an older build saved in its place.
+fn Catalog.has_entry(edit self, key: [u8], value: [u8]) -> Bool {
+  saved = @store.get(key) else return false
+  if saved == value { return true }
+  if key.starts_with(keys.records()) { return bytes.encode(decode_record(saved)) == value }
+  index.in_current_format(saved) == value
 }
 
 // All that the store holds for one record, as keys and values.

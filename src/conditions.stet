@@ -1,26 +1,27 @@
 // What a search asks of a field.
 import ./fields { Effective, Trace }
+import ./numbers { Number }
 
 // The numbers from `low` to `high`, including both. An end that's none is open.
-pub data Bounds { low: i128? = none, high: i128? = none }
+pub data Bounds { low: Number? = none, high: Number? = none }
 
 pub spec fn is_within(bounds: Bounds, n: Int) -> Bool {
   (bounds.low is not some(low) or low <= n) and (bounds.high is not some(high) or n <= high)
 }
 
-pub fn Bounds.has(self, n: i128) -> Bool {
+pub fn Bounds.has(self, n: Number) -> Bool {
   claim result == is_within(self, n)
 
   (@low is not some(low) or low <= n) and (@high is not some(high) or n <= high)
 }
 
 // The numbers that are in these bounds once something from `least` to `most` has been added.
-pub fn Bounds.before_adding(self, least: i128, most: i128) -> Bounds {
+pub fn Bounds.before_adding(self, least: Number, most: Number) -> Bounds {
   Bounds { low: @low.map(low => low - most), high: @high.map(high => high - least) }
 }
 
 pub fn Bounds.intersection(self, other: Bounds) -> Bounds {
-  claim every n: Int {
+  claim every n: Number {
     is_within(result, n) == (is_within(self, n) and is_within(other, n))
   }
 

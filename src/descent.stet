@@ -2,10 +2,11 @@
 // their value from it.
 import ./conditions { Bounds, Test, passes }
 import ./fields { Setting, Trace, Value }
+import ./numbers { Number }
 
 // How far adjustments move a record's value on the way down to any of its heirs. The record counts
 // as its own heir, so this includes 0.
-pub data Reach { least: i128 = 0, most: i128 = 0 }
+pub data Reach { least: Number = 0, most: Number = 0 }
 
 // Whether a parent's reach allows for this child and all of its heirs.
 pub spec fn covers(parent: Reach, setting: Setting, child: Reach) -> Bool {
@@ -36,7 +37,7 @@ spec fn is_shifted(bounds: Bounds, offset: Int, shifted: Bounds) -> Bool {
   is_moved(bounds.low, offset, shifted.low) and is_moved(bounds.high, offset, shifted.high)
 }
 
-spec fn is_moved(end: i128?, offset: Int, moved: i128?) -> Bool {
+spec fn is_moved(end: Number?, offset: Int, moved: Number?) -> Bool {
   if end is some(n) { moved is some(m) and m == n - offset } else { moved is none }
 }
 

@@ -1,32 +1,33 @@
 // The rule of inheritance: how one field's value passes from a parent to its child.
+import ./numbers { Amount, Number }
 
-pub type Value = number(Int) | text(Text)
+pub type Value = number(Amount) | text(Text)
 
 // What a record itself says about a field.
-pub type Setting = inherit | replace(Value) | adjust(Int) | clear
+pub type Setting = inherit | replace(Value) | adjust(Amount) | clear
 
 // Whether the record's value is independent of its parent's.
 pub fn Setting.cuts_off(self) -> Bool { self is :replace(_) | :clear }
 
 // What the record adds to its parent's value.
-pub fn Setting.amount(self) -> Int {
+pub fn Setting.amount(self) -> Amount {
   if self is :adjust(amount) { amount } else { 0 }
 }
 
-// A value after inheritance. Adjustments add up in 128 bits, which no chain of them can fill.
-pub type Effective = nothing | number(i128) | text(Text)
+// A value after inheritance.
+pub type Effective = nothing | number(Number) | text(Text)
 
 // The nearest record, going upward, that replaces or clears the field.
 pub type Origin = unset | cleared(by: Text) | replaced(by: Text, value: Value)
 
 // The adjustments that were made below the origin. `last_by` is the lowest record that made one.
-pub data Adjustments { total: i128, count: Int, last_by: Text }
+pub data Adjustments { total: Number, count: Int, last_by: Text }
 
 // Where a record's value for one field comes from. `Trace {}` is what a record with no parent
 // inherits.
 pub data Trace { origin: Origin = :unset, adjustments: Adjustments? = none }
 
-pub fn Trace.offset(self) -> i128 { @adjustments?.total else 0 }
+pub fn Trace.offset(self) -> Number { @adjustments?.total else 0 }
 
 pub fn Trace.value(self) -> Effective {
   match @origin {

@@ -31,6 +31,6 @@ test "an adjustment needs a number to add to" {
 }
 
 test "a sum may pass 64 bits" {
-  most = Int.max_value()
+  most = numbers.whole(Int.max_value())
   expect resolve([:replace(:number(most)), :adjust(most)]).value() == :number(i128(most) * 2)
 }

@@ -9,13 +9,19 @@ import ./conditions { Bounds, Condition, is_within }
 import ./descent { Probe, Reach }
 import ./fields { Value }
 import ./keys
+import ./numbers { Amount, Number, one }
+import ./old_format { OutlookV1 }
 import ./store { Store }
 import ./summary { Summary }
 
 // What an entry repeats from its record's summary, so that planning needn't read the record.
-data Outlook { reach: Reach, reads_below: Int }
+pub data Outlook { reach: Reach, reads_below: Int }
 
-Outlook is Bytes { is_saved = true }
+Outlook is Bytes {
+  is_saved = true
+  version = 2
+  fn upgrade(take old: OutlookV1) -> Outlook { old.upgraded() }
+}
 
 // A record at which a descent starts, and the most records that it reads from there.
 pub data Seed { name: Text, probe: Probe, reads: Int }
@@ -23,29 +29,32 @@ pub data Seed { name: Text, probe: Probe, reads: Int }
 // A text that the record `name` itself gives a field.
 pub data ExplicitText { name: Text, field: Text, text: Text }
 
-// A reach is a sum of fewer than 2^56 amounts of 64 bits, so the last band's margin holds any.
-const last_band = 120
+// This band is for any reach that the others can't hold, and all of it is scanned.
+const last_band = 112
 
 type Band = u8 where it <= last_band
 
-fn margin(band: Band) -> i128 { (i128(1) << band) - 1 }
+fn margin(band: Band) -> Number { ((i128(1) << band) - 1) * one }
 
 fn band_for(reach: Reach) -> Band {
   // A value is in the range that's scanned for its band, if any amount within its reach puts it
   // in the bounds.
-  claim every bounds: Bounds, value: Int, amount: Int {
+  claim every bounds: Bounds, value: Amount, amount: Number {
     if reach.least <= amount <= reach.most and is_within(bounds, value + amount) {
       is_within(widened(bounds, result), value)
     }
   }
 
   var band: Band = 0
-  while reach.most > margin(band) or reach.least < -margin(band) { band += 1 }
+  while band < last_band and (reach.most > margin(band) or reach.least < -margin(band)) {
+    band += 1
+  }
+
   band
 }
 
 fn widened(bounds: Bounds, band: Band) -> Bounds {
-  bounds.before_adding(-margin(band), margin(band))
+  if band == last_band { Bounds {} } else { bounds.before_adding(-margin(band), margin(band)) }
 }
 
 // The key and value for a record that sets `field` to `value`.
@@ -53,11 +62,16 @@ pub fn entry(name: Str, field: Str, value: Value, summary: Summary) -> (List<u8>
   reach = summary.reach(field)
   key = match value {
     :number(number) =>
-      concat([keys.numbers(field, band_for(reach)), keys.ordered_number(number).be_bytes(), name])
+      concat([keys.numbers(field, band_for(reach)), keys.number_part(number), name])
     :text(text) => concat([keys.texts(field, text), name])
   }
 
   (key, bytes.encode(Outlook { reach, reads_below: summary.reads_below(field) }))
+}
+
+// Returns an entry's value as it would be saved now, or none if it can't be read.
+pub fn in_current_format(saved: [u8]) -> List<u8>? {
+  bytes.encode(try bytes.try_decode<Outlook>(saved))
 }
 
 // Visits each explicit value that may lead to a match, while `visit` returns true.
@@ -91,14 +105,13 @@ fn each_entry(
     :within(bounds) => for band in u8(0)..=last_band {
       range = widened(bounds, band)
       prefix = keys.numbers(condition.field, band)
-      start = concat([prefix, keys.ordered_number(lowest_int(range)).be_bytes()])
+      start = concat([prefix, keys.number_part(lowest_amount(range))])
       var is_stopped = false
       store.scan(prefix, start, (key, saved) => {
-        ordered = key.be64(prefix.size) else fail Damaged { problem: "an index key is cut short" }
-        number = keys.number_from_ordered(ordered)
+        (number, name) = keys.number_and_name_after(key, prefix.size)
         if not range.has(number) { return false }
 
-        is_stopped = not visit(keys.name_after(key, prefix.size + 8), :number(number), saved)
+        is_stopped = not visit(name, :number(number), saved)
         not is_stopped
       })
 
@@ -120,14 +133,12 @@ pub fn first_text(edit store: Store, field: Str) -> ExplicitText? {
   first
 }
 
-// Where a scan of explicit numbers starts. Those have 64 bits, and bounds may go beyond them.
-fn lowest_int(range: Bounds) -> Int {
-  claim every number: Int {
-    if Int.min_value() <= number and is_within(range, number) {
-      result <= number and is_within(range, result)
-    }
+// Where a scan of explicit numbers starts. Bounds may go beyond those.
+fn lowest_amount(range: Bounds) -> Amount {
+  claim every number: Amount {
+    if is_within(range, number) { result <= number and is_within(range, result) }
   }
 
-  low = range.low else return Int.min_value()
-  Int(low.clamp(Int.min_value(), Int.max_value()))
+  low = range.low else return numbers.lowest
+  low.clamp(numbers.lowest, numbers.highest)
 }

@@ -1,6 +1,7 @@
 // The layout of the store's keys. Keys that begin with the same byte form one table or index.
 import cursor
 import ./blocks { Damaged }
+import ./numbers { Amount, one, whole }
 
 pub fn totals() -> List<u8> { ['#'] }
 
@@ -15,7 +16,7 @@ pub fn children(parent: Str) -> List<u8> { with_text(['c'], parent) }
 pub fn child(parent: Str, name: Str) -> List<u8> { concat([children(parent), name]) }
 
 // The explicit numbers of a field, in one band (see index.stet). Each key goes on with
-// `ordered_number` of the value, and then the record's name.
+// `number_part` of the value, and then the record's name.
 pub fn numbers(field: Str, band: u8) -> List<u8> { with_text(['n'], field) + [band] }
 
 // The explicit texts of a field. Each key goes on with what `text_and_name_after` reads.
@@ -50,6 +51,44 @@ pub fn number_from_ordered(ordered: u64) -> Int { Int.wrap(ordered ^ sign_bit) }
 
 claim every a: Int, b: Int { (ordered_number(a) < ordered_number(b)) == (a < b) }
 claim every number: Int { number_from_ordered(ordered_number(number)) == number }
+
+// No name has this byte, which sorts after all those of UTF-8.
+const after_any_text: u8 = 0xff
+
+// This sorts as the number does, whatever name follows it. A fraction is the whole number below it,
+// and then the 120ths that are left over.
+pub fn number_part(number: Amount) -> List<u8> {
+  var part = copy ordered_number(Int(number.floor_div(one))).be_bytes()[..]
+  left_over = u8(number.floor_mod(one))
+  if left_over > 0 { part.extend([after_any_text, left_over]) }
+  part
+}
+
+pub fn number_and_name_after(key: [u8], at: Size) -> (Amount, Text) {
+  ordered = key.be64(at) else fail Damaged { problem: "an index key is cut short" }
+  below = whole(number_from_ordered(ordered))
+  if key[at + 8..] is [keys.after_any_text, left_over, ..] {
+    (below + left_over, name_after(key, at + 10))
+  } else {
+    (below, name_after(key, at + 8))
+  }
+}
+
+test "an index's keys sort by their numbers, and can be read back" (
+  a: Amount,
+  step: i8,
+  far: Amount,
+  name: Text,
+  other_name: Text,
+) {
+  key = concat([number_part(a), name])
+  expect number_and_name_after(key, 0) == (a, name)
+  for b in [Amount.of(a + step) else far, far] {
+    if a != b {
+      expect (key < concat([number_part(b), other_name])) == (a < b)
+    }
+  }
+}
 
 // Reads the name that a key ends with.
 pub fn name_after(key: [u8], at: Size) -> Text {

@@ -105,7 +105,7 @@ test "each kind of failure has its message and exit code" with scenarios {
     expect run_command("db init") == failure(1, "db already has a bestiary")
     expect run_command("typo add imp") == failure(1, "typo has no bestiary. Make one with init")
     expect run_command("db set boss armor=1.5")
-      == failure(2, "1.5: a number has to be whole, be written like -1200, and fit in 64 bits")
+      == failure(2, "1.5: a number has to be written like -1200 or 3/2, and fit in 64 bits")
     scenarios.write_file("notes/monday", "six orcs")
     expect run_command("notes init") == failure(1, "notes already has other files")
     scenarios.write_file("lost/head", scenarios.read_file_bytes("db/head") else [])
@@ -210,12 +210,26 @@ test "find gives the same lines whichever plan it uses" with scenarios {
   })
 }
 
+test "fractions are added exactly, and found right on a bound" with scenarios {
+  plan = each("auto", "descend", "upward")
+  with_bestiary(() => {
+    script = "set goblin cr=1/4\nset boss cr+=3/4\nset king cr+=1/3\nset ghost cr-=3/2\n"
+    expect run_command("db apply", input: script) == CommandResult {}
+    expect output("show ghost")
+      .contains("cr = -1/6 (1/4 from goblin, +3/4 from boss, +1/3 from king, -3/2 from ghost)")
+    expect output("find 'cr>=1/4' 'cr<4/3' --plan {plan}")
+      == "boss: cr = 1 (1/4 from goblin, +3/4 from boss)\ngoblin: cr = 1/4 (from goblin)\n"
+    expect output("find cr=4/3 --plan {plan}")
+      == "king: cr = 4/3 (1/4 from goblin, +13/12 from 2 adjustments down to king)\n"
+  })
+}
+
 test "find warns once about each field whose texts it passes over" with scenarios {
   plan = each("auto", "descend", "upward")
   about_hp = "bestiary: warning: orc sets hp to the text 15 (2d8+6), and texts weren't compared\n"
-  about_cr = "bestiary: warning: goblin sets cr to the text 1/4, and texts weren't compared\n"
+  about_cr = "bestiary: warning: goblin sets cr to the text 1/7, and texts weren't compared\n"
   with_bestiary(() => {
-    script = "add orc hp='15 (2d8+6)'\nset goblin cr=1/4\nset boss cr=1\nset king --clear cr\n"
+    script = "add orc hp='15 (2d8+6)'\nset goblin cr=1/7\nset boss cr=1\nset king --clear cr\n"
     expect run_command("db apply", input: script) == CommandResult {}
 
     boss = "boss: cr = 1 (from boss)\n"
@@ -226,7 +240,7 @@ test "find warns once about each field whose texts it passes over" with scenario
       ("'cr>0' 'cr<2'", boss, about_cr),
       ("'cr>2' 'cr<0' --under dragon", "", about_cr),
       ("'armor>99' 'hp>10' 'cr<2' 'hp<20'", "", about_hp + about_cr),
-      ("cr=1/4", "goblin: cr = 1/4 (from goblin)\n", ""),
+      ("cr=1/7", "goblin: cr = 1/7 (from goblin)\n", ""),
       ("'c>0' 'crit>0'", "", ""),
     ] {
       expect run_command("db find {words} --plan {plan}") == CommandResult { stdout, stderr }
@@ -295,7 +309,7 @@ test "find explains its plan" with scenarios {
   with_bestiary(() => {
     expect output("find 'speed<30' kind=undead --explain") == """
       # kind = undead: descend (reads at most 1, against about 8 upward): read 1, kept 1
-      # speed <= 29: check upward (reads about 2): read 3, kept 1
+      # speed < 30: check upward (reads about 2): read 3, kept 1
       ghost: kind = undead (from ghost); speed = 25 (30 from goblin, -5 from king)
 
       """
@@ -601,7 +615,7 @@ test "two commands at once act as if one ran after the other" (
   })
 }
 
-test "a session that meets each refusal and warning keeps every value" with scenarios {
+test "a session that meets each refusal keeps every value" with scenarios {
   scenarios.run(main, autostart: false, () => {
     _ = output("init")
     script = """
@@ -616,10 +630,10 @@ test "a session that meets each refusal and warning keeps every value" with scen
       """
     expect run_command("db apply", input: script) == CommandResult {}
 
+    expect output("find 'cr<=2'") == "boss: cr = 1 (from boss)\ngoblin: cr = 1/4 (from goblin)\n"
     for (command, input, exit_code, stdout, mention) in [
       ("set dragon cr=18 armor+=1", "", 1, "", "--inherit"),
       ("apply", "add imp armor=13\nset ghost armor-=1\n", 1, "", "--inherit"),
-      ("find 'cr<=2'", "", 0, "boss: cr = 1 (from boss)\n", "goblin"),
       ("apply", "# bestiary export\nadd ogre armor=11\nadd troll armor=1", 2, "", "short"),
       ("add x --parent goblin --parent dragon", "", 2, "", "--parent"),
     ] {
@@ -670,6 +684,21 @@ test "an old field that ends in * or / stops an export, until it's removed" with
     }
 
     expect output("export").contains("add typo --parent boss\n")
+    expect output("check") == "ok: 7 creatures\n"
+  })
+}
+
+test "an old bestiary keeps its whole numbers, beside new records" with scenarios {
+  plan = each("descend", "upward")
+  with_old_bestiary(() => {
+    boss = "boss: hp = 21 (7 from goblin, +14 from boss)\n"
+    expect output("find 'hp>20' 'hp<200' --plan {plan}")
+      == boss + "typo: hp = 21 (7 from goblin, +14 from boss)\n"
+    expect output("check") == "ok: 7 creatures\n"
+
+    _ = output("set typo hp-=41/2")
+    expect output("find 'hp>20' --plan {plan}") == boss + "dragon: hp = 200 (from dragon)\n"
+    expect output("find hp=1/2 --plan {plan}").starts_with("typo: hp = 1/2 ")
     expect output("check") == "ok: 7 creatures\n"
   })
 }

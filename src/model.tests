@@ -1,9 +1,10 @@
 // A slow and obvious bestiary, written from the spec, and generated steps to drive it with. It
-// calls none of the program's logic.
+// calls none of the program's logic. Its numbers count 120ths, as a Setting's do.
 import ./bestiary { Bestiary }
 import ./catalog { Row }
 import ./changes { Assignment, Change }
 import ./fields { Adjustments, Effective, Setting, Trace }
+import ./numbers { Amount }
 
 pub data Creature { parent: Text?, settings: Map<Text, Setting> = Map() }
 pub data Model { creatures: Map<Text, Creature> = Map() }
@@ -113,10 +114,11 @@ pub fn Model.bestiary(self, stored: [Row]) -> Bestiary {
 
 pub fn Model.passes(self, name: Str, question: Question) -> Bool {
   match question {
-    :at_least(field, low) => @value(name, field.name) is :number(n) and n >= low.int()
-    :at_most(field, high) => @value(name, field.name) is :number(n) and n <= high.int()
-    :between(field, low, high) => @value(name, field.name) is :number(n) and low <= n <= high
-    :exactly(field, number) => @value(name, field.name) == :number(number.int())
+    :at_least(field, low) => @value(name, field.name) is :number(n) and n >= low.amount()
+    :at_most(field, high) => @value(name, field.name) is :number(n) and n <= high.amount()
+    :between(field, low, high) =>
+      @value(name, field.name) is :number(n) and (low - 1) * 120 < n < (high + 1) * 120
+    :exactly(field, number) => @value(name, field.name) == :number(number.amount())
     :says(field, word) => @value(name, field.name) == :text(word.name)
     :under(top) => @descendants(top.name).has(name)
   }
@@ -150,13 +152,26 @@ pub type Name = a | ab | b | c | d | e | f
 pub type Field = hp | hp_max
 pub type Word = undead | undead_lord
 pub type Small = Int where -4 <= it <= 4
-pub type Number = small(Small) | any(Int)
+pub type Number = small(Small) | any(Int) | fraction(Small, Denominator) | any_fraction(Int)
+pub type Denominator = Int where 2 <= it <= 120 and 120 % it == 0
 
-pub fn Number.int(self) -> Int {
+pub fn Number.amount(self) -> Amount {
   match self {
-    :small(n) => n
-    :any(n) => n
+    :small(n) => n * 120
+    :any(n) => i128(n) * 120
+    :fraction(n, denominator) => n * (120 / denominator)
+    :any_fraction(n) => n
   }
+}
+
+// As a user would write it, by canceling one factor after another.
+pub fn spelled(number: i128) -> Text {
+  var top = number, bottom = 120
+  for factor in [2, 2, 2, 3, 5] {
+    if top % factor == 0 { (top, bottom) = (top / factor, bottom / factor) }
+  }
+
+  if bottom == 1 { "{top}" } else { "{top}/{bottom}" }
 }
 
 pub type Choice = inherit | number(Number) | word(Word) | adjust(Number) | clear
@@ -180,9 +195,9 @@ pub fn Step.change(self) -> Change {
 fn assignment(field: Field, choice: Choice) -> Assignment {
   setting: Setting = match choice {
     :inherit => :inherit
-    :number(number) => :replace(:number(number.int()))
+    :number(number) => :replace(:number(number.amount()))
     :word(word) => :replace(:text(word.name))
-    :adjust(number) => :adjust(number.int())
+    :adjust(number) => :adjust(number.amount())
     :clear => :clear
   }
 
@@ -208,10 +223,10 @@ pub fn Question.field(self) -> Field? {
 // The conditions that a user would type. `under` is an option, and so has none.
 pub fn Question.words(self) -> List<Text> {
   match self {
-    :at_least(field, low) => ["{field.name}>={low.int()}"]
-    :at_most(field, high) => ["{field.name}<={high.int()}"]
+    :at_least(field, low) => ["{field.name}>={spelled(low.amount())}"]
+    :at_most(field, high) => ["{field.name}<={spelled(high.amount())}"]
     :between(field, low, high) => ["{field.name}>{low - 1}", "{field.name}<{high + 1}"]
-    :exactly(field, number) => ["{field.name}={number.int()}"]
+    :exactly(field, number) => ["{field.name}={spelled(number.amount())}"]
     :says(field, word) => ["{field.name}={word.name}"]
     :under(_) => []
   }

@@ -6,8 +6,8 @@ pub const one = 120
 // A value, in 120ths. Adjustments add up in 128 bits, which no chain of them can fill.
 pub type Number = i128
 
-const lowest = i128(Int.min_value()) * one
-const highest = i128(Int.max_value()) * one
+pub const lowest = i128(Int.min_value()) * one
+pub const highest = i128(Int.max_value()) * one
 
 // A number in the range of 64-bit whole numbers, as each one that's set or added is.
 pub type Amount = i128 where lowest <= it <= highest
@@ -33,7 +33,27 @@ pub fn parse_fraction(word: Str) -> Amount? {
 pub fn denominator(number: Number) -> Int { one / Int(number.floor_mod(one)).gcd(one) }
 
 pub fn text(number: Number) -> Text {
+  claim result == written(number)
+
   bottom = denominator(number)
   top = number / (one / bottom)
   if bottom == 1 { "{top}" } else { "{top}/{bottom}" }
+}
+
+pub spec fn written(number: Int) -> [u8] {
+  bottom = lowest_denominator(number)
+  if bottom == 1 {
+    signed_decimal(number / 120)
+  } else {
+    signed_decimal(number * bottom / 120) + "/" + signed_decimal(bottom)
+  }
+}
+
+// The least number of times that this has to be added up to make a whole number.
+spec fn lowest_denominator(number: Int) -> Int {
+  for bottom in [1, 2, 3, 4, 5, 6, 8, 10, 12, 15, 20, 24, 30, 40, 60] {
+    if number * bottom % 120 == 0 { return bottom }
+  }
+
+  120
 }

@@ -4,6 +4,7 @@ import ./commands { FindOptions }
 import ./conditions { Bounds, Condition }
 import ./fields { Setting }
 import ./model { Creature, History, Model, Question }
+import ./numbers { whole }
 import ./store
 
 with Fs, Disk, FileInfo, FileControl = FakeDisk.new()
@@ -74,10 +75,11 @@ fn add_every_line(edit writer: Catalog, edit expected: Model, parent: Text?, dep
   kinds: List<Setting> = [
     :inherit,
     :clear,
-    :replace(:number(1)),
+    :replace(:number(whole(1))),
     :replace(:text("undead")),
-    :adjust(2),
-    :adjust(-3),
+    :adjust(whole(2)),
+    :adjust(whole(-3)),
+    :adjust(whole(1) / 2),
   ]
   for at, setting in kinds {
     name = "{at}{parent else ""}"  // Children often sort before their parents.
@@ -98,6 +100,7 @@ test "every line of up to four settings is searched rightly" {
     Question.at_least(:hp, :small(4)),
     :at_most(:hp, :small(-3)),
     :between(:hp, 0, 2),
+    :exactly(:hp, :fraction(3, 2)),
     :says(:hp, :undead),
   ] {
     for strategy in Strategy.all {
@@ -142,13 +145,13 @@ fn families() -> Catalog {
   for family in 0..20 {
     for depth in 0..50 {
       var assignments = List<Assignment>()
-      own: Setting = :replace(:number(family))
+      own: Setting = :replace(:number(whole(family)))
       if depth == 0 {
         assignments.push(Assignment { field: "armor", setting: own })
       }
 
       if (family, depth) == (3, 40) {
-        assignments.push(Assignment { field: "armor", setting: :adjust(100) })
+        assignments.push(Assignment { field: "armor", setting: :adjust(whole(100)) })
       }
 
       if depth == 49 { assignments.push(Assignment { field: "rank", setting: own }) }
@@ -162,7 +165,7 @@ fn families() -> Catalog {
 }
 
 fn at_least(field: Str, low: Int) -> Filter {
-  :meets(Condition { field, test: :within(Bounds { low }) })
+  :meets(Condition { field, test: :within(Bounds { low: whole(low) }) })
 }
 
 // The way, the number of reads and the number kept, for each step.

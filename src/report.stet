@@ -4,6 +4,7 @@ import ./changes { Refusal }
 import ./conditions { Bounds }
 import ./fields { Link, Trace }
 import ./index { ExplicitText }
+import ./numbers { Number, written }
 import ./planner { Step }
 import ./query { Candidate, Filter }
 import ./script { RetiredField }
@@ -28,7 +29,7 @@ fn with_each_source(field: Str, links: [Link]) -> Text {
       is_adjusted = below.any(link => link.setting is :adjust(_))
       result
         == opening(field, base + fields.total_added(below))
-          + (if is_adjusted { signed_decimal(base) + " " } else { "" })
+          + (if is_adjusted { written(base) + " " } else { "" })
           + "from "
           + links[top].name
           + listing(below)
@@ -83,7 +84,7 @@ fn with_summed_sources(field: Str, trace: Trace) -> Text {
     result
       == if trace.adjustments is some(made) {
         opening(field, base + made.total)
-          + signed_decimal(base)
+          + written(base)
           + " from "
           + by
           + addition(made.total)
@@ -105,10 +106,10 @@ fn with_summed_sources(field: Str, trace: Trace) -> Text {
   out + ")"
 }
 
-spec fn opening(field: Str, value: Int) -> [u8] { field + " = " + signed_decimal(value) + " (" }
+spec fn opening(field: Str, value: Int) -> [u8] { field + " = " + written(value) + " (" }
 
 spec fn addition(amount: Int) -> [u8] {
-  (if amount < 0 { ", " } else { ", +" }) + signed_decimal(amount) + " from "
+  (if amount < 0 { ", " } else { ", +" }) + written(amount) + " from "
 }
 
 // Every adjustment of a line, in order.
@@ -145,18 +146,31 @@ fn filter_text(filter: Filter) -> Text {
 }
 
 fn bounds_text(field: Str, bounds: Bounds) -> Text {
-  match (bounds.low, bounds.high) {
-    (some(low), some(high)) if low == high => "{field} = {low}"
-    (some(low), some(high)) => "{low} <= {field} <= {high}"
-    (some(low), none) => "{field} >= {low}"
-    (none, some(high)) => "{field} <= {high}"
+  if bounds.low is some(only) and bounds.high == only { return "{field} = {numbers.text(only)}" }
+
+  match (
+    bounds.low.map(low => simplest_end(low, -1)),
+    bounds.high.map(high => simplest_end(high, 1)),
+  ) {
+    (some((low, or_low)), some((high, or_high))) => "{low} <{or_low} {field} <{or_high} {high}"
+    (some((low, or_low)), none) => "{field} >{or_low} {low}"
+    (none, some((high, or_high))) => "{field} <{or_high} {high}"
     (none, none) => "{field} is a number"
+  }
+}
+
+// Returns the end and "=", unless the next number outward is simpler: <= 3599/120 is < 30.
+fn simplest_end(end: Number, outward: Int) -> (Text, Text) {
+  if numbers.denominator(end + outward) < numbers.denominator(end) {
+    (numbers.text(end + outward), "")
+  } else {
+    (numbers.text(end), "=")
   }
 }
 
 fn field_value(field: Str, trace: Trace) -> Text {
   match trace.value() {
-    :number(number) => "{field} = {number}"
+    :number(number) => "{field} = {numbers.text(number)}"
     :text(text) => "{field} = {text}"
     :nothing => "{field} has no value"
   }
@@ -167,13 +181,13 @@ fn origin(trace: Trace) -> Text {
     :unset => "never set"
     :cleared(by) => "cleared by {by}"
     :replaced(by, _) if trace.adjustments is none => "from {by}"
-    :replaced(by, :number(base)) => "{base} from {by}"
+    :replaced(by, :number(base)) => "{numbers.text(base)} from {by}"
     :replaced(by, :text(text)) => "the text {text} from {by}"
   }
 }
 
-fn signed(amount: i128) -> Text {
-  if amount < 0 { "{amount}" } else { "+{amount}" }
+fn signed(amount: Number) -> Text {
+  if amount < 0 { numbers.text(amount) } else { "+{numbers.text(amount)}" }
 }
 
 pub fn warning(found: ExplicitText) -> Text {
@@ -193,7 +207,7 @@ pub fn refusal(reason: Refusal) -> Text {
     :has_child(name, child) => "{name} can't be removed, since {child} is based on it"
     :would_lose(name, field, value) => {
       setting = match value {
-        some(:number(number)) => "sets it to {number}"
+        some(:number(number)) => "sets it to {numbers.text(number)}"
         some(:text(text)) => "sets it to the text {text}"
         none => "clears it"
       }

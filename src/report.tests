@@ -1,14 +1,21 @@
 import ./catalog { Record }
-import ./model { Number }
+import ./commands { FindOptions }
+import ./model
+import ./numbers { Amount, whole }
+
+fn in_120ths(printed: Str) -> i128 {
+  (top, bottom) = printed.cut('/')
+  i128.parse(top) * 120 / i128.parse(bottom else "1")
+}
 
 // Reads back a line such as "hp = 19 (12 from a, +5 from b, +2 from c)", as a user would.
 fn value_and_parts(printed: Str) -> (i128, List<i128>) {
   (head, some(sources)) = printed.cut_text(" (") else panic("a value is followed by its sources")
   (_, some(value)) = head.cut_text(" = ") else panic("the field has a value")
-  (i128.parse(value), sources.split_text(", ").map(source => i128.parse(source.cut(' ').0)))
+  (in_120ths(value), sources.split_text(", ").map(source => in_120ths(source.cut(' ').0)))
 }
 
-fn expect_to_add_up(base: Int, amounts: [Int]) {
+fn expect_to_add_up(base: Amount, amounts: [Amount]) {
   settings =
     [fields.Setting.replace(:number(base))] + amounts.map(amount => fields.Setting.adjust(amount))
   links = List.filled_by(settings.size, at => Link { name: "c{at}", setting: settings[at] })
@@ -28,16 +35,32 @@ fn expect_to_add_up(base: Int, amounts: [Int]) {
 }
 
 test "the numbers that show and find print add up to the value" (
-  base: Number,
-  first: Number,
-  others: List<Number>,
+  base: model.Number,
+  first: model.Number,
+  others: List<model.Number>,
 ) {
-  expect_to_add_up(base.int(), [first.int()] + others.map(number => number.int()))
+  expect_to_add_up(base.amount(), [first.amount()] + others.map(number => number.amount()))
 }
 
 test "so do sums that are negative, zero, long or beyond 64 bits" {
   expect_to_add_up(12, [-1, -2])
   expect_to_add_up(12, [5, -5, 0])
   expect_to_add_up(0, List.filled(300, -1))
-  expect_to_add_up(Int.min_value(), [Int.min_value(), Int.min_value()])
+  least = whole(Int.min_value())
+  expect_to_add_up(least, [least, least])
+}
+
+test "a plan words each bound as it was typed" {
+  (words, wording) = each(
+    ("cr<2", "cr < 2"),
+    ("cr<=1/8", "cr <= 1/8"),
+    ("cr>-1/8", "cr > -1/8"),
+    ("cr=1/4", "cr = 1/4"),
+    ("cr>4 cr<6", "4 < cr < 6"),
+    ("cr>=1/2 cr<=3", "1/2 <= cr <= 3"),
+  )
+  expect commands.filters(words.words().map(word => copy word), FindOptions {
+    under: none,
+    explain: false,
+  }).map(filter => filter_text(filter)) == [wording]
 }

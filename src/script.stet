@@ -5,6 +5,7 @@ import ./catalog { Row }
 import ./changes { Change }
 import ./commands { Command }
 import ./fields { Setting }
+import ./numbers
 import ./syntax { BadInput }
 
 // `line` is none for a change that was given on the command line.
@@ -92,10 +93,10 @@ pub fn write(rows: [Row]) -> Text {
 // The two sides are quoted separately, since a whole word with = in it would always get quotes.
 fn setting_words(quoted_field: Str, setting: Setting) -> Text {
   match setting {
-    :replace(:number(number)) => "{quoted_field}={number}"
+    :replace(:number(number)) => "{quoted_field}={numbers.text(number)}"
     :replace(:text(text)) => "{quoted_field}={shlex.quote(text)}"
-    :adjust(amount) if amount < 0 => "{quoted_field}-={-i128(amount)}"
-    :adjust(amount) => "{quoted_field}+={amount}"
+    :adjust(amount) if amount < 0 => "{quoted_field}-={numbers.text(-amount)}"
+    :adjust(amount) => "{quoted_field}+={numbers.text(amount)}"
     :clear => "--clear {quoted_field}"
     :inherit => panic("a record doesn't store what it inherits")
   }

@@ -1,12 +1,16 @@
 import ./catalog { Record }
 import ./changes { Assignment }
-import ./model { Choice, Name, Step }
+import ./model { Choice, Name, Step, spelled }
 
 fn is_allowed(name: Str, field: Str, setting: Setting) -> Bool {
   {
     _ = syntax.parse_name(name)
     _ = syntax.parse_field(field)
-    setting is not :replace(:text(text)) or syntax.parse_assignment("f={text}").setting == setting
+    match setting {
+      :replace(:text(text)) => syntax.parse_assignment("f={text}").setting == setting
+      :replace(:number(number)) | :adjust(number) => spelled(number).cut('/').0.to_int() is not none
+      :inherit | :clear => true
+    }
   } catch _ {
     false
   }
@@ -31,7 +35,13 @@ test "any record that can be typed is read back as it was written" (
 test "awkward words are read back" {
   name = each("#1", "help", "Will-o'-Wisp", " a \"b\" \\ $c", "Übel")
   field = each("#", "a'b", "help")
-  setting = each(Setting.clear, :adjust(Int.min_value()), :adjust(0), :replace(:text("--x #y")))
+  setting = each(
+    Setting.clear,
+    :adjust(numbers.lowest),
+    :adjust(numbers.lowest / 3),
+    :adjust(0),
+    :replace(:text("--x #y")),
+  )
   expect_round_trip(name, field, setting)
 }
 

@@ -4,10 +4,13 @@ import unicode
 import ./changes { Assignment }
 import ./conditions { Bounds, Condition }
 import ./fields { Setting, Value }
+import ./numbers { Amount, Number }
 
 pub data BadInput { message: Text }
 
 const operator_signs = ascii_set("=<>!")
+
+const number_forms = "a whole number, or a fraction in lowest terms whose denominator divides 120"
 
 // Every effective value is within this, and a bound that is can be shifted without overflow.
 const widest_bound = i128(1) << 120
@@ -50,13 +53,13 @@ fn parse_saved_field(word: Str) -> Text {
 }
 
 fn parse_value(word: Str) -> Value {
-  if word.to_int() is some(number) { :number(number) } else { :text(parse_text(word)) }
+  if numbers.parse(word) is some(number) { :number(number) } else { :text(parse_text(word)) }
 }
 
 // A word that looks like a number can't be a text, since no comparison would find it.
 fn parse_text(word: Str) -> Text {
   if looks_like_a_number(word) {
-    fail bad(word, "a number has to be whole, be written like -1200, and fit in 64 bits")
+    fail bad(word, "a number has to be written like -1200 or 3/2, and fit in 64 bits")
   }
 
   // A condition couldn't spell such a text.
@@ -102,12 +105,17 @@ pub fn parse_assignment(word: Str) -> Assignment {
 
   for sign in ["+", "-"] {
     field = left.strip_suffix(sign) else continue
-    amount = "{sign}{right}".to_int()
-      else fail bad(word, "an adjustment is a whole number with no sign, that fits in 64 bits")
+    amount = parse_amount(sign, right)
+      else fail bad(word, "an adjustment has no sign, fits in 64 bits, and is {number_forms}")
     return Assignment { field: parse_field(field), setting: :adjust(amount) }
   }
 
   Assignment { field: parse_field(left), setting: :replace(parse_value(right)) }
+}
+
+fn parse_amount(sign: Str, unsigned: Str) -> Amount? {
+  if unsigned.find_in(ascii_set("+-")) is not none { return none }
+  numbers.parse(if sign == "-" { "-{unsigned}" } else { unsigned })
 }
 
 // Reads all that one command says about fields. Each field may be named once.
@@ -134,17 +142,15 @@ pub fn parse_condition(word: Str) -> Condition {
   operator = word[start..end]
   operand = word[end..].trim()
 
-  // An effective value may need more than 64 bits, so a bound may too.
-  number = i128.parse(operand) catch _ {
+  number = parse_bound(word, operand) else {
     if operator != "=" {
-      fail bad(word, "only whole numbers can be compared, with = < <= > or >=")
+      fail bad(word, "a comparison is = < <= > or >=, and then {number_forms}")
     }
 
     return Condition { field, test: :equals(parse_text(operand)) }
   }
 
-  if not -widest_bound <= number <= widest_bound { fail bad(word, "no value can be that large") }
-
+  // No value is nearer to the number than one 120th.
   bounds = match operator {
     "=" => Bounds { low: number, high: number }
     "<" => Bounds { high: number - 1 }
@@ -155,4 +161,11 @@ pub fn parse_condition(word: Str) -> Condition {
   }
 
   Condition { field, test: :within(bounds) }
+}
+
+// An effective value may need more than 64 bits, so a whole bound may too.
+fn parse_bound(word: Str, operand: Str) -> Number? {
+  units = i128.parse(operand) catch _ { return numbers.parse_fraction(operand) }
+  if not -widest_bound <= units <= widest_bound { fail bad(word, "no value can be that large") }
+  units * numbers.one
 }

@@ -1,12 +1,18 @@
+import ./model { spelled }
+import ./numbers { whole }
+
 fn setting_of(word: Str) -> Setting { parse_assignment(word).setting }
 
 test "assignments" {
   expect parse_assignment("hit-points-=3")
-    == Assignment { field: "hit-points", setting: :adjust(-3) }
-  expect setting_of("armor+=2") == :adjust(2)
-  expect setting_of("armor-=9223372036854775808") == :adjust(Int.min_value())
-  expect setting_of("attack=+5") == :replace(:number(5))
-  expect setting_of("attack=-5") == :replace(:number(-5))
+    == Assignment { field: "hit-points", setting: :adjust(whole(-3)) }
+  expect setting_of("armor+=2") == :adjust(whole(2))
+  expect setting_of("armor-=9223372036854775808") == :adjust(whole(Int.min_value()))
+  expect setting_of("attack=+5") == :replace(:number(whole(5)))
+  expect setting_of("attack=-5") == :replace(:number(whole(-5)))
+  expect setting_of("cr=-1/8") == :replace(:number(-whole(1) / 8))
+  expect setting_of("cr+=1/2") == :adjust(whole(1) / 2)
+  expect setting_of("cr-=9223372036854775808/3") == :adjust(whole(Int.min_value()) / 3)
   expect setting_of("bite=2d6+1") == :replace(:text("2d6+1"))
   expect setting_of("größe=a = b") == :replace(:text("a = b"))
 }
@@ -25,6 +31,10 @@ test "words that aren't assignments" {
     "a++=1",
     "a+=x",
     "a+=-1",
+    "a+=+1",
+    "a+=-1/2",
+    "a+=2/4",
+    "a-=1/7",
     "a=0.5",
     "a= 5",
     "a=9223372036854775808",
@@ -55,8 +65,9 @@ test "words that aren't names" {
   expect parse_name(each("", " ", "-x", "a\tb")) fails BadInput { .. }
 }
 
-test "each comparison means what it says" (bound: Int, step: i8) {
-  value = i128(bound) + step % 3
+test "each comparison means what it says" (number: model.Number, step: i8) {
+  bound = number.amount()
+  value = bound + Int(step % 3) * each(1, 120)
   for (operator, holds) in [
     ("=", value == bound),
     ("<", value < bound),
@@ -64,14 +75,14 @@ test "each comparison means what it says" (bound: Int, step: i8) {
     (">", value > bound),
     (">=", value >= bound),
   ] {
-    expect parse_condition("hp{operator}{bound}").test.accepts(:number(value)) == holds
+    expect parse_condition("hp{operator}{spelled(bound)}").test.accepts(:number(value)) == holds
   }
 }
 
 expect parse_condition("kind = giant rat")
   == Condition { field: "kind", test: :equals("giant rat") }
 
-expect parse_condition("attack=+5").test == :within(Bounds { low: 5, high: 5 })
+expect parse_condition("attack=+5").test == :within(Bounds { low: whole(5), high: whole(5) })
 
 test "words that aren't conditions" {
   word = each(
@@ -84,6 +95,8 @@ test "words that aren't conditions" {
     "hp=>1",
     "hp>x",
     "hp=0.5",
+    "hp<2/4",
+    "hp<+1/2",
     "hp+=1",
     "hp*=2",
     "hp/>2",
@@ -113,9 +126,9 @@ test "however a number is written, it's read as that number or refused" (size: u
     for space in [""] + spaces {
       written = sign + number.with_commas().replace(",", separator)
       for word in ["hp={space}{written}", "hp={written}{space}", "hp={written}.0"] {
-        wanted: Setting = :replace(:number(factor * number))
+        wanted: Setting = :replace(:number(whole(factor * number)))
         expect (setting_of(word) catch _ { wanted }) == wanted
-        expect parse_condition(word).test.accepts(:number(factor * number)) catch _ { true }
+        expect parse_condition(word).test.accepts(:number(whole(factor * number))) catch _ { true }
       }
     }
   }
@@ -127,7 +140,18 @@ test "a text has no space of any kind at either end" {
 }
 
 test "a text may have numbers in it" {
-  text: Text =
-    each("30/120", "1,2,3", "1, 2", "1\u{2013}6", "1,100 gp", "4 4", "\u{2013}", "1000,200")
+  text: Text = each(
+    "30/120",
+    "1/7",
+    "3/day",
+    "+1/2",
+    "1,2,3",
+    "1, 2",
+    "1\u{2013}6",
+    "1,100 gp",
+    "4 4",
+    "\u{2013}",
+    "1000,200",
+  )
   expect setting_of("note={text}") == :replace(:text(text))
 }

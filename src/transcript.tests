@@ -2,7 +2,7 @@
 // Like the model, it calls none of the program's logic.
 import ./changes { Assignment, Change }
 import ./fields { Setting }
-import ./model { Field, Model, Question }
+import ./model { Field, Model, Question, spelled }
 
 pub fn command_for(change: Change) -> Text {
   match change {
@@ -24,9 +24,9 @@ fn words_for(assignments: [Assignment], is_new: Bool) -> Text {
     words.add(match setting {
       :inherit => if is_new { "" } else { " --inherit {field}" }
       :clear => " --clear {field}"
-      :replace(:number(number)) => " {field}={number}"
+      :replace(:number(number)) => " {field}={spelled(number)}"
       :replace(:text(text)) => " {field}={text}"
-      :adjust(amount) => " {field}{sign(amount)}={i128(amount).abs()}"
+      :adjust(amount) => " {field}{sign(amount)}={spelled(amount.abs())}"
     })
   }
 
@@ -92,7 +92,7 @@ fn explained(bestiary: Model, name: Str, field: Str, is_brief: Bool) -> Text {
         continue
       }
       :clear => "cleared by {each}"
-      :replace(:number(number)) if not added.is_empty() => "{number} from {each}"
+      :replace(:number(number)) if not added.is_empty() => "{spelled(number)} from {each}"
       :replace(:text(text)) if not added.is_empty() => "the text {text} from {each}"
       else => "from {each}"
     }
@@ -105,10 +105,11 @@ fn explained(bestiary: Model, name: Str, field: Str, is_brief: Bool) -> Text {
     added = [(by, added.sum(((_, amount)) => amount))]
   }
 
-  sources = [origin] + added.map(((by, amount)) => "{sign(amount)}{amount.abs()} from {by}")
+  sources =
+    [origin] + added.map(((by, amount)) => "{sign(amount)}{spelled(amount.abs())} from {by}")
   value = match bestiary.value(name, field) {
     :nothing => "has no value"
-    :number(number) => "= {number}"
+    :number(number) => "= {spelled(number)}"
     :text(text) => "= {text}"
   }
 
