@@ -171,6 +171,7 @@ pub fn Catalog.put(edit self, name: Str, record: Record?) {
   if @find(name) is some(before) {
     @totals.count(before, -1)
     for (key, _) in entries_for(name, before) { @store.remove(key) }
+    for key in old_keys(name, before).values() { @store.remove(key) }
     if before.parent is some(parent) { @stale.add(parent) }
   }
 
@@ -264,8 +265,10 @@ pub fn Catalog.audit(edit self) {
       fail Damaged { problem: "the summary of {row.name} doesn't match its children" }
     }
 
+    older = old_keys(row.name, row.record)
     for (key, value) in entries_for(row.name, row.record) {
-      if not @has_entry(key, value) {
+      if not @has_entry(key, value)
+          and not (older.get(key) is some(other) and @has_entry(other, value)) {
         fail Damaged { problem: "an index is wrong about {row.name}" }
       }
 
@@ -309,6 +312,18 @@ fn entries_for(name: Str, record: Record) -> List<(List<u8>, List<u8>)> {
   }
 
   entries
+}
+
+// For each of the record's keys that an older build had another for, gives that one.
+fn old_keys(name: Str, record: Record) -> Map<List<u8>, List<u8>> {
+  var older = Map<List<u8>, List<u8>>()
+  for field, setting in record.settings {
+    if setting is :replace(value) and index.old_key(name, field, value) is some(key) {
+      older[index.entry(name, field, value, record.summary).0] = key
+    }
+  }
+
+  older
 }
 
 fn decode_record(saved: [u8]) -> Record {

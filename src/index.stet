@@ -3,6 +3,9 @@
 // A goblin's armor of 12 matters to a search for armor above 15 if one of its heirs adds 4. So a
 // field's numbers are kept in bands, by how far their heirs move them, and a search widens its
 // bounds by each band's margin. One huge adjustment then doesn't widen the search of other values.
+//
+// An older build indexed each fraction as a text. Such an entry stays until its record is next
+// written, so a search for numbers looks for those too.
 import bytes { Bytes }
 import ./blocks { Damaged }
 import ./conditions { Bounds, Condition, is_within }
@@ -69,6 +72,12 @@ pub fn entry(name: Str, field: Str, value: Value, summary: Summary) -> (List<u8>
   (key, bytes.encode(Outlook { reach, reads_below: summary.reads_below(field) }))
 }
 
+// The key that an older build gave the entry, if it was a different one.
+pub fn old_key(name: Str, field: Str, value: Value) -> List<u8>? {
+  :number(number) = value else return none
+  if number % one == 0 { none } else { concat([keys.texts(field, numbers.text(number)), name]) }
+}
+
 // Returns an entry's value as it would be saved now, or none if it can't be read.
 pub fn in_current_format(saved: [u8]) -> List<u8>? {
   bytes.encode(try bytes.try_decode<Outlook>(saved))
@@ -93,44 +102,103 @@ fn each_entry(
   condition: Condition,
   visit: fn(Str, Value, [u8]) -> Bool fails Damaged,
 ) {
+  field = condition.field
   match condition.test {
-    :equals(text) => {
-      prefix = keys.texts(condition.field, text)
-      store.scan(
-        prefix,
-        prefix,
-        (key, saved) => visit(keys.name_after(key, prefix.size), :text(text), saved),
-      )
-    }
-    :within(bounds) => for band in u8(0)..=last_band {
-      range = widened(bounds, band)
-      prefix = keys.numbers(condition.field, band)
-      start = concat([prefix, keys.number_part(lowest_amount(range))])
-      var is_stopped = false
-      store.scan(prefix, start, (key, saved) => {
-        (number, name) = keys.number_and_name_after(key, prefix.size)
-        if not range.has(number) { return false }
-
-        is_stopped = not visit(name, :number(number), saved)
-        not is_stopped
-      })
-
-      if is_stopped { return }
+    :equals(text) => _ = each_with_text(edit store, field, text, :text(text), visit)
+    :within(bounds) => if each_number(edit store, field, bounds, visit) {
+      each_old_fraction(edit store, field, visit)
     }
   }
 }
 
-// Returns one of the texts that records give this field, if there are any, by reading one entry.
+// Returns false if `visit` did.
+fn each_with_text(
+  edit store: Store,
+  field: Str,
+  text: Str,
+  value: Value,
+  visit: fn(Str, Value, [u8]) -> Bool fails Damaged,
+) -> Bool {
+  prefix = keys.texts(field, text)
+  var wants_more = true
+  store.scan(prefix, prefix, (key, saved) => {
+    wants_more = visit(keys.name_after(key, prefix.size), value, saved)
+    wants_more
+  })
+
+  wants_more
+}
+
+// Returns false if `visit` did.
+fn each_number(
+  edit store: Store,
+  field: Str,
+  bounds: Bounds,
+  visit: fn(Str, Value, [u8]) -> Bool fails Damaged,
+) -> Bool {
+  for band in u8(0)..=last_band {
+    range = widened(bounds, band)
+    prefix = keys.numbers(field, band)
+    start = concat([prefix, keys.number_part(lowest_amount(range))])
+    var is_stopped = false
+    store.scan(prefix, start, (key, saved) => {
+      (number, name) = keys.number_and_name_after(key, prefix.size)
+      if not range.has(number) { return false }
+
+      is_stopped = not visit(name, :number(number), saved)
+      not is_stopped
+    })
+
+    if is_stopped { return false }
+  }
+
+  true
+}
+
+fn each_old_fraction(
+  edit store: Store,
+  field: Str,
+  visit: fn(Str, Value, [u8]) -> Bool fails Damaged,
+) {
+  var next = text_from(edit store, field, keys.all_texts(field))
+  while next is some(found) {
+    if numbers.parse_fraction(found.text) is some(number) {
+      if not each_with_text(edit store, field, found.text, :number(number), visit) { return }
+    }
+
+    next = text_from(edit store, field, past(found))
+  }
+}
+
+// Returns one of the texts that records give this field, if there are any.
 pub fn first_text(edit store: Store, field: Str) -> ExplicitText? {
+  var found = try text_from(edit store, field, keys.all_texts(field))
+  while numbers.parse_fraction(found.text) is not none {
+    found = try text_from(edit store, field, past(found))
+  }
+
+  found
+}
+
+// Reads the first entry of the field's texts whose key is at least `start`.
+fn text_from(edit store: Store, field: Str, start: [u8]) -> ExplicitText? {
   prefix = keys.all_texts(field)
   var first: ExplicitText? = none
-  store.scan(prefix, prefix, (key, _) => {
+  store.scan(prefix, start, (key, _) => {
     (text, name) = keys.text_and_name_after(key, prefix.size)
     first = ExplicitText { name, field, text }
     false
   })
 
   first
+}
+
+const fraction_signs = ascii_set("-0123456789/")
+
+// A key that's past this text, and past any others that begin as it does and as no fraction can.
+fn past(found: ExplicitText) -> List<u8> {
+  shared = min(found.text.skip(0, fraction_signs) + 1, found.text.size)
+  keys.past_texts(found.field, found.text, shared)
 }
 
 // Where a scan of explicit numbers starts. Bounds may go beyond those.

@@ -25,6 +25,12 @@ pub fn all_texts(field: Str) -> List<u8> { with_text(['t'], field) }
 // The records that set a field to this text. Each key goes on with the record's name.
 pub fn texts(field: Str, text: Str) -> List<u8> { with_text(all_texts(field), text) }
 
+// A key that's past every text of the field that has this size, and begins with these bytes.
+pub fn past_texts(field: Str, text: Str, shared: Size) -> List<u8> {
+  key = texts(field, text)
+  concat([key[..key.size - text.size + shared], [after_any_text]])
+}
+
 // Different names never share a key, and a scan never strays into another parent's, field's or
 // text's entries. `rest` is whatever a key goes on with.
 pub proof fn records_are_apart(a: Str, b: Str) { claim (record(a) == record(b)) == (a == b) }

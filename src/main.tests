@@ -702,3 +702,43 @@ test "an old bestiary keeps its whole numbers, beside new records" with scenario
     expect output("check") == "ok: 7 creatures\n"
   })
 }
+
+fn warning_about(name: Str, text: Str) -> Text {
+  "bestiary: warning: {name} sets cr to the text {text}, and texts weren't compared\n"
+}
+
+test "an old text that's now a fraction is that number in every command" with scenarios {
+  plan = each("auto", "descend", "upward")
+  with_old_bestiary(() => {
+    expect output("show boss").contains("cr = 5/4 (1/4 from goblin, +1 from boss)")
+    expect run_command("db find 'cr<=1/4' --plan {plan}") == CommandResult {
+      stdout: """
+        goblin: cr = 1/4 (from goblin)
+        kobold: cr = 1/8 (from kobold)
+        minion: cr = 1/4 (from goblin)
+
+        """,
+      stderr: warning_about("riddle", "1/7"),
+    }
+
+    expect output("find cr=1/7 --plan {plan}") == "riddle: cr = 1/7 (from riddle)\n"
+    expect run_command("db set kobold cr+=1").stderr.contains("kobold sets it to 1/8.")
+    expect scenarios.read_file_bytes("db/head") == old_head  // Reading changes nothing.
+
+    script = "remove riddle\nset typo cr-=1/4\nset minion cr=1/2\n"
+    expect run_command("db apply", input: script) == CommandResult {}
+    expect output("find cr=1 --plan {plan}")
+      == "typo: cr = 1 (1/4 from goblin, +3/4 from 2 adjustments down to typo)\n"
+    expect output("find 'cr<1/4' --plan {plan}") == "kobold: cr = 1/8 (from kobold)\n"
+    expect output("check") == "ok: 6 creatures\n"
+
+    _ = output("set kobold cr=2")
+    expect output("find 'cr<1/4' --plan {plan}") == ""
+    expect output("check") == "ok: 6 creatures\n"
+  })
+}
+
+test "a change to an old bestiary takes effect whole, whatever fails" with scenarios {
+  reads: List<Text> = ["db show typo", "db find 'cr<=2' --plan descend", "db check"]
+  with_old_bestiary(() => check_all_or_nothing("db reparent boss kobold", reads: reads))
+}

@@ -61,7 +61,9 @@ fn upgraded_setting(take setting: SettingV1) -> Setting {
   match take setting {
     :inherit => :inherit
     :replace(:number(number)) => :replace(:number(whole(number)))
-    :replace(:text(text)) => :replace(:text(text))
+    :replace(:text(text)) => :replace(
+      if numbers.parse_fraction(text) is some(number) { :number(number) } else { :text(text) }
+    )
     :adjust(amount) => :adjust(whole(amount))
     :clear => :clear
   }
