@@ -12,7 +12,43 @@ pub const highest = i128(Int.max_value()) * one
 // A number in the range of 64-bit whole numbers, as each one that's set or added is.
 pub type Amount = i128 where lowest <= it <= highest
 
+// What a scaling multiplies by: above 0, and at most 1000.
+pub type Factor = Int where 1 <= it <= 1000 * one
+
 pub fn whole(n: Int) -> Amount { i128(n) * one }
+
+pub fn rounds(factor: Factor) -> Bool { factor % one != 0 }
+
+// Returns none if the result is outside the range of 64-bit whole numbers.
+pub fn scale(number: Number, factor: Factor) -> Amount? {
+  claim result == product(number, factor)
+    or (result is none and is_too_large(product(number, factor)))
+
+  // A whole factor is exact, and any other gives the largest whole number that isn't too much.
+  claim if result is some(scaled) {
+    if factor % 120 == 0 {
+      scaled * 120 == number * factor
+    } else {
+      scaled % 120 == 0 and scaled * 120 <= number * factor < (scaled + 120) * 120
+    }
+  }
+
+  exact = try number.checked_mul(factor)  // This is in 120ths of 120ths.
+  Amount.of(if rounds(factor) { exact.floor_div(one * one) * one } else { exact / one })
+}
+
+// A scaling's result by the rule, however large it is.
+pub spec fn product(number: Int, factor: Int) -> Int {
+  if factor % 120 == 0 {
+    number * (factor / 120)
+  } else {
+    (number * factor).floor_div(120 * 120) * 120
+  }
+}
+
+pub spec fn is_too_large(number: Int) -> Bool {
+  not -120 * (1 << 63) <= number <= 120 * ((1 << 63) - 1)
+}
 
 // Reads a whole number that fits in 64 bits, or a fraction.
 pub fn parse(word: Str) -> Amount? {

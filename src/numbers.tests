@@ -56,3 +56,24 @@ test "a number is read back as it was printed" (n: Int) {
 }
 
 expect text(whole(Int.max_value()) * 2 + 60) == "36893488147419103229/2"
+
+test "a whole factor is exact, and a fractional one rounds down" {
+  (number, factor, result) = each(
+    ("1/4", "2", some("1/2")),
+    ("7", "3/2", some("10")),
+    ("-7", "1/2", some("-4")),
+    ("1/4", "3/2", some("0")),
+    ("-1/120", "1/120", some("-1")),
+    ("9223372036854775807", "1", some("9223372036854775807")),
+    ("4611686018427387904", "2", none),
+    ("-4611686018427387904", "2", some("-9223372036854775808")),
+    ("-4611686018427387905", "2", none),
+    ("6148914691236517205", "3/2", some("9223372036854775807")),
+    ("6148914691236517205/2", "3", none),
+  )
+  (some(value), some(by)) = (parse(number), parse(factor)) else panic("they're numbers")
+  expect scale(value, Factor(by)).map(scaled => text(scaled)) == result
+}
+
+expect scale(highest * 2, 60) == highest
+expect scale(i128.max_value(), 1000 * one) is none
