@@ -117,7 +117,7 @@ pub spec fn Bestiary.has_children(self, parent: Str, children: [Text]) -> Bool {
   every name: Text { children.has(name) == @is_child(name, parent) }
 }
 
-// Whether some amount within the creature's reach makes its value meet the condition.
+// Whether something within the creature's reach makes its value meet the condition.
 pub spec fn Bestiary.is_promising(self, name: Str, wanted: Condition) -> Bool {
   @creatures.get(name) is some(creature)
     and not is_hopeless(

@@ -77,7 +77,7 @@ spec fn loses_nothing(before: Record, after: Record, change: Change) -> Bool {
   every field: Text {
     if before.setting(field) is :replace(_) | :clear {
       after.setting(field) == before.setting(field)
-        or (after.setting(field) is not :adjust(_)
+        or (after.setting(field) is not :adjust(_) | :scale(_)
           and change is :assign(_, assignments)
           and assignments.has(Assignment { field, setting: after.setting(field) }))
     }
@@ -97,7 +97,8 @@ spec fn is_allowed(all: Bestiary, change: Change) -> Bool {
 // Whether each field that's adjusted is one that the record inherits, or adjusts already.
 spec fn can_adjust(record: Record, assignments: [Assignment]) -> Bool {
   every each in assignments {
-    each.setting is not :adjust(_) or record.setting(each.field) is :inherit | :adjust(_)
+    each.setting is not :adjust(_) | :scale(_)
+      or record.setting(each.field) is :inherit | :adjust(_) | :scale(_)
   }
 }
 
@@ -128,12 +129,12 @@ fn check_adjustments(name: Str, record: Record, assignments: [Assignment]) {
   claim succeeds == can_adjust(record, assignments)
 
   for assignment in assignments {
-    if assignment.setting is not :adjust(_) { continue }
+    if not assignment.setting.is_adjustment() { continue }
 
     match record.setting(assignment.field) {
       :replace(value) => fail Refusal.would_lose(name, assignment.field, value)
       :clear => fail Refusal.would_lose(name, assignment.field, none)
-      :inherit | :adjust(_) => {}
+      :inherit | :adjust(_) | :scale(_) => {}
     }
   }
 }

@@ -51,12 +51,12 @@ pub spec fn passes(value: Effective, test: Test) -> Bool {
   }
 }
 
-// Whether the value that a trace adds up to passes the test.
+// Whether the value that a trace works out to passes the test.
 pub spec fn is_met(test: Test, trace: Trace) -> Bool {
-  match (test, trace.origin) {
-    (:within(bounds), :replaced(_, :number(base))) => is_within(bounds, base + trace.offset())
-    (:equals(wanted), :replaced(_, :text(text))) => text == wanted and trace.adjustments is none
-    else => false
+  match test {
+    :within(bounds) => trace.number() is some(number) and is_within(bounds, number)
+    :equals(wanted) =>
+      trace.origin is :replaced(_, :text(text)) and text == wanted and trace.adjustments is none
   }
 }
 

@@ -39,17 +39,21 @@ type Band = u8 where it <= last_band
 
 fn margin(band: Band) -> Number { ((i128(1) << band) - 1) * one }
 
-fn band_for(reach: Reach) -> Band {
-  // A value is in the range that's scanned for its band, if any amount within its reach puts it
-  // in the bounds.
-  claim every bounds: Bounds, value: Amount, amount: Number {
-    if reach.least <= amount <= reach.most and is_within(bounds, value + amount) {
-      is_within(widened(bounds, result), value)
-    }
+fn band_for(value: Amount, reach: Reach) -> Band {
+  // A value is in the range that's scanned for its band, if anything within its reach puts it in
+  // the bounds.
+  claim every bounds: Bounds {
+    if descent.can_reach(value, reach, bounds) { is_within(widened(bounds, result), value) }
+  }
+
+  var least = value + reach.least, most = value + reach.most
+  if reach.scaled is some(scaled) {
+    span = scaled.span(value) else return last_band
+    (least, most) = (min(least, span.0), max(most, span.1))
   }
 
   var band: Band = 0
-  while band < last_band and (reach.most > margin(band) or reach.least < -margin(band)) {
+  while band < last_band and (most > value + margin(band) or least < value - margin(band)) {
     band += 1
   }
 
@@ -65,7 +69,7 @@ pub fn entry(name: Str, field: Str, value: Value, summary: Summary) -> (List<u8>
   reach = summary.reach(field)
   key = match value {
     :number(number) =>
-      concat([keys.numbers(field, band_for(reach)), keys.number_part(number), name])
+      concat([keys.numbers(field, band_for(number, reach)), keys.number_part(number), name])
     :text(text) => concat([keys.texts(field, text), name])
   }
 

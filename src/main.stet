@@ -15,8 +15,9 @@ import ./store { FolderProblem }
 import ./syntax { BadInput }
 
 // Keeps creatures that inherit their fields from one another. An assignment is FIELD=VALUE, which
-// replaces the parent's value, or FIELD+=NUMBER or FIELD-=NUMBER, which adjusts it. A condition is
-// FIELD=VALUE, or a comparison such as 'armor>15', in quotes to keep it from the shell.
+// replaces the parent's value, or FIELD+=NUMBER, FIELD-=NUMBER or FIELD*=FACTOR, which adjusts it.
+// A number is whole, or a fraction such as 1/4. A condition is FIELD=VALUE, or a comparison such as
+// 'armor>15', in quotes to keep it from the shell.
 data Options { folder: cli.File, command: Command }
 
 Options is cli.Cli { folder as "FOLDER", command as "COMMAND" }

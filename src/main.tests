@@ -73,6 +73,8 @@ test "an adjustment doesn't destroy a creature's own value or clearing" with sce
   (words, problem) = each(
     ("dragon cr=18 armor+=1", "armor can't be adjusted, since dragon sets it to 19"),
     ("dragon armor+=0", "armor can't be adjusted, since dragon sets it to 19"),
+    ("dragon 'armor*=1'", "armor can't be adjusted, since dragon sets it to 19"),
+    ("ghost 'armor*=1/2'", "armor can't be adjusted, since ghost clears it"),
     ("ghost kind+=1", "kind can't be adjusted, since ghost sets it to the text undead"),
     ("ghost armor-=1", "armor can't be adjusted, since ghost clears it"),
   )
@@ -183,8 +185,10 @@ test "a flag can be repeated, and an operand or a value isn't an option" with sc
     expect output("find hp=1 --explain --explain") == output("find hp=1 --explain")
     script =
       "add imp --parent goblin note=--parent  # --parent dragon\nadd orc -- --parent --parent"
-    expect run_command("db apply", input: script)
-      == failure(2, "line 2: --parent: expected FIELD=VALUE, FIELD+=NUMBER or FIELD-=NUMBER")
+    expect run_command("db apply", input: script) == failure(
+      2,
+      "line 2: --parent: expected FIELD=VALUE, FIELD+=NUMBER, FIELD-=NUMBER or FIELD*=FACTOR",
+    )
   })
 }
 
@@ -221,6 +225,52 @@ test "fractions are added exactly, and found right on a bound" with scenarios {
       == "boss: cr = 1 (1/4 from goblin, +3/4 from boss)\ngoblin: cr = 1/4 (from goblin)\n"
     expect output("find cr=4/3 --plan {plan}")
       == "king: cr = 4/3 (1/4 from goblin, +13/12 from 2 adjustments down to king)\n"
+  })
+}
+
+test "a scaling takes the place of an adjustment of either kind" with scenarios {
+  with_bestiary(() => {
+    for (assignment, shown) in [
+      ("armor*=2", "24 (12 from goblin, *2 from boss)"),
+      ("armor*=1/8", "1 (12 from goblin, *1/8 rounded down from boss)"),
+      ("armor-=1", "11 (12 from goblin, -1 from boss)"),
+    ] {
+      _ = output("set boss '{assignment}'")
+      expect output("show boss").contains("armor = {shown}\n")
+    }
+  })
+}
+
+test "a scaling gives no value without a number to multiply" with scenarios {
+  with_bestiary(() => {
+    _ = output("add wisp --parent ghost 'armor*=2' 'kind*=1' 'glow*=1/2'")
+    expect output("show wisp").starts_with("""
+      wisp < ghost < king < boss < goblin
+        armor has no value (cleared by ghost, *2 from wisp)
+        glow has no value (never set, *1/2 rounded down from wisp)
+        kind has no value (the text undead from ghost, *1 from wisp)
+      """)
+    expect output("find kind=undead --plan {each("descend", "upward")}")
+      == "ghost: kind = undead (from ghost)\n"
+  })
+}
+
+test "a value that grows too large is gone until it's replaced" with scenarios {
+  half = 1 << 62
+  with_bestiary(() => {
+    script = """
+      add titan hp={half}
+      add god --parent titan hp*=2
+      add demigod --parent god hp*=1/2
+      add hero --parent demigod hp=9
+      add champion --parent hero hp*=2
+      """
+    expect run_command("db apply", input: script) == CommandResult {}
+
+    steps = "{half} from titan, *2 from god, *1/2 rounded down from demigod"
+    expect output("show demigod").contains("hp has no value ({steps}; grew too large at god)\n")
+    expect output("find 'hp>9' --plan {each("auto", "descend", "upward")}")
+      == "champion: hp = 18 (9 from hero, *2 from champion)\ntitan: hp = {half} (from titan)\n"
   })
 }
 
@@ -741,4 +791,59 @@ test "an old text that's now a fraction is that number in every command" with sc
 test "a change to an old bestiary takes effect whole, whatever fails" with scenarios {
   reads: List<Text> = ["db show typo", "db find 'cr<=2' --plan descend", "db check"]
   with_old_bestiary(() => check_all_or_nothing("db reparent boss kobold", reads: reads))
+}
+
+test "a session with fractions and scalings" with scenarios {
+  script = """
+    # bestiary export
+    add goblin cr=1/4 hp=7 range=80/320 speed=25
+    add brute --parent goblin cr*=2 hp*=3/2
+    add veteran --parent brute cr+=1/2 hp+=3
+    add captain --parent veteran cr+=1/4 hp+=2
+    add elite --parent captain hp*=2 speed*=1/2
+    add ghost --parent goblin --clear hp
+    add kobold cr=1/8 hp=5
+    add wraith --parent ghost cr-=1/8 hp*=2
+    # end of export
+
+    """
+  plan = each("auto", "descend", "upward")
+  scenarios.run(main, autostart: false, () => {
+    _ = output("init")
+    expect run_command("db apply", input: script) == CommandResult {}
+
+    brute = "7 from goblin, *3/2 rounded down from brute"
+    expect output("show elite") == """
+      elite < captain < veteran < brute < goblin
+        cr = 5/4 (1/4 from goblin, *2 from brute, +1/2 from veteran, +1/4 from captain)
+        hp = 30 ({brute}, +3 from veteran, +2 from captain, *2 from elite)
+        range = 80/320 (from goblin)
+        speed = 12 (25 from goblin, *1/2 rounded down from elite)
+
+      """
+    expect output("find 'cr<=1/2' --plan {plan}") == """
+      brute: cr = 1/2 (1/4 from goblin, *2 from brute)
+      ghost: cr = 1/4 (from goblin)
+      goblin: cr = 1/4 (from goblin)
+      kobold: cr = 1/8 (from kobold)
+      wraith: cr = 1/8 (1/4 from goblin, -1/8 from wraith)
+
+      """
+    expect output("find 'hp>10' 'hp<=30' --plan {plan}") == """
+      captain: hp = 15 ({brute}, +5 from 2 adjustments down to captain)
+      elite: hp = 30 ({brute}, +5 from 2 adjustments down to captain, *2 from elite)
+      veteran: hp = 13 ({brute}, +3 from veteran)
+
+      """
+    for (words, exit_code, mention) in [
+      ("goblin 'hp*=2'", 1, "--inherit"),
+      ("brute hp/=2", 2, "*="),
+    ] {
+      result = run_command("db set {words}")
+      expect result.exit_code == exit_code and result.stdout == ""
+      expect result.stderr.contains(mention)
+    }
+
+    expect output("export") == script
+  })
 }

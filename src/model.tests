@@ -3,8 +3,8 @@
 import ./bestiary { Bestiary }
 import ./catalog { Row }
 import ./changes { Assignment, Change }
-import ./fields { Adjustments, Effective, Setting, Trace }
-import ./numbers { Amount }
+import ./fields { Adjustments, Effective, Scaling, Setting, Trace }
+import ./numbers { Amount, Factor }
 
 pub data Creature { parent: Text?, settings: Map<Text, Setting> = Map() }
 pub data Model { creatures: Map<Text, Creature> = Map() }
@@ -23,7 +23,9 @@ pub fn Model.apply(edit self, change: Change) -> Bool {
       if not @creatures.has(name) { return false }
       for each in assignments {
         own = @creatures[name].settings.get(each.field)
-        if each.setting is :adjust(_) and own is some(:replace(_) | :clear) { return false }
+        if each.setting is :adjust(_) | :scale(_) and own is some(:replace(_) | :clear) {
+          return false
+        }
       }
 
       next.assign(name, assignments)
@@ -67,7 +69,21 @@ pub fn Model.value(self, name: Text?, field: Str) -> Effective {
     } else {
       :nothing
     }
+    :scale(factor) => if @value(creature.parent, field) is :number(base) {
+      multiplied(base, factor)
+    } else {
+      :nothing
+    }
   }
+}
+
+fn multiplied(number: i128, factor: Factor) -> Effective {
+  exact = number * factor  // in 14,400ths
+  toward_zero = exact / 14_400
+  rounded_down = if toward_zero * 14_400 > exact { toward_zero - 1 } else { toward_zero }
+  result = if factor % 120 == 0 { exact / 120 } else { rounded_down * 120 }
+  fits = i128(Int.min_value()) * 120 <= result <= i128(Int.max_value()) * 120
+  if fits { :number(result) } else { :nothing }
 }
 
 // Where a creature's value came from, collected on the way up.
@@ -78,7 +94,17 @@ pub fn Model.trace(self, name: Str, field: Str) -> Trace {
       :replace(value) => return Trace { origin: :replaced(at, value), adjustments }
       :clear => return Trace { origin: :cleared(at), adjustments }
       :inherit => {}
-      :adjust(amount) => {
+      :scale(factor) if @value(@creatures[at].parent, field) is :number(_) => {
+        :number(product) = @value(at, field)
+          else return Trace { origin: :too_large(at), adjustments }
+        above = @trace(@creatures[at].parent else panic("it has a value"), field)
+        return Trace {
+          origin: :scaled(Frozen.of(Scaling { above, by: at, factor, product })),
+          adjustments,
+        }
+      }
+      :adjust(_) | :scale(_) => {
+        amount = if @creatures[at].settings[field] is :adjust(added) { added } else { 0 }
         so_far = adjustments else Adjustments { total: 0, count: 0, last_by: at }
         adjustments = Adjustments {
           ..so_far,
@@ -133,7 +159,7 @@ pub fn Model.descendants(self, name: Str) -> List<Text> {
 }
 
 // What's been added to this creature's value, for itself and for each creature that gets that
-// value.
+// value with no scaling.
 pub fn Model.offsets(self, name: Str, field: Str) -> List<i128> {
   var offsets: List<i128> = [0]
   for child in @children(name) {
@@ -174,7 +200,17 @@ pub fn spelled(number: i128) -> Text {
   if bottom == 1 { "{top}" } else { "{top}/{bottom}" }
 }
 
-pub type Choice = inherit | number(Number) | word(Word) | adjust(Number) | clear
+pub type Times = whole(Distance) | halves(Distance) | any(Factor)
+
+pub fn Times.factor(self) -> Factor {
+  match self {
+    :whole(n) => n * 120
+    :halves(n) => n * 60
+    :any(factor) => factor
+  }
+}
+
+pub type Choice = inherit | number(Number) | word(Word) | adjust(Number) | scale(Times) | clear
 
 pub type Step =
   | add(Name, Name?, List<(Field, Choice)>)
@@ -198,6 +234,7 @@ fn assignment(field: Field, choice: Choice) -> Assignment {
     :number(number) => :replace(:number(number.amount()))
     :word(word) => :replace(:text(word.name))
     :adjust(number) => :adjust(number.amount())
+    :scale(times) => :scale(times.factor())
     :clear => :clear
   }
 

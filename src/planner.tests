@@ -68,6 +68,35 @@ test "a search finds what resolving each creature finds" (
   }
 }
 
+test "each creature is found by a bound that it lands right on, and by none that it just misses" (
+  history: History,
+) {
+  store.create("db")
+  var expected = Model {}, writer = catalog.open("db", :write)
+  for change in history.transactions().flat_map(transaction => transaction) {
+    if expected.apply(change) { changes.apply(edit writer, change) }
+  }
+
+  writer.commit()
+  var reader = catalog.open("db", :read)
+  for name, _ in expected.creatures {
+    :number(value) = expected.value(name, "hp") else continue
+    for (bounds, is_found) in [
+      (Bounds { low: value, high: value }, true),
+      (Bounds { low: value }, true),
+      (Bounds { high: value }, true),
+      (Bounds { low: value + 1 }, false),
+      (Bounds { high: value - 1 }, false),
+    ] {
+      for strategy in Strategy.all {
+        answer =
+          search(edit reader, [:meets(Condition { field: "hp", test: :within(bounds) })], strategy)
+        expect answer.found.any(each => each.name == name) == is_found
+      }
+    }
+  }
+}
+
 // Adds a child with each kind of setting, and does the same below each of those.
 fn add_every_line(edit writer: Catalog, edit expected: Model, parent: Text?, depth: Int) {
   if depth == 0 { return }
@@ -80,6 +109,8 @@ fn add_every_line(edit writer: Catalog, edit expected: Model, parent: Text?, dep
     :adjust(whole(2)),
     :adjust(whole(-3)),
     :adjust(whole(1) / 2),
+    :scale(2 * numbers.one),
+    :scale(3 * numbers.one / 2),
   ]
   for at, setting in kinds {
     name = "{at}{parent else ""}"  // Children often sort before their parents.

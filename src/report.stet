@@ -2,9 +2,9 @@
 import ./catalog { Row }
 import ./changes { Refusal }
 import ./conditions { Bounds }
-import ./fields { Link, Trace }
+import ./fields { Adjustments, Link, Trace }
 import ./index { ExplicitText }
-import ./numbers { Number, written }
+import ./numbers { Factor, Number, written }
 import ./planner { Step }
 import ./query { Candidate, Filter }
 import ./script { RetiredField }
@@ -22,18 +22,20 @@ pub fn creature(line: [Row]) -> Text {
 }
 
 fn with_each_source(field: Str, links: [Link]) -> Text {
-  // The number that's printed is the sum of those after it, and each is named with its creature.
+  // The number that's printed is what the steps after it come to, and each is named with its
+  // creature. If they grow too large, it says where.
   claim every top in 0..links.size {
     if fields.is_last_cut(links, top) and links[top].setting is :replace(:number(base)) {
       below = links[top + 1..]
-      is_adjusted = below.any(link => link.setting is :adjust(_))
-      result
-        == opening(field, base + fields.total_added(below))
-          + (if is_adjusted { written(base) + " " } else { "" })
-          + "from "
-          + links[top].name
-          + listing(below)
-          + ")"
+      is_adjusted = below.any(link => link.setting is not :inherit)
+      sources = (if is_adjusted { written(base) + " " } else { "" })
+        + "from "
+        + links[top].name
+        + listing(below)
+      result == match fields.by_hand(base, below) {
+        :number(number) => opening(field, number) + sources + ")"
+        :too_large(by) => field + " has no value (" + sources + "; grew too large at " + by + ")"
+      }
     }
   }
 
@@ -45,8 +47,12 @@ fn with_each_source(field: Str, links: [Link]) -> Text {
   }
 
   trace = fields.trace_down(Trace {}, links)
-  start = (links.find_last_where(link => link.setting.cuts_off()) else -1) + 1
-  "{field_value(field, trace)} ({origin(trace)}{adjustments(links[start..])})"
+  top = links.find_last_where(link => link.setting.cuts_off())
+  below = links[(top else -1) + 1..]
+  is_adjusted = below.any(link => link.setting.is_adjustment())
+  source = if top is some(at) { origin(links[at], is_adjusted) } else { "never set" }
+  ending = if trace.origin is :too_large(by) { "; grew too large at {by}" } else { "" }
+  "{field_value(field, trace)} ({source}{adjustments(below)}{ending})"
 }
 
 fn adjustments(links: [Link]) -> Text {
@@ -54,7 +60,11 @@ fn adjustments(links: [Link]) -> Text {
 
   var out = ""
   for link in links {
-    if link.setting is :adjust(amount) { out.add(", {signed(amount)} from {link.name}") }
+    match link.setting {
+      :adjust(amount) => out.add(", {signed(amount)} from {link.name}")
+      :scale(factor) => out.add(", {times(factor)} from {link.name}")
+      :inherit | :replace(_) | :clear => {}
+    }
   }
 
   out
@@ -76,34 +86,59 @@ pub fn matches(found: [Candidate]) -> Text {
   out
 }
 
-// Several adjustments are added up, since listing them for every match in a long line of descent
+// Each run of additions is added up, since listing them for every match in a long line of descent
 // would fill the output.
 fn with_summed_sources(field: Str, trace: Trace) -> Text {
-  // The number that's printed is the sum of those after it, and they're the trace's.
-  claim if trace.origin is :replaced(by, :number(base)) {
-    result
-      == if trace.adjustments is some(made) {
-        opening(field, base + made.total)
-          + written(base)
-          + " from "
-          + by
-          + addition(made.total)
-          + (if made.count > 1 { signed_decimal(made.count) + " adjustments down to " } else { "" })
-          + made.last_by
-          + ")"
-      } else {
-        opening(field, base) + "from " + by + ")"
-      }
+  // The number that's printed is the trace's, and so are the steps after it.
+  claim if trace.number() is some(number) and steps_of(trace, false) is some(steps) {
+    result == opening(field, number) + steps + ")"
   }
 
-  var out = "{field_value(field, trace)} ({origin(trace)}"
-  if trace.adjustments is some(made) {
-    out.add(", {signed(made.total)} from ")
-    if made.count > 1 { out.add("{made.count} adjustments down to ") }
-    out.add(made.last_by)
+  var parts: List<Text> = [")"], rest = trace, is_scaled = false  // The last part comes first.
+  while rest.origin is :scaled(scaling) {
+    parts.push(", {times(scaling.factor)} from {scaling.by}{run(rest.adjustments)}")
+    (rest, is_scaled) = (scaling.above, true)
   }
 
-  out + ")"
+  :replaced(name, value) = rest.origin else panic("a match has a value")
+  top = Link { name, setting: :replace(value) }
+  var out = "{field_value(field, trace)} ({origin(top, is_scaled or rest.adjustments is not none)}"
+  out.add(run(rest.adjustments))
+  for part in reverse parts { out.add(part) }
+  out
+}
+
+fn run(adjustments: Adjustments?) -> Text {
+  claim result == summed(adjustments)
+
+  made = adjustments else return ""
+  count = if made.count > 1 { "{made.count} adjustments down to " } else { "" }
+  ", {signed(made.total)} from {count}{made.last_by}"
+}
+
+// The number that was set, and then each scaling and each run of additions, in order.
+spec fn steps_of(trace: Trace, is_scaled_below: Bool) -> [u8]? {
+  match trace.origin {
+    :replaced(by, :number(base)) => {
+      is_adjusted = is_scaled_below or trace.adjustments is not none
+      (if is_adjusted { written(base) + " " } else { "" })
+        + "from "
+        + by
+        + summed(trace.adjustments)
+    }
+    :scaled(scaling) => (try steps_of(scaling.above, true))
+      + multiplication(scaling.factor)
+      + scaling.by
+      + summed(trace.adjustments)
+    else => none
+  }
+}
+
+spec fn summed(adjustments: Adjustments?) -> [u8] {
+  made = adjustments else return []
+  addition(made.total)
+    + (if made.count > 1 { signed_decimal(made.count) + " adjustments down to " } else { "" })
+    + made.last_by
 }
 
 spec fn opening(field: Str, value: Int) -> [u8] { field + " = " + written(value) + " (" }
@@ -112,12 +147,16 @@ spec fn addition(amount: Int) -> [u8] {
   (if amount < 0 { ", " } else { ", +" }) + written(amount) + " from "
 }
 
+spec fn multiplication(factor: Int) -> [u8] {
+  ", *" + written(factor) + (if factor % 120 == 0 { " from " } else { " rounded down from " })
+}
+
 // Every adjustment of a line, in order.
 spec fn listing(links: [Link]) -> [u8] {
-  links.flat_map(link => if link.setting is :adjust(amount) {
-    addition(amount) + link.name
-  } else {
-    []
+  links.flat_map(link => match link.setting {
+    :adjust(amount) => addition(amount) + link.name
+    :scale(factor) => multiplication(factor) + link.name
+    else => []
   })
 }
 
@@ -176,14 +215,19 @@ fn field_value(field: Str, trace: Trace) -> Text {
   }
 }
 
-fn origin(trace: Trace) -> Text {
-  match trace.origin {
-    :unset => "never set"
-    :cleared(by) => "cleared by {by}"
-    :replaced(by, _) if trace.adjustments is none => "from {by}"
-    :replaced(by, :number(base)) => "{numbers.text(base)} from {by}"
-    :replaced(by, :text(text)) => "the text {text} from {by}"
+// For the record that replaces or clears the field.
+fn origin(top: Link, is_adjusted: Bool) -> Text {
+  match top.setting {
+    :replace(_) if not is_adjusted => "from {top.name}"
+    :replace(:number(base)) => "{numbers.text(base)} from {top.name}"
+    :replace(:text(text)) => "the text {text} from {top.name}"
+    :clear => "cleared by {top.name}"
+    :inherit | :adjust(_) | :scale(_) => panic("a value begins where it's replaced or cleared")
   }
+}
+
+fn times(factor: Factor) -> Text {
+  "*{numbers.text(factor)}{if numbers.rounds(factor) { " rounded down" } else { "" }}"
 }
 
 fn signed(amount: Number) -> Text {

@@ -97,6 +97,7 @@ fn setting_words(quoted_field: Str, setting: Setting) -> Text {
     :replace(:text(text)) => "{quoted_field}={shlex.quote(text)}"
     :adjust(amount) if amount < 0 => "{quoted_field}-={numbers.text(-amount)}"
     :adjust(amount) => "{quoted_field}+={numbers.text(amount)}"
+    :scale(factor) => "{quoted_field}*={numbers.text(factor)}"
     :clear => "--clear {quoted_field}"
     :inherit => panic("a record doesn't store what it inherits")
   }

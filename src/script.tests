@@ -9,7 +9,7 @@ fn is_allowed(name: Str, field: Str, setting: Setting) -> Bool {
     match setting {
       :replace(:text(text)) => syntax.parse_assignment("f={text}").setting == setting
       :replace(:number(number)) | :adjust(number) => spelled(number).cut('/').0.to_int() is not none
-      :inherit | :clear => true
+      :inherit | :scale(_) | :clear => true
     }
   } catch _ {
     false

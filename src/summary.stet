@@ -40,13 +40,8 @@ fn Summary.add_field(edit self, field: Str, setting: Setting, child: Summary) {
 
   var own = @field(field)
   below = child.field(field)
-  if setting.cuts_off() {
-    own.hidden += child.descendants
-  } else {
-    own.hidden += below.hidden
-    own.reach.least = min(own.reach.least, below.reach.least + setting.amount())
-    own.reach.most = max(own.reach.most, below.reach.most + setting.amount())
-  }
+  own.hidden += if setting.cuts_off() { child.descendants } else { below.hidden }
+  own.reach.allow_for(setting, below.reach)
 
   if own != @field(field) { @fields[field] = own }
 }

@@ -4,7 +4,7 @@ import unicode
 import ./changes { Assignment }
 import ./conditions { Bounds, Condition }
 import ./fields { Setting, Value }
-import ./numbers { Amount, Number }
+import ./numbers { Amount, Factor, Number }
 
 pub data BadInput { message: Text }
 
@@ -98,16 +98,22 @@ fn with_plain_signs_and_spaces(word: Str) -> Text {
   plain
 }
 
-// Reads FIELD=VALUE, FIELD+=NUMBER or FIELD-=NUMBER.
+// Reads FIELD=VALUE, FIELD+=NUMBER, FIELD-=NUMBER or FIELD*=FACTOR.
 pub fn parse_assignment(word: Str) -> Assignment {
-  (left, some(right)) =
-    word.cut('=') else fail bad(word, "expected FIELD=VALUE, FIELD+=NUMBER or FIELD-=NUMBER")
+  (left, some(right)) = word.cut('=')
+    else fail bad(word, "expected FIELD=VALUE, FIELD+=NUMBER, FIELD-=NUMBER or FIELD*=FACTOR")
 
   for sign in ["+", "-"] {
     field = left.strip_suffix(sign) else continue
     amount = parse_amount(sign, right)
       else fail bad(word, "an adjustment has no sign, fits in 64 bits, and is {number_forms}")
     return Assignment { field: parse_field(field), setting: :adjust(amount) }
+  }
+
+  if left.strip_suffix("*") is some(field) {
+    factor = parse_factor(right)
+      else fail bad(word, "a factor is above 0, at most 1000, and {number_forms}")
+    return Assignment { field: parse_field(field), setting: :scale(factor) }
   }
 
   Assignment { field: parse_field(left), setting: :replace(parse_value(right)) }
@@ -117,6 +123,8 @@ fn parse_amount(sign: Str, unsigned: Str) -> Amount? {
   if unsigned.find_in(ascii_set("+-")) is not none { return none }
   numbers.parse(if sign == "-" { "-{unsigned}" } else { unsigned })
 }
+
+fn parse_factor(word: Str) -> Factor? { Factor.of(try numbers.parse(word)) }
 
 // Reads all that one command says about fields. Each field may be named once.
 pub fn parse_assignments(words: [Text], cleared: [Text], inherited: [Text]) -> List<Assignment> {

@@ -13,6 +13,8 @@ test "assignments" {
   expect setting_of("cr=-1/8") == :replace(:number(-whole(1) / 8))
   expect setting_of("cr+=1/2") == :adjust(whole(1) / 2)
   expect setting_of("cr-=9223372036854775808/3") == :adjust(whole(Int.min_value()) / 3)
+  expect setting_of("hp*=1/120") == :scale(1)
+  expect setting_of("hp*=1000") == :scale(1000 * numbers.one)
   expect setting_of("bite=2d6+1") == :replace(:text("2d6+1"))
   expect setting_of("größe=a = b") == :replace(:text("a = b"))
 }
@@ -40,6 +42,19 @@ test "words that aren't assignments" {
     "a=9223372036854775808",
     "a+=9223372036854775808",
     "a=line\nbreak",
+    "a*=0",
+    "a*=-2",
+    "a*=-1/2",
+    "a*=1001",
+    "a*=120001/120",
+    "a*=9223372036854775807",
+    "a*=2/4",
+    "a*=1/7",
+    "a*=1.5",
+    "a*=",
+    "*=2",
+    "a**=2",
+    "a+*=2",
     "a/=2",
     "a*+=1",
     "a/-=1",

@@ -27,6 +27,7 @@ fn words_for(assignments: [Assignment], is_new: Bool) -> Text {
       :replace(:number(number)) => " {field}={spelled(number)}"
       :replace(:text(text)) => " {field}={text}"
       :adjust(amount) => " {field}{sign(amount)}={spelled(amount.abs())}"
+      :scale(factor) => " '{field}*={spelled(factor)}'"
     })
   }
 
@@ -82,36 +83,58 @@ fn warnings_about(bestiary: Model, field: Str) -> List<Text> {
   })
 }
 
+// A scaling, or some additions in a row.
+type Source = scaling(by: Text, factor: Int) | additions(last_by: Text, total: i128, count: Int)
+
+fn Source.wording(self) -> Text {
+  match self {
+    :scaling(by, factor) if spelled(factor).contains("/") =>
+      "*{spelled(factor)} rounded down from {by}"
+    :scaling(by, factor) => "*{spelled(factor)} from {by}"
+    :additions(by, total, 1) => "{sign(total)}{spelled(total.abs())} from {by}"
+    :additions(by, total, count) =>
+      "{sign(total)}{spelled(total.abs())} from {count} adjustments down to {by}"
+  }
+}
+
 fn explained(bestiary: Model, name: Str, field: Str, is_brief: Bool) -> Text {
-  var origin = "never set", added = List<(Text, i128)>()
+  var origin = "never set", steps = List<Source>(), ending = ""
   for each in line_from(bestiary, name) {
     setting: Setting = bestiary.creatures[each].settings.get(field) else continue
     origin = match setting {
       :adjust(amount) => {
-        added.insert(0, (each, amount))
+        if is_brief and steps.first() is some(:additions(last_by, total, count)) {
+          steps[0] = :additions(last_by, total + amount, count + 1)
+        } else {
+          steps.insert(0, :additions(each, amount, 1))
+        }
+
+        continue
+      }
+      :scale(factor) => {
+        had_number = bestiary.value(bestiary.creatures[each].parent, field) is :number(_)
+        if had_number and bestiary.value(each, field) is :nothing {
+          ending = "; grew too large at {each}"
+        }
+
+        steps.insert(0, :scaling(each, factor))
         continue
       }
       :clear => "cleared by {each}"
-      :replace(:number(number)) if not added.is_empty() => "{spelled(number)} from {each}"
-      :replace(:text(text)) if not added.is_empty() => "the text {text} from {each}"
+      :replace(:number(number)) if not steps.is_empty() => "{spelled(number)} from {each}"
+      :replace(:text(text)) if not steps.is_empty() => "the text {text} from {each}"
       else => "from {each}"
     }
 
     break
   }
 
-  if is_brief and added.size > 1 {
-    by = "{added.size} adjustments down to {added[added.size - 1].0}"
-    added = [(by, added.sum(((_, amount)) => amount))]
-  }
-
-  sources =
-    [origin] + added.map(((by, amount)) => "{sign(amount)}{spelled(amount.abs())} from {by}")
+  sources = [origin] + steps.map(step => step.wording())
   value = match bestiary.value(name, field) {
     :nothing => "has no value"
     :number(number) => "= {spelled(number)}"
     :text(text) => "= {text}"
   }
 
-  "{field} {value} ({sources.join(", ")})"
+  "{field} {value} ({sources.join(", ")}{ending})"
 }
