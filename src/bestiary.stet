@@ -117,6 +117,14 @@ pub spec fn Bestiary.has_children(self, parent: Str, children: [Text]) -> Bool {
   every name: Text { children.has(name) == @is_child(name, parent) }
 }
 
+pub spec fn Bestiary.has_scaling_children(self, parent: Str, field: Str, children: [Text]) -> Bool {
+  (every name in children { @is_child(name, parent) }) and every name, creature in @creatures {
+    if creature.record.parent == parent and creature.record.leads_to_scaling(field) {
+      children.has(name)
+    }
+  }
+}
+
 // Whether something within the creature's reach makes its value meet the condition.
 pub spec fn Bestiary.is_promising(self, name: Str, wanted: Condition) -> Bool {
   @creatures.get(name) is some(creature)
@@ -145,6 +153,9 @@ pub spec fn Bestiary.was_indexed(self) -> Bool {
     and @is_summarized()
     and (every Catalog.rows(_) returned rows { @has_rows(rows) })
     and (every Catalog.seeds(_, wanted) returned seeds { @has_seeds(wanted, seeds) })
+    and (every Catalog.scaling_children(_, parent, field) returned children {
+      @has_scaling_children(parent, field, children)
+    })
     and @was_listed()
 }
 

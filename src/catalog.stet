@@ -27,6 +27,10 @@ Record is Bytes {
 
 pub fn Record.setting(self, field: Str) -> Setting { @settings.get(field) else :inherit }
 
+pub fn Record.leads_to_scaling(self, field: Str) -> Bool {
+  descent.leads_to_scaling(@setting(field), @summary.reach(field))
+}
+
 pub fn Record.assign(edit self, field: Str, setting: Setting) {
   // In particular, clearing a field isn't the same as forgetting its setting.
   claim @setting(field) == setting
@@ -107,7 +111,15 @@ pub fn Catalog.rows_with_parents_first(edit self) -> List<Row> {
 
 // Returns the names of a record's children in order, or the first `most` of them.
 pub fn Catalog.children(edit self, parent: Str, most: Int? = none) -> List<Text> {
-  prefix = keys.children(parent)
+  @names_after(keys.children(parent), most)
+}
+
+// Returns the names of the children that scale the field, or pass it on to an heir that does.
+pub fn Catalog.scaling_children(edit self, parent: Str, field: Str) -> List<Text> {
+  @names_after(keys.scaling_children(parent, field), none)
+}
+
+fn Catalog.names_after(edit self, prefix: [u8], most: Int?) -> List<Text> {
   var names = List<Text>()
   @store.scan(prefix, prefix, (key, _) => {
     names.push(keys.name_after(key, prefix.size))
@@ -304,7 +316,13 @@ fn Catalog.has_entry(edit self, key: [u8], value: [u8]) -> Bool {
 // All that the store holds for one record, as keys and values.
 fn entries_for(name: Str, record: Record) -> List<(List<u8>, List<u8>)> {
   var entries: List<(List<u8>, List<u8>)> = [(keys.record(name), bytes.encode(record))]
-  if record.parent is some(parent) { entries.push((keys.child(parent, name), [])) }
+  if record.parent is some(parent) {
+    entries.push((keys.child(parent, name), []))
+    for field in scaled_fields(record) {
+      entries.push((concat([keys.scaling_children(parent, field), name]), []))
+    }
+  }
+
   for field, setting in record.settings {
     if setting is :replace(value) {
       entries.push(index.entry(name, field, value, record.summary))
@@ -312,6 +330,19 @@ fn entries_for(name: Str, record: Record) -> List<(List<u8>, List<u8>)> {
   }
 
   entries
+}
+
+fn scaled_fields(record: Record) -> List<Text> {
+  var found = List<Text>()
+  for field, _ in record.settings {
+    if record.leads_to_scaling(field) { found.push(field) }
+  }
+
+  for field, _ in record.summary.fields {
+    if not record.settings.has(field) and record.leads_to_scaling(field) { found.push(field) }
+  }
+
+  found
 }
 
 // For each of the record's keys that an older build had another for, gives that one.

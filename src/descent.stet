@@ -31,6 +31,12 @@ fn Reach.add_scaled(edit self, more: Stretch) {
   @scaled = Box.of(if @scaled is some(own) { own.union(more) } else { more })
 }
 
+// Whether a child that has this setting and this reach scales its parent's value, or passes it on
+// to an heir that does.
+pub fn leads_to_scaling(setting: Setting, reach: Reach) -> Bool {
+  setting is :scale(_) or (not setting.cuts_off() and reach.scaled is not none)
+}
+
 // Whether a parent's reach allows for this child and all of its heirs.
 pub spec fn covers(parent: Reach, setting: Setting, child: Reach) -> Bool {
   match setting {

@@ -121,7 +121,7 @@ fn add_children(
     }
   }
 
-  children = children_of(edit catalog, parent.name, parent.record)
+  children = children_to_read(edit catalog, condition, parent)
   for at, name in children {
     invariant (old to_visit).is_prefix_of(to_visit)
     invariant every all: Bestiary {
@@ -139,6 +139,26 @@ fn add_children(
     if probe.may_match(record.summary.reach(condition.field)) {
       to_visit.push(Visit { name, record, probe })
     }
+  }
+}
+
+// If it takes a scaling to match, the children that don't lead to one aren't even read.
+fn children_to_read(edit catalog: Catalog, condition: Condition, parent: Visit) -> List<Text> {
+  claim every all: Bestiary {
+    if succeeds and all.was_indexed() and is_true(all, condition, parent) {
+      (every name in result { all.is_child(name, parent.name) })
+        and every name, _ in all.creatures {
+          if all.is_child(name, parent.name) and is_promising_heir(all, name, condition) {
+            result.has(name)
+          }
+        }
+    }
+  }
+
+  if parent.probe.may_match_unscaled(parent.record.summary.reach(condition.field)) {
+    children_of(edit catalog, parent.name, parent.record)
+  } else {
+    catalog.scaling_children(parent.name, condition.field)
   }
 }
 

@@ -15,10 +15,10 @@ import ./keys
 import ./numbers { Amount, Number, one }
 import ./old_format { OutlookV1 }
 import ./store { Store }
-import ./summary { Summary }
+import ./summary { FieldSummary, Summary }
 
 // What an entry repeats from its record's summary, so that planning needn't read the record.
-pub data Outlook { reach: Reach, reads_below: Int }
+pub data Outlook { reach: Reach, reads_below: Int, scaled_reads: Int = 0 }
 
 Outlook is Bytes {
   is_saved = true
@@ -66,14 +66,14 @@ fn widened(bounds: Bounds, band: Band) -> Bounds {
 
 // The key and value for a record that sets `field` to `value`.
 pub fn entry(name: Str, field: Str, value: Value, summary: Summary) -> (List<u8>, List<u8>) {
-  reach = summary.reach(field)
+  FieldSummary { reach, scaled_reads, .. } = summary.field(field)
   key = match value {
     :number(number) =>
       concat([keys.numbers(field, band_for(number, reach)), keys.number_part(number), name])
     :text(text) => concat([keys.texts(field, text), name])
   }
 
-  (key, bytes.encode(Outlook { reach, reads_below: summary.reads_below(field) }))
+  (key, bytes.encode(Outlook { reach, reads_below: summary.reads_below(field), scaled_reads }))
 }
 
 // The key that an older build gave the entry, if it was a different one.
@@ -94,7 +94,13 @@ pub fn each_seed(edit store: Store, condition: Condition, visit: fn(Seed) -> Boo
     outlook = bytes.try_decode<Outlook>(saved)
       else fail Damaged { problem: "an index entry can't be read" }
     if Probe.start(condition.test, name, value) is some(probe) and probe.may_match(outlook.reach) {
-      wants_more = visit(Seed { name, probe, reads: 1 + outlook.reads_below })
+      below = if probe.may_match_unscaled(outlook.reach) {
+        outlook.reads_below
+      } else {
+        outlook.scaled_reads
+      }
+
+      wants_more = visit(Seed { name, probe, reads: 1 + below })
     }
 
     wants_more

@@ -15,6 +15,11 @@ pub fn children(parent: Str) -> List<u8> { with_text(['c'], parent) }
 
 pub fn child(parent: Str, name: Str) -> List<u8> { concat([children(parent), name]) }
 
+// The names of those children that scale the field, or pass it on to an heir that does.
+pub fn scaling_children(parent: Str, field: Str) -> List<u8> {
+  with_text(with_text(['s'], parent), field)
+}
+
 // The explicit numbers of a field, in one band (see index.stet). Each key goes on with
 // `number_part` of the value, and then the record's name.
 pub fn numbers(field: Str, band: u8) -> List<u8> { with_text(['n'], field) + [band] }
@@ -37,6 +42,11 @@ pub proof fn records_are_apart(a: Str, b: Str) { claim (record(a) == record(b)) 
 
 pub proof fn children_are_apart(a: Str, b: Str, name: Str) {
   claim children(b).is_prefix_of(child(a, name)) == (a == b)
+}
+
+pub proof fn scaling_children_are_apart(a: Str, a_field: Str, b: Str, b_field: Str, rest: [u8]) {
+  claim scaling_children(b, b_field).is_prefix_of(scaling_children(a, a_field) + rest)
+    == (a == b and a_field == b_field)
 }
 
 pub proof fn numbers_are_apart(a: Str, a_band: u8, b: Str, b_band: u8, rest: [u8]) {

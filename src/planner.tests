@@ -6,6 +6,8 @@ import ./fields { Setting }
 import ./model { Creature, History, Model, Question }
 import ./numbers { whole }
 import ./store
+import ./script
+import ./syntax
 
 with Fs, Disk, FileInfo, FileControl = FakeDisk.new()
 
@@ -227,4 +229,50 @@ test "looking for texts reads no record" {
   var records = families()
   expect uncompared_texts(edit records, [at_least("armor", 0)]) == []
   expect records.reads == 0
+}
+
+// Makes a bestiary from lines of a script.
+fn from_script(lines: [Text]) -> Catalog {
+  store.create("db")
+  var writer = catalog.open("db", :write)
+  for request in script.parse(lines.join("\n")) { changes.apply(edit writer, request.change) }
+  writer.commit()
+  catalog.open("db", :read)
+}
+
+fn exactly(field: Str, number: Int) -> Filter { :meets(syntax.parse_condition("{field}={number}")) }
+
+test "a descent skips the families that no scaling can bring into the bounds" {
+  var records = from_script(List.filled_by(100, at => """
+    add a{at} hp={100 + at}
+    add b{at} --parent a{at} hp*=10
+    add c{at} --parent b{at} hp+=1
+    """))
+  expect plan(edit records, [exactly("hp", 1501)]) == [(:descend(3), 3, 1)]
+  expect plan(edit records, [exactly("hp", 1505)]) == [(:descend(0), 0, 0)]
+  expect plan(edit records, [exactly("hp", 500)]) == [(:descend(0), 0, 0)]
+}
+
+test "one scaling doesn't make a descent read all of its ancestors' children" {
+  founders: List<Text> = ["add monster hp=10", "add orc --parent monster"]
+  others = List.filled_by(200, at => """
+    add m{at} --parent monster hp={100 + at}
+    add o{at} --parent orc hp+={at % 3}
+    """)
+  var records = from_script(founders + others + ["add giant --parent orc hp*=9/2"])
+  expect plan(edit records, [exactly("hp", 45)]) == [(:descend(3), 3, 1)]
+  expect plan(edit records, [exactly("hp", 30)]) == [(:descend(0), 0, 0)]
+}
+
+test "a long line of scalings is searched rightly, even if no envelope can hold it" {
+  factors = List.filled(30, "1/120") + List.filled(30, "1000")
+  lines = List.filled_by(60, at => "add c{at + 1} --parent c{at} hp*={factors[at]}")
+  var records = from_script(["add c0 hp=-5", "add other hp=7"].map(line => copy line) + lines)
+  for strategy in Strategy.all {
+    expect search(edit records, [exactly("hp", -1)], strategy).found.size == 30
+    expect search(edit records, [exactly("hp", -1_000_000_000_000_000_000)], strategy).found
+        .map(each => each.name)
+      == ["c36"]
+    expect search(edit records, [at_least("hp", Int.min_value())], strategy).found.size == 38
+  }
 }

@@ -1,11 +1,12 @@
 // What each record knows about the records below it. A descent uses this to skip a family that
 // can't match, and the planner to tell how much a descent would read.
-import ./descent { Reach, covers }
+import ./descent { Reach, covers, leads_to_scaling }
 import ./fields { Setting }
 
 // `hidden` counts the descendants that a descent on the field never reads, because they're below
-// one that replaces or clears it.
-pub data FieldSummary { reach: Reach = Reach {}, hidden: Int = 0 }
+// one that replaces or clears it. `scaled_reads` is the most that it reads below this record if
+// only a scaling can lead to a match.
+pub data FieldSummary { reach: Reach = Reach {}, hidden: Int = 0, scaled_reads: Int = 0 }
 
 // `fields` leaves out each field that has nothing to say, so a record with no children has none.
 pub data Summary { descendants: Int = 0, fields: Map<Text, FieldSummary> = Map() }
@@ -42,6 +43,10 @@ fn Summary.add_field(edit self, field: Str, setting: Setting, child: Summary) {
   below = child.field(field)
   own.hidden += if setting.cuts_off() { child.descendants } else { below.hidden }
   own.reach.allow_for(setting, below.reach)
+  if leads_to_scaling(setting, below.reach) {
+    own.scaled_reads += 1
+      + if setting is :scale(_) { child.reads_below(field) } else { below.scaled_reads }
+  }
 
   if own != @field(field) { @fields[field] = own }
 }
