@@ -45,7 +45,12 @@ pub data Row { name: Text, record: Record }
 
 // Counts for the planner. A template is a record with children. `ancestors` is the sum of every
 // record's number of ancestors, which is also the sum of their numbers of descendants.
-pub data Totals { records: Int = 0, templates: Int = 0, ancestors: Int = 0 }
+pub data Totals {
+  records: Int = 0,
+  templates: Int = 0,
+  ancestors: Int = 0,
+  is_old: Bool = true,  // whether it was begun by a build that indexed fractions as texts
+}
 
 Totals is Bytes { is_saved = true }
 
@@ -69,7 +74,7 @@ pub fn open(folder: Path, access: store.Access) -> Catalog {
   totals = if opened.get(keys.totals()) is some(saved) {
     bytes.try_decode<Totals>(saved) else fail Damaged { problem: "the totals can't be read" }
   } else {
-    Totals {}
+    Totals { is_old: false }
   }
 
   Catalog { store: opened, totals }
@@ -131,7 +136,7 @@ fn Catalog.names_after(edit self, prefix: [u8], most: Int?) -> List<Text> {
 
 // Visits each explicit value that may lead to a match, while `visit` returns true.
 pub fn Catalog.each_seed(edit self, condition: Condition, visit: fn(Seed) -> Bool) {
-  index.each_seed(edit @store, condition, visit)
+  index.each_seed(edit @store, condition, @totals.is_old, visit)
 }
 
 pub fn Catalog.seeds(edit self, condition: Condition) -> List<Seed> {
@@ -183,7 +188,7 @@ pub fn Catalog.put(edit self, name: Str, record: Record?) {
   if @find(name) is some(before) {
     @totals.count(before, -1)
     for (key, _) in entries_for(name, before) { @store.remove(key) }
-    for key in old_keys(name, before).values() { @store.remove(key) }
+    for key in @old_keys(name, before).values() { @store.remove(key) }
     if before.parent is some(parent) { @stale.add(parent) }
   }
 
@@ -268,7 +273,7 @@ fn Catalog.with_ancestors(edit self, names: [Text]) -> List<Text> {
 // Checks that all that's derived from the records agrees with them. That reads every block, and so
 // checks every checksum too.
 pub fn Catalog.audit(edit self) {
-  var totals = Totals {}, entry_count = 0
+  var totals = Totals { is_old: @totals.is_old }, entry_count = 0
   for row in @rows() {
     if row.record.parent is some(parent) { _ = @get(parent) }
 
@@ -277,7 +282,7 @@ pub fn Catalog.audit(edit self) {
       fail Damaged { problem: "the summary of {row.name} doesn't match its children" }
     }
 
-    older = old_keys(row.name, row.record)
+    older = @old_keys(row.name, row.record)
     for (key, value) in entries_for(row.name, row.record) {
       if not @has_entry(key, value)
           and not (older.get(key) is some(other) and @has_entry(other, value)) {
@@ -346,8 +351,10 @@ fn scaled_fields(record: Record) -> List<Text> {
 }
 
 // For each of the record's keys that an older build had another for, gives that one.
-fn old_keys(name: Str, record: Record) -> Map<List<u8>, List<u8>> {
+fn Catalog.old_keys(self, name: Str, record: Record) -> Map<List<u8>, List<u8>> {
   var older = Map<List<u8>, List<u8>>()
+  if not @totals.is_old { return older }
+
   for field, setting in record.settings {
     if setting is :replace(value) and index.old_key(name, field, value) is some(key) {
       older[index.entry(name, field, value, record.summary).0] = key

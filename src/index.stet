@@ -5,7 +5,7 @@
 // bounds by each band's margin. One huge adjustment then doesn't widen the search of other values.
 //
 // An older build indexed each fraction as a text. Such an entry stays until its record is next
-// written, so a search for numbers looks for those too.
+// written, so in an old bestiary a search for numbers looks for those too.
 import bytes { Bytes }
 import ./blocks { Damaged }
 import ./conditions { Bounds, Condition, is_within }
@@ -88,9 +88,9 @@ pub fn in_current_format(saved: [u8]) -> List<u8>? {
 }
 
 // Visits each explicit value that may lead to a match, while `visit` returns true.
-pub fn each_seed(edit store: Store, condition: Condition, visit: fn(Seed) -> Bool) {
+pub fn each_seed(edit store: Store, condition: Condition, is_old: Bool, visit: fn(Seed) -> Bool) {
   var wants_more = true
-  each_entry(edit store, condition, (name, value, saved) => {
+  each_entry(edit store, condition, is_old, (name, value, saved) => {
     outlook = bytes.try_decode<Outlook>(saved)
       else fail Damaged { problem: "an index entry can't be read" }
     if Probe.start(condition.test, name, value) is some(probe) and probe.may_match(outlook.reach) {
@@ -110,12 +110,13 @@ pub fn each_seed(edit store: Store, condition: Condition, visit: fn(Seed) -> Boo
 fn each_entry(
   edit store: Store,
   condition: Condition,
+  is_old: Bool,
   visit: fn(Str, Value, [u8]) -> Bool fails Damaged,
 ) {
   field = condition.field
   match condition.test {
     :equals(text) => _ = each_with_text(edit store, field, text, :text(text), visit)
-    :within(bounds) => if each_number(edit store, field, bounds, visit) {
+    :within(bounds) => if each_number(edit store, field, bounds, visit) and is_old {
       each_old_fraction(edit store, field, visit)
     }
   }

@@ -45,7 +45,7 @@ fn old_index_key(name: Str, field: Str, value: ValueV1, reach: ReachV1) -> List<
 fn save_as_before(folder: Path, rows: [catalog.Row], totals: Totals) {
   store.create(folder)
   var saved = store.open(folder, :write)
-  saved.put(keys.totals(), bytes.encode(totals))
+  saved.put(keys.totals(), bytes.encode(Totals { ..totals, is_old: true }))
   for row in rows {
     var record = RecordV1 { parent: row.record.parent }
     record.summary.descendants = row.record.summary.descendants

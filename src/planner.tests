@@ -208,7 +208,8 @@ fn plan(edit records: Catalog, filters: [Filter]) -> List<(Way, Int, Int)> {
 
 test "the planner takes the cheaper way" {
   var records = families()
-  expect records.totals == Totals { records: 1000, templates: 980, ancestors: 20 * 1225 }
+  expect records.totals
+    == Totals { records: 1000, templates: 980, ancestors: 20 * 1225, is_old: false }
 
   // Only the families that can match are read.
   expect plan(edit records, [at_least("armor", 19)]) == [(:descend(100), 100, 60)]
