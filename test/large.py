@@ -3,11 +3,14 @@
 
 Every search is compared with resolving each creature, one at a time.
 """
+import math
 import operator
 import os
 import random
 import subprocess
 import time
+from fractions import Fraction
+from itertools import groupby
 
 PROGRAM = os.environ["PROGRAM"]
 CREATURES = 20_000
@@ -41,30 +44,59 @@ def add_creature(name, parent):
         elif roll < 0.32:
             settings[name][field] = ("clear", None)
             words += ["--clear", field]
+
+    # The challenge rating has fractions and scalings, and sometimes grows too large.
+    roll = rng.random()
+    number = Fraction(rng.randint(1, 9), rng.choice([1, 1, 2, 3, 8]))
+    if parent is None or roll < 0.1:
+        settings[name]["cr"] = ("replace", number * rng.choice([1, 1, -1, 2**59]))
+        words.append(f"cr={settings[name]['cr'][1]}")
+    elif roll < 0.6:
+        kind, sign = rng.choice([("adjust", "+"), ("scale", "*")])
+        settings[name]["cr"] = (kind, number)
+        words.append(f"cr{sign}={number}")
     return " ".join(words) + "\n"
 
 
+def work_out(steps):
+    """Returns what the steps come to, one at a time from the top, or None if that's too large."""
+    value = 0
+    for kind, number, _ in steps:
+        if kind != "scale":
+            value += number
+            continue
+        value = value * number if number.denominator == 1 else math.floor(value * number)
+        if not -(2**63) <= value < 2**63:
+            return None
+    return value
+
+
 def resolve(name, field):
-    """Returns the value, and its parts as (number, creature) from the top down. Or None twice."""
-    parts = []
+    """Returns the value or None, and its steps as (kind, number, creature) from the top down."""
+    steps = []
     while name:
         kind, number = settings[name].get(field, ("inherit", None))
         if kind == "clear":
             break
         if kind != "inherit":
-            parts.append((number, name))
+            steps.append((kind, number, name))
         if kind == "replace":
-            return sum(number for number, _ in parts), parts[::-1]
+            return work_out(steps[::-1]), steps[::-1]
         name = parents[name]
     return None, None
 
 
 def describe(name, field, is_brief):
-    value, ((base, origin), *added) = resolve(name, field)
-    if is_brief and len(added) > 1:
-        added = [(value - base, f"{len(added)} adjustments down to {added[-1][1]}")]
-    sources = [f"{base} from {origin}" if added else f"from {origin}"]
-    sources += [f"{amount:+} from {by}" for amount, by in added]
+    value, ((_, base, origin), *steps) = resolve(name, field)
+    sources = [f"{base} from {origin}" if steps else f"from {origin}"]
+    for kind, group in groupby(steps, key=lambda step: step[0]):
+        run = [(number, by) for _, number, by in group]
+        if kind == "scale":
+            sources += [f"*{n}{' rounded down' * (n.denominator > 1)} from {by}" for n, by in run]
+            continue
+        if is_brief and len(run) > 1:
+            run = [(sum(amount for amount, _ in run), f"{len(run)} adjustments down to {run[-1][1]}")]
+        sources += [f"{'+' * (amount >= 0)}{amount} from {by}" for amount, by in run]
     return f"{field} = {value} ({', '.join(sources)})"
 
 
@@ -90,6 +122,9 @@ def compare_searches():
     assert run("check") == f"ok: {CREATURES:,} creatures\n"
     compare_search([("armor", ">", 15)])
     compare_search([("hp", ">", 1), ("hp", "<=", 90), ("armor", ">", 3), ("hp", "<=", 5)])
+    compare_search([("cr", ">", Fraction(-1, 8)), ("cr", "<=", Fraction(3, 2))])
+    compare_search([("cr", ">", 2**62), ("armor", "<=", 9)])
+    compare_search([("cr", "=", Fraction(rng.randint(1, 40), 4))])
     for _ in range(4):
         fields = sorted(rng.sample(FIELDS, rng.randint(1, 3)))
         compare_search([(field, rng.choice(list(COMPARISONS)), rng.randint(0, 45)) for field in fields])
@@ -108,6 +143,22 @@ def compare_long_sum():
     for plan in ["descend", "upward"]:
         found = run("find", f"luck<={7 - len(below)}", "--plan", plan)
         assert found == f"{last}: {describe(last, 'luck', is_brief=True)}\n", plan
+
+
+def compare_long_product():
+    """Has the long line double and halve one field by turns, and searches for its last creature."""
+    top, *below, last = [f"c{number}" for number in range(CREATURES - LONG_LINE, CREATURES)]
+    settings[top]["size"], settings[last]["size"] = ("replace", 7), ("adjust", 100)
+    script = f"set {top} size=7\nset {last} size+=100\n"
+    for at, name in enumerate(below):
+        settings[name]["size"] = ("scale", Fraction(1, 2) if at % 2 else 2)
+        script += f"set {name} size*={settings[name]['size'][1]}\n"
+    run("apply", script=script)
+
+    assert "  " + describe(last, "size", is_brief=False) in run("show", last).splitlines()
+    for plan in ["descend", "upward"]:
+        found = run("find", "size>14", "--plan", plan)
+        assert found == f"{last}: {describe(last, 'size', is_brief=True)}\n", plan
 
 
 def restore_backup():
@@ -148,6 +199,7 @@ for attempt in range(150):
     reparent_and_kill(attempt % 30 / 2000)
 compare_searches()
 compare_long_sum()
+compare_long_product()
 restore_backup()
 
 # A creature at the top of the long line can't be based on the one at its bottom.
