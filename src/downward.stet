@@ -62,7 +62,9 @@ fn find_meeting(edit catalog: Catalog, condition: Condition) -> List<Candidate> 
     spec visited = visited + [visit.name]
     if visit.probe.is_match() {
       traces: Map<Text, Trace> = Map.of_pairs([(condition.field, visit.probe.trace)])
+      spec earlier = names(found)
       found.push(Candidate { name: visit.name, record: visit.record, traces })
+      prove names(found) == earlier + visited[visited.size - 1..]
     }
   }
 

@@ -61,7 +61,10 @@ pub spec fn Trace.number(self) -> Int? {
 
 // Given a parent's trace, returns that of its child `name`, which has this setting.
 pub fn Trace.passed_to(self, name: Str, setting: Setting) -> Trace {
-  claim follows(@value(), setting, result.value())
+  claim if @value() returns before and result.value() returns after {
+    follows(before, setting, after)
+  }
+
   claim passes_on(self, name, setting, result)
 
   match setting {

@@ -65,14 +65,32 @@ pub fn parse_fraction(word: Str) -> Amount? {
   if text(number) == word { number } else { none }
 }
 
-// In lowest terms, so it's 1 for a whole number.
-pub fn denominator(number: Number) -> Int { one / Int(number.floor_mod(one)).gcd(one) }
+// What's left of 120, which is 8 * 3 * 5, in lowest terms. It's 1 for a whole number.
+pub fn denominator(number: Number) -> Int {
+  claim result == lowest_denominator(number)
+
+  left_over = Int(number.floor_mod(one))
+  prove lowest_denominator(number) == lowest_denominator(left_over)
+  twos = match left_over % 8 {
+    0 => 1
+    4 => 2
+    2 | 6 => 4
+    else => 8
+  }
+
+  threes = if left_over % 3 == 0 { 1 } else { 3 }
+  fives = if left_over % 5 == 0 { 1 } else { 5 }
+  bottom = twos * threes * fives
+  prove bottom == lowest_denominator(left_over) by { cases left_over }
+  bottom
+}
 
 pub fn text(number: Number) -> Text {
   claim result == written(number)
 
   bottom = denominator(number)
   top = number / (one / bottom)
+  prove top == number * bottom / 120 by { cases bottom }
   if bottom == 1 { "{top}" } else { "{top}/{bottom}" }
 }
 

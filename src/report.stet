@@ -96,6 +96,11 @@ fn with_summed_sources(field: Str, trace: Trace) -> Text {
 
   var parts: List<Text> = [")"], rest = trace, is_scaled = false  // The last part comes first.
   while rest.origin is :scaled(scaling) {
+    invariant (steps_of(trace, false) is none) == (steps_of(rest, is_scaled) is none)
+    invariant if (steps_of(trace, false), steps_of(rest, is_scaled)) is (some(all), some(first)) {
+      all + ")" == first + last_first(parts)
+    }
+
     parts.push(", {times(scaling.factor)} from {scaling.by}{run(rest.adjustments)}")
     (rest, is_scaled) = (scaling.above, true)
   }
@@ -104,7 +109,13 @@ fn with_summed_sources(field: Str, trace: Trace) -> Text {
   top = Link { name, setting: :replace(value) }
   var out = "{field_value(field, trace)} ({origin(top, is_scaled or rest.adjustments is not none)}"
   out.add(run(rest.adjustments))
-  for part in reverse parts { out.add(part) }
+  spec start = out
+  for at, part in reverse parts {
+    invariant out + last_first(parts[..at]) == start + last_first(parts)
+
+    out.add(part)
+  }
+
   out
 }
 
@@ -132,6 +143,11 @@ spec fn steps_of(trace: Trace, is_scaled_below: Bool) -> [u8]? {
       + summed(trace.adjustments)
     else => none
   }
+}
+
+spec fn last_first(parts: [Text]) -> [u8] {
+  last = parts.last() else return []
+  last + last_first(parts[..parts.size - 1])
 }
 
 spec fn summed(adjustments: Adjustments?) -> [u8] {

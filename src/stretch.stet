@@ -2,6 +2,8 @@
 // summary keeps this for each field, whatever the value is, so that a descent can skip a family.
 //
 // It's an estimate that errs on the wide side. The values themselves are always worked out exactly.
+part proofs/stretch
+
 import ./conditions { Bounds }
 import ./numbers { Amount, Factor, Number, one }
 

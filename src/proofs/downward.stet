@@ -52,7 +52,19 @@ proof fn was_visited(all: Bestiary, wanted: Condition, visited: [Text], name: Te
   claim if all.is_promising(name, wanted) { visited.has(name) }
   decreases all.creatures[name].ancestors.size
 
-  if all.creatures[name].record.parent is some(parent) { was_visited(all, wanted, visited, parent) }
+  if all.creatures[name].record.parent is some(parent) {
+    was_visited(all, wanted, visited, parent)
+    (field, record) = (wanted.field, all.creatures[name].record)
+    descent.hope_is_inherited(
+      all.trace(parent, field),
+      all.creatures[parent].record.summary.reach(field),
+      name,
+      record.setting(field),
+      all.trace(name, field),
+      record.summary.reach(field),
+      wanted.test,
+    )
+  }
 }
 
 // Whether each child of `top`, or of a record that has been found, is found or waiting.
