@@ -194,6 +194,7 @@ pub proof fn hope_is_inherited(
         stretch.scaling_keeps_room(wider.value, factor, unscaled, number, bounds)
       }
 
+      // The match may instead be below another scaling.
       if below.scaled is some(own) and stretch.can_meet(own.value, scaled, bounds) {
         stretch.scaling_keeps_room(wider.value, factor, own.value, number, bounds)
       }

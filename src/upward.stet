@@ -85,7 +85,6 @@ fn resolve(edit catalog: Catalog, name: Text?, field: Str, edit known: Map<Text,
 
   var climbed = List<Link>(), trace = Trace {}, next = name
   while next is some(current) {
-    invariant trace == Trace {}
     invariant climbed.first()?.name == name or (climbed.is_empty() and next == name)
     invariant every all: Bestiary {
       if all.was_read() { leads_to(climbed, all.trace(next, field), all, field) }
