@@ -30,7 +30,7 @@
   is cleared, never set, a text, or grew too large.
 - `0.5` is refused. `1,5`, `2/4`, `4/1` and `+1/2` are texts, so they can't be an amount, a factor or
   the bound of a comparison.
-- `armor=+2` sets the number 2, and isn't an adjustment.
+- `armor=+2` sets the number 2, and isn't an adjustment. `hp*=+2` is `hp*=2`.
 - A number that's set or added fits in 64 bits, or its numerator does. Their sum along a line may be
   larger, and is exact. Only a scaling's result has to be in range, after any rounding, even for `*=1`.
 - `--explain` may word a bound in another way that means the same, as `< 1/30` for `<= 1/40`.

@@ -43,18 +43,38 @@ bestiary: basing dragon on ghost would form a loop
 | `export` | Prints every creature, as input for `apply` |
 | `check` | Checks the files, and that the indexes match the creatures |
 
-An assignment is `FIELD=VALUE`, `FIELD+=NUMBER` or `FIELD-=NUMBER`. A value is a whole number or a
-text. A condition is `FIELD=VALUE`, or compares a number by `<`, `<=`, `>` or `>=`, in quotes so that
-the shell leaves it alone. `--clear` and `--inherit` can be repeated for different fields, but a
-second `--parent`, `--under` or `--plan` is bad input. The exit code is 1 for a refusal, 2 for bad
-input, and 3 for a damaged store or a failed read or write.
+An assignment is `FIELD=VALUE`, `FIELD+=NUMBER`, `FIELD-=NUMBER` or `FIELD*=FACTOR`. A value is a
+number or a text. A condition is `FIELD=VALUE`, or compares a number by `<`, `<=`, `>` or `>=`. Put
+those four and `*=` in quotes, so that the shell leaves them alone. `--clear` and `--inherit` can be
+repeated for different fields, but a second `--parent`, `--under` or `--plan` is bad input. The exit
+code is 1 for a refusal, 2 for bad input, and 3 for a damaged store or a failed read or write.
 
-An adjustment is always from the parent's value. A new one replaces the creature's own earlier one, so
-`set boss armor+=2` run twice still gives +2. Adjusting a field that the creature itself sets or
-clears is refused, even by 0: give the field a new value, or `--inherit` it in an earlier command.
+A number is whole and fits in 64 bits, or is a fraction such as `1/4`, `3/2` or `-1/8`. A fraction is
+in lowest terms, with no plus sign or leading zeros. Its numerator fits in 64 bits, and its
+denominator is above 1 and divides 120. Any other value with a slash, such as `80/320`, `1/7` or
+`3/day`, is a text, and decimals are refused. Sums are exact, and print whole or in lowest terms.
 
-A text, such as `1/4` or `15 (2d8+6)`, is never compared with a number, so `find 'cr<=2'` leaves out
-a creature with `cr=1/4`. For each field that a search compares with a number, even by `=`, it prints
+An adjustment adds to the parent's value, or scales it. A new one replaces the creature's own earlier
+one of either kind, so `set boss armor+=2` run twice still gives +2. Adjusting a field that the
+creature itself sets or clears is refused, even by 0: give the field a new value, or `--inherit` it
+in an earlier command.
+
+A factor is a whole number or a fraction, above 0 and at most 1000. A whole one is exact. A
+fractional one rounds the result down to a whole number at that step, so 7 times 3/2 is 10, and -7
+times 1/2 is -4. Steps apply in order, from the creature that set the value downward. If a scaling's
+result is outside the range of 64-bit whole numbers, the field has no value from there down until
+it's replaced, and `show` says where it grew too large. A field's name can't end in `*` or `/`.
+
+```console
+$ bestiary db add orc cr=1/4 hp=7
+$ bestiary db add brute --parent orc 'cr*=2' 'hp*=3/2'
+$ bestiary db add veteran --parent brute cr+=3/4 hp+=3
+$ bestiary db find 'cr>1/2' 'hp<=13'
+veteran: cr = 5/4 (1/4 from orc, *2 from brute, +3/4 from veteran); hp = 13 (7 from orc, *3/2 rounded down from brute, +3 from veteran)
+```
+
+A text, such as `1/7` or `15 (2d8+6)`, is never compared with a number, so `find 'cr<=2'` leaves out
+a creature with `cr=1/7`. For each field that a search compares with a number, even by `=`, it prints
 one warning on standard error if any creature in the bestiary sets that field to a text. The warning
 names one such creature, which may not be one that the rest of the search would have kept.
 
@@ -64,22 +84,36 @@ cut short and changes nothing. So it does for a closing line with no opening lin
 edit an export's commands, and put others before or after it. A script may have neither line, as an
 older export does.
 
+A bestiary from before fractions opens as it is, and each of its texts that's now a fraction counts
+as that number. If it has a field whose name ends in `*` or `/`, `export` refuses until you remove
+that with `--inherit`. Once you've changed a bestiary, an older build can no longer read it.
+
 ## How it works
+- **Numbers** (`numbers`, `old_format`). A number is held as a count of 120ths. Records from before
+  that are converted as they're read, and saved in the new form when they're next written.
 - **Storage** (`blocks`, `tree`, `store`). Records and indexes share a copy-on-write B+tree with
   checksums. A commit adds nodes, syncs them, and replaces a small head file in one step. The data
   file is rewritten once most of it is old nodes. The files are `head`, `data-N`, and during a
   rewrite `.rewriting-N`.
-- **Indexes** (`catalog`, `index`, `summary`). Only explicit values are indexed. Each creature keeps
+- **Indexes** (`catalog`, `index`, `summary`, `stretch`). Only explicit values are indexed. Each creature keeps
   its *reach*: how far its descendants' adjustments can move each field. That's how a search for
-  armor above 15 knows to start at the goblin's 12, and which families it can skip.
+  armor above 15 knows to start at the goblin's 12, and which families it can skip. For descendants
+  below a scaling, the reach is a range of multipliers and a range of amounts to add. The children
+  that lead to a scaling have an index too, so if only they can match, no others are read.
 - **Searching** (`planner`, `downward`, `descent`, `upward`). A descent starts at indexed values,
-  shifts the bounds at each adjustment, and stops where the field is replaced or cleared. For each
-  condition, the planner compares the records that a descent would read with those that checking the
-  remaining candidates upward would, and takes the cheaper.
+  shifts the bounds at each addition, starts again from the result of each scaling, and stops where
+  the field is replaced or cleared. For each condition, the planner compares the records that a
+  descent would read with those that checking the remaining candidates upward would, and takes the
+  cheaper.
 
 With 5,000 creatures, a search or a change took under 20 ms. With 500,000, a change took under 10 ms,
 a search 0.1 to 2.5 s, and loading them all 12 s and 640 MB. A change reads the creature's ancestors
-and their children, so it took 0.2 s when all 500,000 had one parent.
+and their children, so it took 0.2 s when all 500,000 had one parent. With a scaling on a
+tenth of the fields of 500,000 creatures, a narrow search took 0.05 s.
+
+In a bestiary from before fractions, a comparison also looks through the field's texts in the index.
+That took 0.06 s with 375,000 old fractions, and 0.3 s with 500,000 different texts that begin with
+a number. Loading its export into a new bestiary ends that.
 
 Each creature's summary has an entry for each field that's adjusted below it, or set or cleared by a
 template below it. So it's slow when thousands of creatures each have a field of their own. In one
@@ -109,11 +143,17 @@ summaries are up to date. `src/bestiary.stet` says that exactly, and tests check
 - When a summary is worked out, its reach allows for every child in every field.
 
 **Values and conditions.**
+- Multiplying by a whole factor is exact, and by any other gives the largest whole number that isn't
+  above the exact result. It gives no value just when that's outside the range of 64 bits.
+- A number is printed exactly, and whole or in lowest terms.
 - Passing a value from a parent to a child follows the rule for each kind of setting, and names the
   creature that supplied or adjusted it. In `show`, a cleared field has no value until a creature
   below replaces it.
-- In the text that `show` or `find` prints for a field with a number, that number is the base plus
-  the amounts printed after it. `show` lists every adjustment below the last replacement or clearing.
+- In the text that `show` prints for a field that was set to a number, the value is what the steps
+  printed after it come to, one at a time, or it names the creature at which that grew too large. It
+  lists every adjustment below that number, or below the last clearing.
+- The text that `find` prints for a number has the value, the scalings and the sums that the search
+  found for it, in order.
 - Once each condition has been read, none is lost or made stricter when they're combined.
 
 **Storage.**
@@ -143,5 +183,8 @@ One rule is checked on every call: that a block, or the head, matches its checks
   that `check` reports it.
 - That other files in the folder are left alone, that permissions are kept, and that a copy made of
   hard links is a separate bestiary.
-- That an export that's cut at any byte loads all of its creatures or none.
-- The planner's estimates, reading commands, `export`, exit codes, and the rest of the wording.
+- That an export that's cut at any byte, or has lost its beginning, loads all of its creatures or none.
+- That an old bestiary has the same values, searches and export as a new one with the same creatures,
+  before and after changes. That's tried on generated ones, and on one that the old build saved.
+- That a descent reads few records when there are scalings.
+- The planner's estimates, reading commands and fractions, `export`, exit codes, and the rest of the wording.
