@@ -1,10 +1,12 @@
 # Notes
 
 ## Open questions about the spec
-- **Should `find` warn when it leaves out a creature whose value grew too large?** Here it doesn't,
-  since that field has no value, like one that's cleared. Only `show` says what happened.
-- **Should `2/4` or `+1/2` be refused?** The ticket makes them texts, so `find 'cr<=2'` leaves such
-  a creature out, with the warning about texts.
+- **What should `--keep-values` do with a sum that's too large to set?** A number that's set, or its
+  numerator, has to fit in 64 bits, and a sum needn't. Here the move is refused, with exit code 1, if
+  the creature would have to set such a number. An export of it couldn't be loaded again.
+- **Should `--keep-values` keep a field empty, if an old ancestor cleared it?** Here it doesn't. Only
+  values are kept, so a field that had none, for whatever reason, counts as new to the creature and
+  ends up as after a plain move. The creature's own clearing stays.
 
 ## Rules that must always hold
 1. A search finds exactly the creatures that I'd find by working out each one by hand, with the same
@@ -24,8 +26,17 @@
 12. Every value is what I'd get by hand, step by step from the top, and only a fractional factor ever
     rounds.
 13. An old bestiary has the same values and search results as its export loaded into a new one.
+14. After a move with `--keep-values`, the creature and all of its descendants have every value that
+    they had before.
+15. Without that option, a move changes only the creature's parent, and none of its settings.
 
 ## Other rules
+- `--keep-values` goes by the value, and not by where it comes from. An adjustment stays if it comes
+  to the same value under the new parent, even by rounding.
+- A loop or an unknown name is reported before a value that can't be kept. Only one such value is named.
+- `--keep-values` also keeps an old field whose name ends in `*` or `/`, so `export` then refuses until
+  it's removed from the moved creature too.
+- `find` doesn't warn about a value that grew too large. Only `show` says what happened.
 - An adjustment gives no value if there's no number to add to or multiply, because the parent's field
   is cleared, never set, a text, or grew too large.
 - `0.5` is refused. `1,5`, `2/4`, `4/1` and `+1/2` are texts, so they can't be an amount, a factor or
