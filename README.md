@@ -86,7 +86,8 @@ older export does.
 
 A bestiary from before fractions opens as it is, and each of its texts that's now a fraction counts
 as that number. If it has a field whose name ends in `*` or `/`, `export` refuses until you remove
-that with `--inherit`. Once you've changed a bestiary, an older build can no longer read it.
+that with `--inherit`. Once you've changed a bestiary, an older build can no longer read it. In an
+export from before scalings, `hp*=2` set a field called `hp*`. It now loads as a scaling of `hp`.
 
 ## How it works
 - **Numbers** (`numbers`, `old_format`). A number is held as a count of 120ths. Records from before

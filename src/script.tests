@@ -53,6 +53,12 @@ test "a bad line is named by its number" {
 
 fn changes_in(script: [u8]) -> List<Change> { parse(script).map(request => request.change) }
 
+test "an old export's field that ends in * loads as a scaling" {
+  expect changes_in("# bestiary export\nadd typo 'hp*'=2\n# end of export\n")
+    == [:add("typo", none, [Assignment { field: "hp", setting: :scale(2 * 120) }])]
+  expect changes_in("add typo hp*=2") == changes_in("add typo 'hp*'=2")
+}
+
 // Returns an export of these creatures, and the changes that add them.
 fn exported(creatures: [(Name, Name?, Choice)]) -> (Text, List<Change>) {
   var rows = List<Row>(), changes = List<Change>()
