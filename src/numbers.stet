@@ -65,6 +65,12 @@ pub fn parse_fraction(word: Str) -> Amount? {
   if text(number) == word { number } else { none }
 }
 
+// Returns none for a sum that can't be set as a value, since `parse` couldn't read it back.
+pub fn settable(number: Number) -> Amount? {
+  _ = try Int.of(number / (one / denominator(number)))
+  Amount(number)
+}
+
 // What's left of 120, which is 8 * 3 * 5, in lowest terms. It's 1 for a whole number.
 pub fn denominator(number: Number) -> Int {
   claim result == lowest_denominator(number)

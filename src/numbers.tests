@@ -57,6 +57,16 @@ test "a number is read back as it was printed" (n: Int) {
 
 expect text(whole(Int.max_value()) * 2 + 60) == "36893488147419103229/2"
 
+test "a sum can be set just when it's read back as it was printed" (sum: Number) {
+  expect settable(sum) == parse(text(sum))
+}
+
+test "a sum can be set as far as the last numerator that fits in 64 bits" {
+  bottom = each(1, 2, 3, 8, 120)
+  end = i128(each(Int.min_value(), Int.max_value())) * (one / bottom)
+  for sum in end - 2 * one..=end + 2 * one { expect settable(sum) == parse(text(sum)) }
+}
+
 test "a whole factor is exact, and a fractional one rounds down" {
   (number, factor, result) = each(
     ("1/4", "2", some("1/2")),
