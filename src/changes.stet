@@ -1,14 +1,16 @@
 // The changes that a user can make, and the reasons for refusing one.
 import ./bestiary { Bestiary }
-import ./catalog { Catalog, Record }
+import ./catalog { Catalog, Record, Row }
 import ./fields { Setting, Value }
+import ./keeping
+import ./numbers { Number }
 
 pub data Assignment { field: Text, setting: Setting }
 
 pub type Change =
   | add(name: Text, parent: Text?, assignments: List<Assignment>)
   | assign(name: Text, assignments: List<Assignment>)
-  | reparent(name: Text, parent: Text?)
+  | reparent(name: Text, parent: Text?, keeps_values: Bool)
   | remove(name: Text)
 
 pub type Refusal =
@@ -17,6 +19,7 @@ pub type Refusal =
   | would_loop(name: Text, parent: Text)
   | has_child(name: Text, child: Text)
   | would_lose(name: Text, field: Text, value: Value?)  // `value` is none for a clearing
+  | cannot_keep(name: Text, field: Text, number: Number)
 
 pub fn apply(edit catalog: Catalog, change: Change) {
   // No change forms a loop, or leaves a creature whose parent is missing.
@@ -61,7 +64,7 @@ pub fn apply(edit catalog: Catalog, change: Change) {
       check_adjustments(name, record, assignments)
       catalog.put(name, with_assignments(record, assignments))
     }
-    :reparent(name, parent) => reparent(edit catalog, name, parent)
+    :reparent(name, parent, keeps_values) => reparent(edit catalog, name, parent, keeps_values)
     :remove(name) => {
       _ = existing(edit catalog, name)
       if catalog.children(name, most: 1).first() is some(child) {
@@ -89,7 +92,7 @@ spec fn is_allowed(all: Bestiary, change: Change) -> Bool {
     :add(name, parent, _) => not all.creatures.has(name) and all.can_base(name, parent)
     :assign(name, assignments) =>
       all.creatures.get(name) is some(creature) and can_adjust(creature.record, assignments)
-    :reparent(name, parent) => all.creatures.has(name) and all.can_base(name, parent)
+    :reparent(name, parent, _) => all.creatures.has(name) and all.can_base(name, parent)
     :remove(name) => all.creatures.has(name) and all.is_childless(name)
   }
 }
@@ -107,7 +110,7 @@ pub fn existing(edit catalog: Catalog, name: Str) -> Record {
   catalog.find(name) else fail Refusal.unknown(name)
 }
 
-fn reparent(edit catalog: Catalog, name: Str, parent: Text?) {
+fn reparent(edit catalog: Catalog, name: Str, parent: Text?, keeps_values: Bool) {
   // A record never gets a parent in whose line of descent it was found.
   claim before Catalog.put(_, _, _) {
     if parent is some(base) {
@@ -115,10 +118,16 @@ fn reparent(edit catalog: Catalog, name: Str, parent: Text?) {
     }
   }
 
-  record = existing(edit catalog, name)
+  var record = existing(edit catalog, name), new_line = List<Row>()
   if parent is some(base) {
     _ = existing(edit catalog, base)
-    if catalog.lineage(base).any(row => row.name == name) { fail Refusal.would_loop(name, base) }
+    new_line = catalog.lineage(base)
+    if new_line.any(row => row.name == name) { fail Refusal.would_loop(name, base) }
+  }
+
+  if keeps_values {
+    had = keeping.traces_of(catalog.lineage(name))
+    record = keeping.with_values_kept(name, record, had, keeping.traces_of(new_line))
   }
 
   catalog.put(name, Record { ..record, parent })

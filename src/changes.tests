@@ -57,14 +57,15 @@ test "changes are made and refused as in the model" (history: History) {
 }
 
 test "each refusal says why" {
+  keeps = each(false, true)
   store.create("db")
   var records = catalog.open("db", :write)
   apply(edit records, :add("a", none, []))
   apply(edit records, :add("b", "a", []))
   apply(edit records, :add("c", "b", []))
-  expect apply(edit records, :reparent("a", "a")) fails Refusal.would_loop("a", "a")
-  expect apply(edit records, :reparent("a", "c")) fails Refusal.would_loop("a", "c")
-  expect apply(edit records, :reparent("a", "x")) fails Refusal.unknown("x")
+  expect apply(edit records, :reparent("a", "a", keeps)) fails Refusal.would_loop("a", "a")
+  expect apply(edit records, :reparent("a", "c", keeps)) fails Refusal.would_loop("a", "c")
+  expect apply(edit records, :reparent("a", "x", keeps)) fails Refusal.unknown("x")
   expect apply(edit records, :add("x", "x", [])) fails Refusal.unknown("x")
   expect apply(edit records, :add("b", none, [])) fails Refusal.name_taken("b")
   expect apply(edit records, :remove("a")) fails Refusal.has_child("a", "b")

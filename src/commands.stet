@@ -12,8 +12,8 @@ pub type Command =
   | add(name: Text, assignments: List<Text>, AddOptions)  // add a creature
   // change what a creature says about fields
   | set(name: Text, assignments: List<Text>, SetOptions)
-  | reparent(name: Text, parent: Text)  // base a creature on another
-  | detach(name: Text)  // base a creature on nothing
+  | reparent(name: Text, parent: Text, MoveOptions)  // base a creature on another
+  | detach(name: Text, MoveOptions)  // base a creature on nothing
   | remove(name: Text)  // remove a creature that has no children
   | show(name: Text)  // print a creature's values and their sources
   | find(conditions: List<Text>, FindOptions)  // list the creatures that meet every condition
@@ -31,6 +31,10 @@ pub data SetOptions {
   inherit: List<Text>,  // go back to the parent's value for this field
 }
 
+pub data MoveOptions {
+  keep_values: Bool,  // have it set each value that the move would change or lose
+}
+
 pub data FindOptions {
   under: Text?,            // only this creature's descendants
   plan: Strategy = :auto,  // how to test each condition
@@ -39,6 +43,7 @@ pub data FindOptions {
 
 pub Command is cli.Cli
 pub FindOptions is cli.Cli { under as "--under NAME", plan as "--plan" }
+pub MoveOptions is cli.Cli
 pub AddOptions is cli.Cli { parent as "--parent NAME", clear as "--clear FIELD" }
 pub SetOptions is cli.Cli { clear as "--clear FIELD", inherit as "--inherit FIELD" }
 
@@ -63,8 +68,8 @@ pub fn Command.change(self) -> Change? {
     )
     :set(name, words, options) =>
       :assign(name, syntax.parse_assignments(words, options.clear, options.inherit))
-    :reparent(name, parent) => :reparent(name, parent)
-    :detach(name) => :reparent(name, none)
+    :reparent(name, parent, options) => :reparent(name, parent, options.keep_values)
+    :detach(name, options) => :reparent(name, none, options.keep_values)
     :remove(name) => :remove(name)
     :init | :show(_) | :find(..) | :apply | :export | :check => none
   }

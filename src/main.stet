@@ -41,7 +41,7 @@ data RefusedRequest { reason: Refusal, line: Int? }
 fn run(folder: Path, command: Command) -> Text {
   match command {
     :init => store.create(folder)
-    :add(..) | :set(..) | :reparent(..) | :detach(_) | :remove(_) => make_changes(folder, [
+    :add(..) | :set(..) | :reparent(..) | :detach(..) | :remove(_) => make_changes(folder, [
       Request { change: command.change() else panic("each of these is a change") },
     ])
     :apply => make_changes(folder, script.parse(io.read_stdin()))

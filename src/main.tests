@@ -847,3 +847,60 @@ test "a session with fractions and scalings" with scenarios {
     expect output("export") == script
   })
 }
+
+test "a session that moves creatures and keeps their values" with scenarios {
+  plan = each("auto", "descend", "upward")
+  scenarios.run(main, autostart: false, () => {
+    _ = output("init")
+    founding = """
+      add goblin armor=12 cr=1/4 hp=7 kind=humanoid speed=30 tongue=goblin
+      add boss --parent goblin armor+=5 hp*=3 speed+=5
+      add guard --parent boss hp+=2
+      add orc armor=13 cr=1/2 hp=15 kind=humanoid rage=2 speed=30
+
+      """
+    expect run_command("db apply", input: founding) == CommandResult {}
+    expect output("reparent boss orc --keep-values") == ""
+    expect output("show guard") == """
+      guard < boss < orc
+        armor = 17 (from boss)
+        cr = 1/4 (from boss)
+        hp = 23 (21 from boss, +2 from guard)
+        kind = humanoid (from orc)
+        rage = 2 (from orc)
+        speed = 35 (30 from orc, +5 from boss)
+        tongue = goblin (from boss)
+
+      """
+    expect run_command("db reparent orc guard --keep-values")
+      == failure(1, "basing orc on guard would form a loop")
+
+    script = """
+      set orc armor=10 speed=40
+      add shaman --parent orc hp*=1/2 spell=bless
+      detach shaman --keep-values
+      set orc hp=20
+
+      """
+    expect run_command("db apply", input: script) == CommandResult {}
+    expect output("find 'hp<=21' 'speed>=40' --plan {plan}") == """
+      boss: hp = 21 (from boss); speed = 45 (40 from orc, +5 from boss)
+      orc: hp = 20 (from orc); speed = 40 (from orc)
+      shaman: hp = 7 (from shaman); speed = 40 (from shaman)
+
+      """
+    expect output("export") == """
+      # bestiary export
+      add orc armor=10 cr=1/2 hp=20 kind=humanoid rage=2 speed=40
+      add boss --parent orc armor=17 cr=1/4 hp=21 speed+=5 tongue=goblin
+      add goblin armor=12 cr=1/4 hp=7 kind=humanoid speed=30 tongue=goblin
+      add guard --parent boss hp+=2
+      add shaman armor=10 cr=1/2 hp=7 kind=humanoid rage=2 speed=40 spell=bless
+      # end of export
+
+      """
+
+    _ = output("set boss --inherit armor")
+    expect output("show boss").contains("armor = 10 (from orc)\n")
+  })
+}

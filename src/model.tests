@@ -10,7 +10,8 @@ pub data Creature { parent: Text?, settings: Map<Text, Setting> = Map() }
 pub data Model { creatures: Map<Text, Creature> = Map() }
 
 // Makes the change and returns true, unless the result would have a loop or a missing parent, or
-// the change adjusts a field that the creature itself sets or clears.
+// the change adjusts a field that the creature itself sets or clears, or it has to keep a number
+// that can't be typed.
 pub fn Model.apply(edit self, change: Change) -> Bool {
   var next = copy self
   match change {
@@ -30,7 +31,7 @@ pub fn Model.apply(edit self, change: Change) -> Bool {
 
       next.assign(name, assignments)
     }
-    :reparent(name, parent) => {
+    :reparent(name, parent, _) => {
       if not @creatures.has(name) { return false }
       next.creatures[name].parent = parent
     }
@@ -41,7 +42,28 @@ pub fn Model.apply(edit self, change: Change) -> Bool {
     return false
   }
 
+  if change is :reparent(name, _, true) and not next.restore_values(name, self) { return false }
+
   self = next
+  true
+}
+
+// Types back in each value that a plain move changed or lost. Returns false if one can't be typed.
+fn Model.restore_values(edit self, name: Str, before: Model) -> Bool {
+  for field in before.creatures.values().flat_map(creature => creature.settings.keys()) {
+    had = before.value(name, field)
+    if @value(name, field) == had { continue }
+
+    match had {
+      :nothing => {}
+      :text(text) => @creatures[name].settings[field] = :replace(:text(text))
+      :number(number) => {
+        if spelled(number).cut('/').0.to_int() is none { return false }
+        @creatures[name].settings[field] = :replace(:number(Amount(number)))
+      }
+    }
+  }
+
   true
 }
 
@@ -216,6 +238,7 @@ pub type Step =
   | add(Name, Name?, List<(Field, Choice)>)
   | assign(Name, Field, Choice)
   | reparent(Name, Name?)
+  | keep_values(Name, Name?)
   | remove(Name)
 
 pub fn Step.change(self) -> Change {
@@ -223,7 +246,8 @@ pub fn Step.change(self) -> Change {
     :add(name, parent, choices) =>
       :add(name.name, parent?.name, choices.map(((field, choice)) => assignment(field, choice)))
     :assign(name, field, choice) => :assign(name.name, [assignment(field, choice)])
-    :reparent(name, parent) => :reparent(name.name, parent?.name)
+    :reparent(name, parent) => :reparent(name.name, parent?.name, false)
+    :keep_values(name, parent) => :reparent(name.name, parent?.name, true)
     :remove(name) => :remove(name.name)
   }
 }

@@ -275,5 +275,9 @@ pub fn refusal(reason: Refusal) -> Text {
       advice = "Give it a new value, or use --inherit first"
       "{field} can't be adjusted, since {name} {setting}. {advice}"
     }
+    :cannot_keep(name, field, number) => {
+      problem = "a number that's set, or its numerator, has to fit in 64 bits"
+      "{name} can't keep {field} = {numbers.text(number)}, since {problem}"
+    }
   }
 }

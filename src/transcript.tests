@@ -11,8 +11,10 @@ pub fn command_for(change: Change) -> Text {
       "add {name}{option}{words_for(assignments, is_new: true)}"
     }
     :assign(name, assignments) => "set {name}{words_for(assignments, is_new: false)}"
-    :reparent(name, some(parent)) => "reparent {name} {parent}"
-    :reparent(name, none) => "detach {name}"
+    :reparent(name, parent, keeps_values) => {
+      move = if parent is some(base) { "reparent {name} {base}" } else { "detach {name}" }
+      if keeps_values { "{move} --keep-values" } else { move }
+    }
     :remove(name) => "remove {name}"
   }
 }
