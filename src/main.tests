@@ -3,7 +3,7 @@ import system { FakeDisk }
 import server/scenarios { CommandResult, check_all_or_nothing, check_concurrent, run_command }
 import ./changes { Change }
 import ./keys
-import ./model { History, Model, Question }
+import ./model { History, Model, Name, Question }
 import ./transcript
 
 // Runs a command that has to succeed, and returns its output.
@@ -65,6 +65,75 @@ test "a cleared field stays so under a new parent, until it's told to inherit" w
     expect output("show ghost") == "ghost\n  kind = undead (from ghost)\n"
     _ = output("remove ghost")
     expect run_command("db show ghost") == failure(1, "there's no creature called ghost")
+  })
+}
+
+test "a move keeps values, and a field with none is as after a plain move" with scenarios {
+  with_bestiary(() => {
+    script = """
+      add titan hp={1 << 62} --clear armor
+      add wisp --parent titan hp*=2 glow+=1 --clear speed
+      set dragon hp=4 glow=1
+      reparent wisp dragon --keep-values
+      """
+    expect run_command("db apply", input: script) == CommandResult {}
+    expect output("show wisp") == """
+      wisp < dragon
+        armor = 19 (from dragon)
+        glow = 2 (1 from dragon, +1 from wisp)
+        hp = 8 (4 from dragon, *2 from wisp)
+        speed has no value (cleared by wisp)
+
+      """
+  })
+}
+
+test "a setting stays just when it gives the same value under the new parent" with scenarios {
+  (own, theirs, kept) = each(
+    ("armor*=1/2", "armor=13", "armor*=1/2"),
+    ("armor*=1/2", "armor=14", "armor=6"),
+    ("armor+=1", "armor=12", "armor+=1"),
+    ("armor+=1", "armor=13", "armor=13"),
+    ("armor+=0", "armor=thick", "armor=12"),
+    ("armor*=2", "armor={1 << 62}", "armor=24"),
+    ("", "--clear armor", "armor=12"),
+    ("armor=12", "armor=12", "armor=12"),
+  )
+  with_bestiary(() => {
+    script = """
+      add imp --parent goblin {own}
+      add devil --parent goblin {theirs}
+      reparent imp devil --keep-values
+      """
+    expect run_command("db apply", input: script) == CommandResult {}
+    expect output("export").contains("add imp --parent devil {kept}\n")
+  })
+}
+
+test "a move is refused if it would have to set a number that can't be typed" with scenarios {
+  (base, step, sum) = each(
+    (Int.max_value(), "+=1", "9223372036854775808"),
+    (Int.min_value(), "-=1", "-9223372036854775809"),
+    (1 << 62, "+=1/2", "9223372036854775809/2"),
+  )
+  rule = "a number that's set, or its numerator, has to fit in 64 bits"
+  problem = "boss can't keep hp = {sum}, since {rule}"
+  with_bestiary(() => {
+    script = "set goblin hp={base}\nset boss hp{step}\n"
+    expect run_command("db apply", input: script) == CommandResult {}
+
+    before = output("export")
+    expect run_command("db detach boss --keep-values") == failure(1, problem)
+    expect run_command("db apply", input: "add imp\nreparent boss dragon --keep-values\n")
+      == failure(1, "line 2: {problem}")
+    expect run_command("db reparent boss king --keep-values")
+      == failure(1, "basing boss on king would form a loop")
+    expect output("export") == before
+
+    // There's nothing to set if the new parent gives the same number.
+    _ = output("set dragon hp={base}")
+    _ = output("reparent boss dragon --keep-values")
+    expect output("show king").contains("hp = {sum} ({base} from dragon, ")
   })
 }
 
@@ -487,6 +556,35 @@ test "show and find print what the model says, after any commands" (
   })
 }
 
+// Each value that `show` prints for a creature, without its sources.
+fn values_of(name: Str) -> List<Text> {
+  lines = output("show {name}").lines()
+  lines.filter(line => line.contains(" = ")).map(line => copy line.cut('(').0)
+}
+
+test "no creature loses a value by a move that keeps them, or by an export after it" (
+  history: ShortHistory,
+  moved: Name,
+  parent: Name?,
+) with scenarios {
+  scenarios.run(main, autostart: false, () => {
+    _ = output("init")
+    var expected = Model {}
+    make_in_both(edit expected, history.transactions()[0])
+    before = Name.all.map(name => values_of(name.name))
+    make_in_both(edit expected, [:reparent(moved.name, parent?.name, true)])
+    for at, name in Name.all {
+      after = values_of(name.name)
+      expect before[at].all(value => after.has(value))
+    }
+
+    expect run_command("copy init") == CommandResult {}
+    expect run_command("copy apply", input: output("export")) == CommandResult {}
+    expect run_command("copy show {moved.name}").stdout == output("show {moved.name}")
+    expect run_command("copy find 'hp>0'") == run_command("db find 'hp>0'")
+  })
+}
+
 test "a damaged byte is reported, unless nothing uses it" (position: u16, bit: u8) with scenarios {
   with_bestiary(() => {
     expect output("check") == "ok: 5 creatures\n"
@@ -633,6 +731,10 @@ test "so does one that writes a new data file" with scenarios {
   })
 }
 
+test "so does one that keeps values" with scenarios {
+  with_bestiary(() => check_all_or_nothing("db reparent boss dragon --keep-values", reads: views))
+}
+
 test "so does a script" with scenarios {
   script = "detach king\nreparent goblin king\nset king armor=30\n"
   with_bestiary(() => check_all_or_nothing("db apply", input: script, reads: views))
@@ -663,6 +765,13 @@ test "two commands at once act as if one ran after the other" (
     if is_full { fill_data_file() }
     check_concurrent(first.arguments, second.arguments, reads: views)
   })
+}
+
+test "a move keeps the values from before another command, or from after it" with scenarios {
+  other = each("db set goblin armor=20 speed=40", "db reparent dragon king --keep-values")
+  with_bestiary(
+    () => check_concurrent("db reparent boss dragon --keep-values", other, reads: views)
+  )
 }
 
 test "a session that meets each refusal keeps every value" with scenarios {
@@ -735,6 +844,22 @@ test "an old field that ends in * or / stops an export, until it's removed" with
 
     expect output("export").contains("add typo --parent boss\n")
     expect output("check") == "ok: 7 creatures\n"
+  })
+}
+
+test "a move in an old bestiary keeps its fractions, and fields that end in *" with scenarios {
+  with_old_bestiary(() => {
+    script = "add heir --parent typo\nreparent heir kobold --keep-values\n"
+    expect run_command("db apply", input: script) == CommandResult {}
+    expect output("show heir") == """
+      heir < kobold
+        cr = 5/4 (from heir)
+        hp = 21 (from heir)
+        hp* = 2 (from heir)
+        range = 80/320 (from heir)
+
+      """
+    expect output("check") == "ok: 8 creatures\n"
   })
 }
 

@@ -161,6 +161,33 @@ def compare_long_product():
         assert found == f"{last}: {describe(last, 'size', is_brief=True)}\n", plan
 
 
+def move_keeping_values(name, parent):
+    """Makes the move in both, unless a number that it has to set is too large for that."""
+    had = {field: resolve(name, field)[0] for field in FIELDS + ["cr", "luck", "size"]}
+    old_parent, parents[name] = parents[name], parent
+    kept = {f: value for f, value in had.items() if value not in [None, resolve(name, f)[0]]}
+    fits = all(-(2**63) <= value.numerator < 2**63 for value in kept.values())
+
+    words = ["reparent", name, parent] if parent else ["detach", name]
+    result = subprocess.run([PROGRAM, "db", *words, "--keep-values"], capture_output=True, text=True)
+    assert (result.returncode, result.stdout) == (0 if fits else 1, ""), words
+    if not fits:
+        parents[name] = old_parent
+        return
+
+    settings[name].update({field: ("replace", value) for field, value in kept.items()})
+    shown = run("show", name).splitlines()
+    for field, value in had.items():
+        assert value is None or "  " + describe(name, field, is_brief=False) in shown, words
+
+
+def compare_kept_values():
+    """Moves creatures of the long line, from the bottom up, and then some with large families."""
+    for number in [CREATURES - 1, CREATURES - 10, CREATURES - 1000] + rng.sample(range(10, 500), 60):
+        move_keeping_values(f"c{number}", rng.choice([None, f"c{rng.randrange(number)}", f"c{number - 2}"]))
+    compare_searches()
+
+
 def restore_backup():
     """Loads an export into another bestiary: first cut in several places, and then whole."""
     backup = run("export")
@@ -206,3 +233,5 @@ restore_backup()
 looping = [PROGRAM, "db", "reparent", f"c{CREATURES - LONG_LINE}", f"c{CREATURES - 1}"]
 refused = subprocess.run(looping, capture_output=True, text=True)
 assert refused.returncode == 1 and "would form a loop" in refused.stderr
+
+compare_kept_values()
