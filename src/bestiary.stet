@@ -7,6 +7,7 @@ import ./catalog { Catalog, Record, Row }
 import ./descent { covers, is_hopeless }
 import ./fields { Trace }
 import ./index { ExplicitText, Seed }
+import ./keeping { can_keep, is_kept }
 import ./query { Candidate, Filter, names }
 import ./conditions { Condition }
 
@@ -245,6 +246,20 @@ spec fn Bestiary.keeps_parent(self, name: Str, new: Record) -> Bool {
 pub spec fn Bestiary.can_base(self, name: Str, parent: Text?) -> Bool {
   base = parent else return true
   @creatures.has(base) and not (@creatures.has(name) and (base == name or @is_under(base, name)))
+}
+
+// Whether the creature keeps its values with this record, and sets no more than that takes.
+pub spec fn Bestiary.keeps_values(self, name: Str, new: Record) -> Bool {
+  @creatures.get(name) is some(was) and every field: Text {
+    (had, above) = (@trace(name, field), @trace(new.parent, field))
+    is_kept(was.record.setting(field), new.setting(field), had, above)
+  }
+}
+
+pub spec fn Bestiary.can_keep_values(self, name: Str, parent: Text?) -> Bool {
+  @creatures.get(name) is some(was) and every field: Text {
+    can_keep(was.record.setting(field), @trace(name, field), @trace(parent, field))
+  }
 }
 
 // After a safe change every parent exists, and ranks below its children, so there's no loop.

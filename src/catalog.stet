@@ -162,8 +162,18 @@ pub fn Catalog.lineage(edit self, name: Str) -> List<Row> {
     }
   }
 
+  claim if succeeds {
+    result.last()?.name == name
+      and every at, row in result { row.record.parent == result[..at].last()?.name }
+  }
+
   var line = List<Row>(), next: Text? = name
   while next is some(current) {
+    invariant line.is_empty() or line[0].name == name
+    invariant every at, row in line {
+      row.record.parent == if line.get(at + 1) is some(above) { some(above.name) } else { next }
+    }
+
     invariant if line.is_empty() { next == name }
     invariant every all: Bestiary {
       if all.was_read() and not line.is_empty() {

@@ -39,6 +39,16 @@ pub fn apply(edit catalog: Catalog, change: Change) {
     }
   }
 
+  // A move gives that creature that parent. It keeps its values if it's asked to, and otherwise its
+  // settings.
+  claim before Catalog.put(_, name, record) {
+    every all: Bestiary {
+      if all.was_looked_up() and change is :reparent(moved, parent, keeps_values) {
+        name == moved and is_moved(all, name, parent, keeps_values, record)
+      }
+    }
+  }
+
   // A change is one write, or is refused before it writes anything.
   claim Catalog.put.calls.size <= 1
   claim if succeeds { Catalog.put returned _ }
@@ -87,12 +97,26 @@ spec fn loses_nothing(before: Record, after: Record, change: Change) -> Bool {
   }
 }
 
+spec fn is_moved(
+  all: Bestiary,
+  name: Str,
+  parent: Text?,
+  keeps_values: Bool,
+  record: Record?,
+) -> Bool {
+  (some(was), some(now)) = (all.creatures.get(name), record) else return false
+  now.parent == parent
+    and if keeps_values { all.keeps_values(name, now) } else { now.settings == was.record.settings }
+}
+
 spec fn is_allowed(all: Bestiary, change: Change) -> Bool {
   match change {
     :add(name, parent, _) => not all.creatures.has(name) and all.can_base(name, parent)
     :assign(name, assignments) =>
       all.creatures.get(name) is some(creature) and can_adjust(creature.record, assignments)
-    :reparent(name, parent, _) => all.creatures.has(name) and all.can_base(name, parent)
+    :reparent(name, parent, keeps_values) => all.creatures.has(name)
+      and all.can_base(name, parent)
+      and (not keeps_values or all.can_keep_values(name, parent))
     :remove(name) => all.creatures.has(name) and all.is_childless(name)
   }
 }

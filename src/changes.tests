@@ -1,5 +1,5 @@
 import system { FakeDisk }
-import ./model { Creature, Field, History, Model }
+import ./model { Creature, Field, History, Model, Name }
 import ./store
 
 with Fs, Disk, FileInfo, FileControl = FakeDisk.new()
@@ -36,6 +36,31 @@ test "what the proofs assume of the catalog is true of real changes" (history: H
     expect all.creatures.size == expected.creatures.size
     apply_within(all, edit writer, change) catch Refusal(_) {}
     _ = expected.apply(change)
+  }
+}
+
+// Nor would `keeping.no_value_is_lost`, if no two bestiaries were a move apart.
+fn expect_a_move(before: Bestiary, after: Bestiary, name: Str) {
+  tested claim keeping.is_move(before, after, name)
+}
+
+test "what the proof of kept values assumes is true of real moves" (
+  history: History,
+  moved: Name,
+  parent: Name?,
+) {
+  store.create("db")
+  var expected = Model {}, writer = catalog.open("db", :write)
+  for change in history.transactions()[0] {
+    expect expected.apply(change)
+    apply(edit writer, change)
+  }
+
+  before = expected.bestiary(writer.rows())
+  move = Change.reparent(moved.name, parent?.name, true)
+  if expected.apply(move) {
+    apply(edit writer, move)
+    expect_a_move(before, expected.bestiary(writer.rows()), moved.name)
   }
 }
 

@@ -59,6 +59,17 @@ pub spec fn Trace.number(self) -> Int? {
   }
 }
 
+// The text that the trace works out to, if it has one.
+pub spec fn Trace.text(self) -> Text? {
+  if @origin is :replaced(_, :text(text)) and @adjustments is none { text } else { none }
+}
+
+pub spec fn Trace.has_value(self) -> Bool { @number() is not none or @text() is not none }
+
+pub spec fn Trace.has_same_value(self, other: Trace) -> Bool {
+  @number() == other.number() and @text() == other.text()
+}
+
 // Given a parent's trace, returns that of its child `name`, which has this setting.
 pub fn Trace.passed_to(self, name: Str, setting: Setting) -> Trace {
   claim if @value() returns before and result.value() returns after {

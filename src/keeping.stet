@@ -1,7 +1,8 @@
 // What a creature has to set itself, to have the same values under another parent.
+import ./bestiary { Bestiary }
 import ./catalog { Record, Row }
 import ./changes { Refusal }
-import ./fields { Trace, Value }
+import ./fields { Setting, Trace }
 import ./numbers
 
 // Where each of a creature's values comes from. It leaves out the fields that were never mentioned.
@@ -9,14 +10,45 @@ pub type Traces = Map<Text, Trace>
 
 // Resolves every field for the last record of a line of descent.
 pub fn traces_of(line: [Row]) -> Traces {
+  claim every all: Bestiary {
+    if all.is_resolved() and is_line(all, line) { are_right(result, all, line.last()?.name) }
+  }
+
   var traces = Map<Text, Trace>()
-  for row in line {
-    for field, setting in row.record.settings {
-      traces[field] = trace_in(traces, field).passed_to(row.name, setting)
+  for at, row in line {
+    invariant every all: Bestiary {
+      if all.is_resolved() and is_line(all, line) {
+        are_right(traces, all, line[..at].last()?.name)
+      }
     }
+
+    pass_down(edit traces, row)
   }
 
   traces
+}
+
+fn pass_down(edit traces: Traces, row: Row) {
+  claim every field: Text {
+    above = trace_in(old traces, field)
+    fields.passes_on(above, row.name, row.record.setting(field), trace_in(traces, field))
+  }
+
+  for field, setting in row.record.settings {
+    traces[field] = trace_in(traces, field).passed_to(row.name, setting)
+  }
+}
+
+// Whether these are the bestiary's records, from one with no parent down, each the next one's
+// parent.
+pub spec fn is_line(all: Bestiary, line: [Row]) -> Bool {
+  every at, row in line {
+    all.has(row.name, row.record) and row.record.parent == line[..at].last()?.name
+  }
+}
+
+pub spec fn are_right(traces: Traces, all: Bestiary, name: Text?) -> Bool {
+  every field: Text { trace_in(traces, field) == all.trace(name, field) }
 }
 
 fn trace_in(traces: Traces, field: Str) -> Trace { traces.get(field) else Trace {} }
@@ -24,20 +56,146 @@ fn trace_in(traces: Traces, field: Str) -> Trace { traces.get(field) else Trace 
 // Has the record set each value that it `had`, and wouldn't get from a parent with the traces
 // `above`.
 pub fn with_values_kept(name: Str, take record: Record, had: Traces, above: Traces) -> Record {
-  for field, trace in had {
-    value = trace.value()
-    moved = trace_in(above, field).passed_to(name, record.setting(field))
-    if moved.value() == value { continue }
+  claim if succeeds {
+    every field: Text {
+      was = (old record).setting(field)
+      is_kept(was, result.setting(field), trace_in(had, field), trace_in(above, field))
+    }
+  }
 
-    own: Value = match value {
-      :nothing => continue
-      :text(text) => :text(text)
-      :number(number) =>
-        :number(numbers.settable(number) else fail Refusal.cannot_keep(name, field, number))
+  claim succeeds == every field: Text {
+    can_keep((old record).setting(field), trace_in(had, field), trace_in(above, field))
+  }
+
+  for field, trace in had {
+    invariant every other: Text {
+      was = (old record).setting(other)
+      if had.has(other) and not _rest.has(other) {
+        is_kept(was, record.setting(other), trace_in(had, other), trace_in(above, other))
+          and can_keep(was, trace_in(had, other), trace_in(above, other))
+      } else {
+        record.setting(other) == was
+      }
     }
 
-    record.assign(field, :replace(own))
+    record.assign(field, kept(name, field, record.setting(field), trace, trace_in(above, field)))
   }
 
   record
+}
+
+fn kept(name: Str, field: Str, setting: Setting, had: Trace, above: Trace) -> Setting {
+  claim succeeds == can_keep(setting, had, above)
+  claim if succeeds { is_kept(setting, result, had, above) }
+
+  value = had.value()
+  if above.passed_to(name, setting).value() == value { return setting }
+
+  match value {
+    :nothing => setting
+    :text(text) => :replace(:text(text))
+    :number(number) => {
+      amount = numbers.settable(number) else fail Refusal.cannot_keep(name, field, number)
+      :replace(:number(amount))
+    }
+  }
+}
+
+// Whether a setting gives the value of `had`, under a parent whose trace is `above`.
+spec fn gives(above: Trace, setting: Setting, had: Trace) -> Bool {
+  match setting {
+    :inherit => above.has_same_value(had)
+    :replace(:number(number)) => had.number() == number
+    :replace(:text(text)) => had.text() == text
+    :clear => not had.has_value()
+    :adjust(amount) => above.number() is some(base) and had.number() == base + amount
+    :scale(factor) => above.number() is some(base)
+      and not numbers.is_too_large(numbers.product(base, factor))
+      and had.number() == numbers.product(base, factor)
+  }
+}
+
+// A value that a plain move would change or lose is set, and any other setting stays as it was.
+pub spec fn is_kept(was: Setting, now: Setting, had: Trace, above: Trace) -> Bool {
+  if had.has_value() and not gives(above, was, had) {
+    now is :replace(_) and gives(above, now, had)
+  } else {
+    now == was
+  }
+}
+
+pub spec fn can_keep(setting: Setting, had: Trace, above: Trace) -> Bool {
+  number = had.number() else return true
+  gives(above, setting, had) or numbers.is_settable(number)
+}
+
+// Whether the two differ only in the record of `moved`, which was given a parent outside its own
+// family, with its values kept.
+pub spec fn is_move(before: Bestiary, after: Bestiary, moved: Text) -> Bool {
+  before.is_forest()
+    and before.is_resolved()
+    and after.is_resolved()
+    and after.creatures.get(moved) is some(now)
+    and before.can_base(moved, now.record.parent)
+    and before.keeps_values(moved, now.record)
+    and every name, creature in before.creatures {
+      name == moved
+        or (after.creatures.get(name) is some(same)
+          and same.record.parent == creature.record.parent
+          and same.record.settings == creature.record.settings)
+    }
+}
+
+// After such a move, every creature has each value that it had.
+pub proof fn no_value_is_lost(
+  before: Bestiary,
+  after: Bestiary,
+  moved: Text,
+  name: Text,
+  field: Text,
+) {
+  require is_move(before, after, moved), before.creatures.has(name)
+  claim if before.trace(name, field).has_value() {
+    after.trace(name, field).has_same_value(before.trace(name, field))
+  }
+
+  decreases before.creatures[name].ancestors.size
+
+  record = after.creatures[name].record
+  if record.parent is some(parent) {
+    if name == moved {
+      outsiders_are_untouched(before, after, moved, parent, field)
+    } else {
+      no_value_is_lost(before, after, moved, parent, field)
+    }
+  }
+
+  (had, has) = (before.trace(name, field), after.trace(name, field))
+  (above, setting) = (after.trace(record.parent, field), record.setting(field))
+  prove fields.passes_on(above, name, setting, has)
+  if had.has_value() {
+    if name != moved {
+      prove fields.passes_on(before.trace(record.parent, field), name, setting, had)
+      prove gives(before.trace(record.parent, field), setting, had)
+    }
+
+    prove gives(above, setting, had)
+  }
+}
+
+proof fn outsiders_are_untouched(
+  before: Bestiary,
+  after: Bestiary,
+  moved: Text,
+  name: Text,
+  field: Text,
+) {
+  require is_move(before, after, moved), before.creatures.has(name)
+  require name != moved, not before.is_under(name, moved)
+  claim after.trace(name, field) == before.trace(name, field)
+  decreases before.creatures[name].ancestors.size
+
+  if before.creatures[name].record.parent is some(parent) {
+    outsiders_are_untouched(before, after, moved, parent, field)
+  }
 }

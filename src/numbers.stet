@@ -67,8 +67,18 @@ pub fn parse_fraction(word: Str) -> Amount? {
 
 // Returns none for a sum that can't be set as a value, since `parse` couldn't read it back.
 pub fn settable(number: Number) -> Amount? {
-  _ = try Int.of(number / (one / denominator(number)))
+  claim if is_settable(number) { result == number } else { result is none }
+
+  bottom = denominator(number)
+  top = number / (one / bottom)
+  prove top == number * bottom / 120 by { cases bottom }
+  _ = try Int.of(top)
   Amount(number)
+}
+
+// Whether the number, or its numerator, fits in 64 bits.
+pub spec fn is_settable(number: Int) -> Bool {
+  -(1 << 63) <= number * lowest_denominator(number) / 120 < 1 << 63
 }
 
 // What's left of 120, which is 8 * 3 * 5, in lowest terms. It's 1 for a whole number.
