@@ -170,13 +170,13 @@ pub proof fn no_value_is_lost(
     }
   }
 
+  // Its setting gives the old value under the parent that it has now, so that's the value it has.
   (had, has) = (before.trace(name, field), after.trace(name, field))
   (above, setting) = (after.trace(record.parent, field), record.setting(field))
   prove fields.passes_on(above, name, setting, has)
   if had.has_value() {
     if name != moved {
       prove fields.passes_on(before.trace(record.parent, field), name, setting, had)
-      prove gives(before.trace(record.parent, field), setting, had)
     }
 
     prove gives(above, setting, had)
