@@ -35,7 +35,7 @@ bestiary: basing dragon on ghost would form a loop
 | `init` | Makes an empty bestiary |
 | `add NAME [--parent NAME] [ASSIGNMENT…] [--clear FIELD]` | Adds a creature |
 | `set NAME [ASSIGNMENT…] [--clear FIELD] [--inherit FIELD]` | Changes what it says about fields |
-| `reparent NAME PARENT`, `detach NAME` | Gives it another parent, or none |
+| `reparent NAME PARENT [--keep-values]`, `detach NAME [--keep-values]` | Gives it another parent, or none |
 | `remove NAME` | Removes one that has no children |
 | `show NAME` | Prints its ancestors, and each value with every adjustment to it |
 | `find [CONDITION…] [--under NAME] [--explain] [--plan auto\|descend\|upward]` | Lists those that meet every condition, and are descendants of NAME |
@@ -73,6 +73,26 @@ $ bestiary db find 'cr>1/2' 'hp<=13'
 veteran: cr = 5/4 (1/4 from orc, *2 from brute, +3/4 from veteran); hp = 13 (7 from orc, *3/2 rounded down from brute, +3 from veteran)
 ```
 
+A move with `--keep-values` leaves the creature and its descendants with every value that they had.
+If a plain move would change or lose one of the creature's values, it now sets that value itself, in
+place of any adjustment, and `--inherit` removes it again. Its other settings stay, and so follow
+later changes to the new parent. A field that had no value, even one that an old ancestor cleared,
+is as after a plain move. In `apply`, the values kept are those at that line. The move is refused if
+the creature would have to set a number that's too large to type, as a sum may be.
+
+```console
+$ bestiary db add kobold armor=12 speed=30 tongue=draconic
+$ bestiary db add chief --parent kobold armor+=5 speed+=5
+$ bestiary db add gnoll armor=15 rage=2 speed=30
+$ bestiary db reparent chief gnoll --keep-values
+$ bestiary db show chief
+chief < gnoll
+  armor = 17 (from chief)
+  rage = 2 (from gnoll)
+  speed = 35 (30 from gnoll, +5 from chief)
+  tongue = draconic (from chief)
+```
+
 A text, such as `1/7` or `15 (2d8+6)`, is never compared with a number, so `find 'cr<=2'` leaves out
 a creature with `cr=1/7`. For each field that a search compares with a number, even by `=`, it prints
 one warning on standard error if any creature in the bestiary sets that field to a text. The warning
@@ -106,11 +126,14 @@ export from before scalings, `hp*=2` set a field called `hp*`. It now loads as a
   the field is replaced or cleared. For each condition, the planner compares the records that a
   descent would read with those that checking the remaining candidates upward would, and takes the
   cheaper.
+- **Moving** (`changes`, `keeping`). `--keep-values` resolves the creature's old line of descent and
+  the new parent's, and writes the new parent and the kept values as one record.
 
 With 5,000 creatures, a search or a change took under 20 ms. With 500,000, a change took under 10 ms,
 a search 0.1 to 2.5 s, and loading them all 12 s and 640 MB. A change reads the creature's ancestors
 and their children, so it took 0.2 s when all 500,000 had one parent. With a scaling on a
-tenth of the fields of 500,000 creatures, a narrow search took 0.05 s.
+tenth of the fields of 500,000 creatures, a narrow search took 0.05 s. A script of 100,000 moves with
+`--keep-values` took 9 s, against 7 s without.
 
 In a bestiary from before fractions, a comparison also looks through the field's texts in the index.
 That took 0.06 s with 375,000 old fractions, and 0.3 s with 500,000 different texts that begin with
@@ -136,8 +159,13 @@ summaries are up to date. `src/bestiary.stet` says that exactly, and tests check
 - For each field that's compared with a number, a creature that sets it to a text is found to warn
   about, if there is one. If there's none, no creature's value for it is a text.
 - No change forms a loop or leaves a creature whose parent is missing. A change is refused just when
-  it would, when its name is unknown or taken, or when it adjusts a field that the creature itself
-  sets or clears, and then before it writes anything.
+  it would, when its name is unknown or taken, when it adjusts a field that the creature itself
+  sets or clears, or when it has to set a kept number that's too large, and then before it writes
+  anything.
+- A move writes one record, the moved creature's, with the new parent. A plain move leaves its
+  settings as they were. With `--keep-values`, it sets each value that a plain move would change or
+  lose, and leaves every other setting alone. With that record, every creature has each value that
+  it had before.
 - The record that a change writes keeps each value and clearing that the creature had, unless the
   change sets, clears or inherits that field. An adjustment never takes its place.
 - The line of descent that `show` is given is the creature's ancestors, in order.
@@ -172,8 +200,9 @@ One rule is checked on every call: that a block, or the head, matches its checks
 - That the catalog hands over what was saved: the B+tree and transactions, scanning the index, and
   updating every index entry and summary that a change affects. Those are compared with plain maps
   and a plain model on generated histories, and in the built program on 20,000 creatures.
-- That a change stores the settings and the parent that were typed, and that a commit puts every
-  changed record in the tree.
+- That a change stores the settings and the parent that were typed, that `--keep-values` is read from
+  a command or a script, and that a commit puts every changed record in the tree.
+- That a kept number is exported in a form that loads as that number.
 - That `find` lists each match once, in order, with every field that it tested, and that `show` lists
   every field. That `find` prints the warnings that were found, one for each field. Their whole
   output is compared with the model's, after generated commands.
