@@ -41,13 +41,13 @@ fn pass_down(edit traces: Traces, row: Row) {
 
 // Whether these are the bestiary's records, from one with no parent down, each the next one's
 // parent.
-pub spec fn is_line(all: Bestiary, line: [Row]) -> Bool {
+spec fn is_line(all: Bestiary, line: [Row]) -> Bool {
   every at, row in line {
     all.has(row.name, row.record) and row.record.parent == line[..at].last()?.name
   }
 }
 
-pub spec fn are_right(traces: Traces, all: Bestiary, name: Text?) -> Bool {
+spec fn are_right(traces: Traces, all: Bestiary, name: Text?) -> Bool {
   every field: Text { trace_in(traces, field) == all.trace(name, field) }
 }
 
