@@ -148,28 +148,28 @@ In a bushy family, a script that gave each a new parent took 4 s for 5,000, and 
 These hold for every input, in calls that don't panic. None says that a command ends, or that its
 reads and writes succeed.
 
-**Searches and changes.** These proofs stop at the catalog. They suppose that the records, lists of
-children and index entries that it hands over all come from one bestiary with no loops, whose
-summaries are up to date. `src/bestiary.stet` says that exactly, and tests check it on real runs.
+**Searches and changes.** These proofs suppose that the stored bestiary has no loops, that its indexes
+and summaries are up to date, and that each lookup in them is right and leaves nothing out. That much
+is only tested. `src/bestiary.stet` says exactly what's supposed.
 - Whatever its plan, a search finds just the creatures that resolving each one would find, and any
-  source that it gives is the true one. That's proved of the loops that descend and check upward,
-  and of how their results are put together. It's refused only if `--under` names no creature.
+  source that it gives is the true one. A well-formed search is refused only if `--under` names no
+  creature.
 - A creature is never found by a field that it or an ancestor cleared, unless the field was replaced
   on the way down.
-- For each field that's compared with a number, a creature that sets it to a text is found to warn
-  about, if there is one. If there's none, no creature's value for it is a text.
-- No change forms a loop or leaves a creature whose parent is missing. A change is refused just when
-  it would, when its name is unknown or taken, when it adjusts a field that the creature itself
-  sets or clears, or when it has to set a kept number that's too large, and then before it writes
-  anything.
-- A move writes one record, the moved creature's, with the new parent. A plain move leaves its
-  settings as they were. With `--keep-values`, it sets each value that a plain move would change or
-  lose, and leaves every other setting alone. With that record, every creature has each value that
-  it had before.
-- The record that a change writes keeps each value and clearing that the creature had, unless the
-  change sets, clears or inherits that field. An adjustment never takes its place.
+- If a search compares a field with a number, and any creature has a text there, the search gets a
+  text of that field to warn about. Finding it in the index and printing it are only tested.
+- No change forms a loop or leaves a creature whose parent is missing.
+- A well-formed change is refused only for these reasons, and always for them: it would break the rule
+  above, a name is unknown or taken, it adjusts a field that the creature itself sets or clears, or
+  `--keep-values` would have to set a number that's too large. A refused change writes nothing.
+- A move gives the creature its new parent, and changes no other creature's settings. A plain move
+  leaves its own settings alone too. With `--keep-values`, it sets just the values that a plain move
+  would change or lose, and then every creature has each value that it had before.
+- A creature keeps each of its own values and clearings, unless a change sets, clears or inherits that
+  field. An adjustment never takes the place of one.
 - The line of descent that `show` is given is the creature's ancestors, in order.
-- When a summary is worked out, its reach allows for every child in every field.
+- A summary that's just been worked out never understates how far the creature's children can move a
+  field.
 
 **Values and conditions.**
 - Multiplying by a whole factor is exact, and by any other gives the largest whole number that isn't
@@ -183,23 +183,27 @@ summaries are up to date. `src/bestiary.stet` says that exactly, and tests check
   lists every adjustment below that number, or below the last clearing.
 - The text that `find` prints for a number has the value, the scalings and the sums that the search
   found for it, in order.
-- Once each condition has been read, none is lost or made stricter when they're combined.
+- Combining a search's conditions loses none, and makes none stricter.
 
-**Storage.**
-- A batch of changes is committed at most once, and only after every one of them has been made and
-  none refused. Nothing else commits, and only a change or a commit writes a record.
-- A commit writes all of its blocks and then syncs them, before it saves a head with the new root and
-  end. It succeeds only if the head was saved durably, and never removes the data file in use until
-  that head names another. Adding blocks never writes before the end of this store's earlier ones.
-- Different names never share a record's key, and the keys for one parent, field or text never begin
-  as another's do. The widened bounds for the index include every value that could lead to a match.
+**Storage.** These are about the order of a command's own steps. They don't cover a folder that's
+moved or replaced while the command runs, which can lose data (see REVIEWS.md).
+- A command or script saves its changes in one commit, and only if each was tried and none refused.
+  Nothing else commits, and only a change or a commit writes a record.
+- A commit syncs its new data to the disk before it saves the head that points to it, and succeeds only
+  once that head is on the disk too. It never writes over earlier data, and removes the old data file
+  only after the head names another.
+- Two names never share a key in the store, and the index keys of one parent, field or text can't be
+  taken for another's. The range that a search looks up in the index includes every value that could
+  lead to a match.
 
-One rule is checked on every call: that a block, or the head, matches its checksum.
+One rule is checked on every read from the disk: that a block, or the head, matches its checksum.
 
 ## What's only tested
-- That the catalog hands over what was saved: the B+tree and transactions, scanning the index, and
-  updating every index entry and summary that a change affects. Those are compared with plain maps
-  and a plain model on generated histories, and in the built program on 20,000 creatures.
+- That a lookup gives all that was saved: the B+tree and transactions, scanning the index, and updating
+  every index entry and summary that a change affects, without disturbing the ancestors' settings.
+  Those are compared with plain maps and a plain model on generated histories, and in the built
+  program on 20,000 creatures.
+- That each line of a script is read and made once, in order.
 - That a change stores the settings and the parent that were typed, that `--keep-values` is read from
   a command or a script, and that a commit puts every changed record in the tree.
 - That a kept number is exported in a form that loads as that number.
@@ -217,4 +221,5 @@ One rule is checked on every call: that a block, or the head, matches its checks
 - That an old bestiary has the same values, searches and export as a new one with the same creatures,
   before and after changes. That's tried on generated ones, and on one that the old build saved.
 - That a descent reads few records when there are scalings.
-- The planner's estimates, reading commands and fractions, `export`, exit codes, and the rest of the wording.
+- Reading commands, fractions and conditions, including whether `<` or `<=` takes in its bound.
+- The planner's estimates, `export`, exit codes, and the rest of the wording.
