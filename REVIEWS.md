@@ -1,5 +1,60 @@
 # Reviews
 
+## 2027-01-09, second review, at eaf1982
+This looked where the review below didn't. It found one small bug. The code hasn't changed since that
+review, so its two bugs are still open.
+
+### Bug
+**1. Today's build accepts a field or a name that makes the whole export unloadable.**
+
+The dash in `—parent` is an em dash, which is what smart punctuation makes of `--`.
+
+```sh
+bestiary db init; bestiary db add goblin hp=7; bestiary db add orc
+bestiary db set orc —parent=goblin
+bestiary db export > saved; bestiary new init; bestiary new apply < saved
+```
+
+- Right: either `set` refuses the word, or `new` gets both creatures. README.md says that `export`
+  prints every creature as input for `apply`, and NOTES.md allows this as a field's name.
+- Seen: `set` exits with 0, and gives the orc a field called `—parent`. `check` passes, and `export`
+  exits with 0 and no warning. But `apply` exits with 2, saying `line 3: unknown option "—parent"`, and
+  loads no creature. The user finds out only on restoring, and has to edit the export by hand.
+- An en dash does the same, and so does a creature that's added by `add -- —clear`. Other names that
+  begin with such a dash, such as `—Unnamed`, load. Unlike bug 2 below, this needs no old bestiary.
+
+### Gaps for the owner to decide
+Each was tried.
+- Searches that keep overlapping can hold off a change for minutes. On 200,000 creatures, with four
+  shells each repeating a `find` of 0.5 s, one `set` waited 83 s. With six, it was still waiting when I
+  stopped it after 120 s. On 20,000 creatures, with eight, it waited 3 s. NOTES.md says only that a change
+  waits for readers too.
+- Long texts that are added one command at a time, in falling order, can take 100 times their size on
+  disk. Adding `c1399` down to `c1000`, each with the same `lore` of 5,000 bytes, made a folder of
+  210 MB, against 12 MB in rising order and 2 MB as an export. The answers stay right.
+- A mistyped sign makes a new field, with exit 0. `set goblin hp−=2`, with a typeset minus, sets a field
+  called `hp−` and leaves `hp` alone, and `hp×=2` is the same. Yet the value `−2` is refused.
+- Two conditions in one pair of quotes, as in `find 'kind=undead hp>5'`, are one search for a text, which
+  finds nothing and gives no warning.
+- A sum whose numerator is past 64 bits can't be searched for as `show` prints it.
+  `find x=9223372036854775809/2` takes that as a text, and finds nothing. A whole sum that large is found.
+- A value such as `id=007` is saved as the number 7, so its zeros are lost.
+- An older build calls a bestiary that today's build has changed "damaged", though it does it no harm.
+
+### What was tried, with nothing else found
+- 7,500 searches with `--explain` against a separate model. The matches agreed, no descent read more
+  than its "at most", and the planner never chose a descent that it had costed as the dearer.
+- About 2,000 creatures whose names, fields and texts were made of quotes, backslashes, `#`, invisible
+  characters and the export's own marks, through `find`, `export` and `apply`.
+- Misspelled, shortened and negated options, a creature or a folder called `help`, and folders whose names
+  have a newline or aren't UTF-8.
+- Closed standard streams, a script on a non-blocking pipe, SIGINT, SIGTERM and SIGHUP while one is being
+  read, and a limit on file size that's reached during a commit.
+- A bestiary inside another's folder under the name `data-1`, and a copy made of symbolic links.
+- The build of 57f35f4 reading and changing a bestiary that today's build has written.
+- Removing 200,000 siblings or a line of 100,000 in one script, 100 conditions in one search, a template
+  with 300 fields and 20,000 children, and texts of 5 KB on 5,000 creatures. No command took over 4 s.
+
 ## 2027-01-09, at e322e5c
 Two bugs were found. Neither is in a search or in `--keep-values`.
 
