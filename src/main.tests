@@ -1,4 +1,5 @@
 // These tests run the real main on a simulated machine.
+import sim
 import system { FakeDisk }
 import server/scenarios { CommandResult, check_all_or_nothing, check_concurrent, run_command }
 import ./changes { Change }
@@ -772,6 +773,29 @@ test "a move keeps the values from before another command, or from after it" wit
   with_bestiary(
     () => check_concurrent("db reparent boss dragon --keep-values", other, reads: views)
   )
+}
+
+test "a backup that's restored during a change stays as it was" with scenarios {
+  with_bestiary(() => {
+    for command in ["init", "add kraken hp=400"] {
+      expect run_command("backup {command}") == CommandResult {}
+    }
+
+    backup = run_command("backup export")
+    (change, _) = sim.pause_at_file_operation(
+      12,
+      1m,
+      () => run_command("db apply", input: "add imp hp=3"),
+      _ => {
+        io.rename("db", "old")
+        io.rename("backup", "db")
+      },
+    )
+
+    expect run_command("db export") == backup
+    expect change == CommandResult {}
+    expect run_command("old find hp=3").stdout == "imp: hp = 3 (from imp)\n"
+  })
 }
 
 test "a session that meets each refusal keeps every value" with scenarios {
