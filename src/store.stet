@@ -132,6 +132,18 @@ pub fn Store.commit(take self) {
     removed > @generation or (last save_head(_, head) returned _ and head.generation != removed)
   }
 
+  // It only writes through a folder or a file that's open, since a path may now lead elsewhere.
+  claim never uses files except [
+    files.read,
+    io.Folder.create_new,
+    io.Folder.remove,
+    io.Folder.save,
+    io.Folder.sync,
+    io.File.resize,
+    io.File.sync,
+    io.File.write_at,
+  ]
+
   waste = @tree.blocks.end - @tree.root.live_bytes
   if waste > max(@tree.root.live_bytes, tolerated_waste) or @tree.blocks.has_other_names() {
     @move_to_next_file()

@@ -270,3 +270,41 @@ test "each copy of a store holds just what was saved in it" (steps: [CopyStep; 1
     }
   }
 }
+
+test "a commit fails, and writes nothing, if a backup's files have taken the place of its own" {
+  // The backup's data file may be as long as the store's, and a restore may be half done.
+  (names, commits) = each(("data-0 head", 1), ("data-0 head", 2), ("data-0", 2), ("head", 1))
+  (is_in_place, has_snapshot) = (each(false, true), each(false, true))
+  create("db")
+  save("a", "1")
+  create("backup")
+  for _ in 0..commits { save("b", "2", "backup") }
+  if has_snapshot { copy_by_links("db", "snap") }
+
+  var store = open("db", :write)
+  store.put("c".bytes, "3".bytes)
+  for name in names.words() {
+    if is_in_place {
+      io.open_to_write("db/{name}").write_at(0, io.read("backup/{name}"))
+    } else {
+      io.rename("backup/{name}", "db/{name}")
+    }
+  }
+
+  files = copy Fs.files
+  expect store.commit() fails
+  expect Fs.files == files
+}
+
+test "a store's files may be links to others in its folder" {
+  create("db")
+  io.make_folders("db/real")
+  for name in ["data-0", "head"] {
+    io.rename("db/{name}", "db/real/{name}")
+    file_details.make_symlink_below(io.Folder.open_to_edit("db"), name, "real/{name}")
+  }
+
+  save("a", "1")
+  rewrite()
+  expect saved("a") == "1".bytes and io.is_same_file("db/head", "db/real/head")
+}
