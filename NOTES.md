@@ -29,6 +29,7 @@
 14. After a move with `--keep-values`, the creature and all of its descendants have every value that
     they had before.
 15. Without that option, a move changes only the creature's parent, and none of its settings.
+16. A change that exits with 0 is saved, and no change harms another bestiary.
 
 ## Other rules
 - `--keep-values` goes by the value, and not by where it comes from. An adjustment stays if it comes
@@ -70,5 +71,7 @@
 - `init` refuses a folder that already has files in it, apart from empty or hidden ones.
 - The bestiary's files keep the permissions and the group that I give them.
 - A copy of the folder is a separate bestiary, even if it's made of hard links.
+- A command that finds no folder when it starts doesn't use one that appears later, even if it's an
+  `apply` that's still reading its script.
 - A command waits while another is changing the bestiary, and a change waits for readers too.
 - After exit code 3 or a kill, a change may or may not have been made, but never part of it.

@@ -104,6 +104,16 @@ cut short and changes nothing. So it does for a closing line with no opening lin
 edit an export's commands, and put others before or after it. A script may have neither line, as an
 older export does.
 
+To restore a backup, move its whole folder into place, as in `mv db db.old; mv backup db`. That's safe
+at any moment. A command stays with the folder that it found when it started, so the backup is left as
+it was, and a change that's under way is made in `db.old`. If that folder has been removed, the change
+fails with exit code 3.
+
+Don't copy or move a backup's files into the folder of a running change. The change checks its files
+before each step of saving, and fails with exit code 3 if they've been replaced. But files that arrive
+in the instant between a check and its step, or are only partly there, can be damaged. And files that
+arrive before the change has its turn, as while `apply` reads its script, are the ones that it changes.
+
 A bestiary from before fractions opens as it is, and each of its texts that's now a fraction counts
 as that number. If it has a field whose name ends in `*` or `/`, `export` refuses until you remove
 that with `--inherit`. Once you've changed a bestiary, an older build can no longer read it. In an
@@ -112,7 +122,7 @@ export from before scalings, `hp*=2` set a field called `hp*`. It now loads as a
 ## How it works
 - **Numbers** (`numbers`, `old_format`). A number is held as a count of 120ths. Records from before
   that are converted as they're read, and saved in the new form when they're next written.
-- **Storage** (`blocks`, `tree`, `store`). Records and indexes share a copy-on-write B+tree with
+- **Storage** (`home`, `blocks`, `tree`, `store`). Records and indexes share a copy-on-write B+tree with
   checksums. A commit adds nodes, syncs them, and replaces a small head file in one step. The data
   file is rewritten once most of it is old nodes. The files are `head`, `data-N`, and during a
   rewrite `.rewriting-N`.
@@ -185,13 +195,14 @@ is only tested. `src/bestiary.stet` says exactly what's supposed.
   found for it, in order.
 - Combining a search's conditions loses none, and makes none stricter.
 
-**Storage.** These are about the order of a command's own steps. They don't cover a folder that's
-moved or replaced while the command runs, which can lose data (see REVIEWS.md).
+**Storage.** These are about a command's own steps, and not what other programs do meanwhile.
 - A command or script saves its changes in one commit, and only if each was tried and none refused.
   Nothing else commits, and only a change or a commit writes a record.
 - A commit syncs its new data to the disk before it saves the head that points to it, and succeeds only
   once that head is on the disk too. It never writes over earlier data, and removes the old data file
   only after the head names another.
+- A commit writes only through a folder or a file that's open, and never by a path. It checks its files
+  before it saves the head, and again before it succeeds. What that check notices is only tested.
 - Two names never share a key in the store, and the index keys of one parent, field or text can't be
   taken for another's. The range that a search looks up in the index includes every value that could
   lead to a match.
@@ -215,6 +226,8 @@ One rule is checked on every read from the disk: that a block, or the head, matc
   also kills the real program.
 - That a flipped bit, or a file that's missing or cut short, gives an error or the right answer, and
   that `check` reports it.
+- That a folder that's moved in before any file operation of a change is left as it was, and that the
+  change is made in the old one or fails. A script also does that to the real program.
 - That other files in the folder are left alone, that permissions are kept, and that a copy made of
   hard links is a separate bestiary.
 - That an export that's cut at any byte, or has lost its beginning, loads all of its creatures or none.

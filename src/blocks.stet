@@ -2,6 +2,7 @@
 import crc
 import file_details
 import io
+import system
 
 // Each flush starts on a new page, so a write that's torn can't harm an earlier one.
 const page_size = 4096
@@ -12,9 +13,16 @@ pub data Address { offset: Size, size: u32, checksum: u32 }
 pub data Damaged { problem: Text }
 
 // `end` is where the flushed blocks end. The file may go on past it, with what a crash left behind.
-pub type Blocks { file: io.File, pub readonly end: Size, unwritten: List<u8> = [] }
+pub type Blocks { file: io.File, file_size: Int, pub readonly end: Size, unwritten: List<u8> = [] }
 
-pub fn Blocks.new(take file: io.File, end: Size) -> Blocks { Blocks { file, end } }
+pub fn Blocks.new(take file: io.File, end: Size) -> Blocks {
+  Blocks { file_size: file.size(), file, end }
+}
+
+// Whether this describes the data file, with the size that it was found or left with.
+pub fn Blocks.are_in(self, stat: system.Stat) -> Bool {
+  stat.is_same_file(@file.stat()) and stat.size == @file_size
+}
 
 pub fn Blocks.has_other_names(self) -> Bool { file_details.metadata_of(@file).links > 1 }
 
@@ -71,5 +79,6 @@ pub fn Blocks.flush(edit self) {
   @file.write_at(@end, @unwritten)
   @file.sync()
   @end += @unwritten.size
+  @file_size = @end
   @unwritten.clear()
 }

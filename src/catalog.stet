@@ -5,6 +5,7 @@ import ./blocks { Damaged }
 import ./conditions { Condition }
 import ./descent { covers }
 import ./fields { Setting }
+import ./home
 import ./index { ExplicitText, Seed }
 import ./keys
 import ./old_format { RecordV1 }
@@ -69,8 +70,10 @@ pub type Catalog {
   stale: Set<Text> = Set(),     // the records whose children have changed
 }
 
-pub fn open(folder: Path, access: store.Access) -> Catalog {
-  var opened = store.open(folder, access)
+pub fn open(folder: Path, access: home.Access) -> Catalog { open_in(home.find(folder, access)) }
+
+pub fn open_in(take place: home.Home) -> Catalog {
+  var opened = store.open_in(place)
   totals = if opened.get(keys.totals()) is some(saved) {
     bytes.try_decode<Totals>(saved) else fail Damaged { problem: "the totals can't be read" }
   } else {

@@ -8,10 +8,11 @@ import ./blocks { Damaged }
 import ./catalog
 import ./changes { Refusal }
 import ./commands { Command, FindOptions }
+import ./home { FolderProblem, Home }
 import ./planner
 import ./report
 import ./script { Request, RetiredField }
-import ./store { FolderProblem }
+import ./store
 import ./syntax { BadInput }
 
 // Keeps creatures that inherit their fields from one another. An assignment is FIELD=VALUE, which
@@ -27,7 +28,14 @@ const exit_bad_input = 2
 const exit_storage_failed = 3
 
 // Files are only written by making a store, or by the one function that commits changes.
-claim never uses files except [files.read, store.create, store.open, store.Store.commit]
+claim never uses files except [
+  files.read,
+  home.find,
+  store.create,
+  store.open_in,
+  store.Store.commit,
+]
+
 claim never uses store.Store.commit except [make_changes]
 
 // Records are only written by a change that has been checked, or to bring a summary up to date.
@@ -41,10 +49,11 @@ data RefusedRequest { reason: Refusal, line: Int? }
 fn run(folder: Path, command: Command) -> Text {
   match command {
     :init => store.create(folder)
-    :add(..) | :set(..) | :reparent(..) | :detach(..) | :remove(_) => make_changes(folder, [
-      Request { change: command.change() else panic("each of these is a change") },
-    ])
-    :apply => make_changes(folder, script.parse(io.read_stdin()))
+    :add(..) | :set(..) | :reparent(..) | :detach(..) | :remove(_) => {
+      change = command.change() else panic("each of these is a change")
+      make_changes(home.find(folder, :write), [Request { change }])
+    }
+    :apply => apply_script(folder)
     :export => return export(folder)
     :check => return check(folder)
     :show(name) => return show(folder, name)
@@ -54,7 +63,17 @@ fn run(folder: Path, command: Command) -> Text {
   ""
 }
 
-fn make_changes(folder: Path, batch: [Request]) {
+fn apply_script(folder: Path) {
+  // The folder may be replaced while a script is arriving, so it's found first.
+  place = home.find(folder, :write) catch e {
+    _ = script.parse(io.read_stdin())  // Bad input is reported before a missing bestiary.
+    fail e
+  }
+
+  make_changes(place, script.parse(io.read_stdin()))
+}
+
+fn make_changes(take place: Home, batch: [Request]) {
   // A batch is saved in one commit, and only if none of it was refused.
   claim before catalog.Catalog.commit(_) { changes.apply never failed }
   claim catalog.Catalog.commit.calls.size <= 1
@@ -65,7 +84,7 @@ fn make_changes(folder: Path, batch: [Request]) {
     every request in batch { changes.apply(change: request.change) returned _ }
   }
 
-  var records = catalog.open(folder, :write)
+  var records = catalog.open_in(place)
   for request in batch {
     changes.apply(edit records, request.change) catch Refusal(reason) {
       fail RefusedRequest { reason, line: request.line }
@@ -129,6 +148,8 @@ fn main() -> u8 {
         complain(exit_refused, "{folder} has no bestiary. Make one with init")
       FolderProblem(:already_a_store) => complain(exit_refused, "{folder} already has a bestiary")
       FolderProblem(:not_empty) => complain(exit_refused, "{folder} already has other files")
+      FolderProblem(:replaced) =>
+        complain(exit_storage_failed, "{folder} was replaced or removed while this command ran")
       BadInput(bad) => complain(exit_bad_input, bad.message)
       Damaged(damage) => complain(exit_storage_failed, "{folder} is damaged: {damage.problem}")
       io.Error(error) => complain(exit_storage_failed, error.unquoted())

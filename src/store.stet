@@ -8,11 +8,16 @@
 // The folder may hold other people's files too, even ones that are named like a data file. So a
 // rewrite first marks its old and its new file as the store's, each with an empty `.rewriting-N`,
 // and only a marked file is ever removed.
+//
+// Whoever restores a backup takes no lock. If they replace the folder, a transaction stays with the
+// one that it has open. If they replace its files, a commit notices before its next step, and
+// fails.
 import bytes { Bytes }
 import crc
 import io
 import sorted { SortedMap }
 import ./blocks { Blocks, Damaged }
+import ./home { Access, FolderProblem, Home }
 import ./tree { Root, Tree, Update }
 
 // A data file with less waste than this isn't worth rewriting.
@@ -23,49 +28,52 @@ data Head { generation: Size = 0, end: Size = 0, root: Root = Root {} }
 
 Head is Bytes { is_saved = true }
 
-pub type FolderProblem = no_store | already_a_store | not_empty
-
-// Any number of readers may have a store open, or one writer. Others wait.
-pub type Access = read | write
-
 // One transaction. It sees its own changes, which are lost unless it commits.
 pub type Store {
-  folder: Path,
+  home: Home,
   lock: io.Lock,
+  head: Head,  // as it was when the transaction began
   generation: Size,
   tree: Tree,
   pending: SortedMap<List<u8>, List<u8>?> = SortedMap.new(),  // none for a key that's removed
 }
 
-pub fn create(folder: Path) {
-  io.make_folders(folder)
-  _lock = io.lock("{folder}/")
-  if io.exists("{folder}/head") {
-    io.sync(folder)  // The run that saved it may have been killed before this.
+pub fn create(path: Path) {
+  io.make_folders(path)
+  place = home.find(path, :write)
+  folder = place.folder
+  _lock = folder.lock()
+  if folder.exists("head") {
+    folder.sync()  // The run that saved it may have been killed before this.
     fail FolderProblem.already_a_store
   }
 
   // An interrupted `create` leaves only an empty or hidden file. Anything else is someone's data.
-  for entry in io.list(folder) {
+  for entry in folder.list() {
     if entry.stat.size > 0 and not entry.name.starts_with(".") { fail FolderProblem.not_empty }
   }
 
-  _ = io.open_to_write("{folder}/{data_name(0)}")
-  save_head(folder, Head {})
+  _ = folder.open_to_write(data_name(0))
+  save_head(place, Head {})
 }
 
-pub fn open(folder: Path, access: Access) -> Store {
-  lock = io.lock("{folder}/", shared: access == :read) catch io.Error { reason: :missing, .. } {
-    fail FolderProblem.no_store
+pub fn open(path: Path, access: Access) -> Store { open_in(home.find(path, access)) }
+
+pub fn open_in(take place: Home) -> Store {
+  is_reader = place.access == :read
+  lock = place.folder.lock(shared: is_reader)
+  head = load_head(place)
+  name = place.resolve(data_name(head.generation))
+  file = if is_reader {
+    place.folder.open(name)
+  } else {
+    place.folder.open_to_write(name, create: false)
   }
 
-  head = load_head(folder)
-  path: Path = "{folder}/{data_name(head.generation)}"
-  file = if access == :read { io.open(path) } else { io.open_to_write(path, create: false) }
   if file.size() < head.end { fail Damaged { problem: "{file.name} is cut short" } }
 
   tree = Tree.new(Blocks.new(file, head.end), head.root)
-  Store { folder, lock, generation: head.generation, tree }
+  Store { home: place, lock, head, generation: head.generation, tree }
 }
 
 pub fn Store.get(edit self, key: [u8]) -> List<u8>? {
@@ -113,7 +121,7 @@ pub fn Store.commit(take self) {
   // flush, and was written before the sync. A new file's name has been synced too.
   claim before save_head(_, _) { blocks.all_writes_are_synced() }
   claim before save_head(_, _) {
-    after io.create_new(_, _) returned _ { io.sync_parent returned _ }
+    after io.Folder.create_new(_, _, _) returned _ { io.Folder.sync returned _ }
   }
 
   claim before Blocks.add(_, _) { Blocks.flush never called }
@@ -127,9 +135,18 @@ pub fn Store.commit(take self) {
   }
 
   // A data file stays until a head that names another is durable, unless no head has named it yet.
-  claim never uses io.remove except [remove_data_file, unmark]
+  claim never uses io.Folder.remove except [remove_data_file, unmark]
   claim before remove_data_file(_, removed) {
     removed > @generation or (last save_head(_, head) returned _ and head.generation != removed)
+  }
+
+  // The files are checked between the flush and the new head, and again before it succeeds.
+  claim before save_head(_, _) {
+    after Blocks.flush(_) returned _ { Store.check_files returned _ }
+  }
+
+  claim if succeeds {
+    after save_head(_, _) returned _ { Store.check_files returned _ }
   }
 
   // It only writes through a folder or a file that's open, since a path may now lead elsewhere.
@@ -151,12 +168,24 @@ pub fn Store.commit(take self) {
     @tree.update(@pending.iter().map((key, value) => Update { key, value }))
   }
 
+  @check_files(@head)
   @tree.blocks.flush()
-  save_head(@folder, Head { generation: @generation, end: @tree.blocks.end, root: @tree.root })
+  @check_files(@head)
+  saved = Head { generation: @generation, end: @tree.blocks.end, root: @tree.root }
+  save_head(@home, saved)
+  @check_files(saved)
 
   // The change has been made, so this mustn't fail it. The next commit will try again.
-  finish_rewrites(@folder, @generation) catch e {
+  finish_rewrites(@home.folder, @generation) catch e {
     Log.line("the change was saved, but an old data file couldn't be removed: {e}")
+  }
+}
+
+// Fails unless the folder has this head, and still has the transaction's data file.
+fn Store.check_files(self, head: Head) {
+  data_file = @home.folder.stat(@home.resolve(data_name(@generation)))
+  if data_file is not some(stat) or not @tree.blocks.are_in(stat) or load_head(@home) != head {
+    fail FolderProblem.replaced
   }
 }
 
@@ -168,15 +197,16 @@ fn Store.move_to_next_file(edit self) {
     true
   })
 
+  @check_files(@head)
+  folder = @home.folder
   var next = @generation + 1
-  while is_someone_elses(@folder, next) { next += 1 }
-  mark(@folder, @generation)
-  mark(@folder, next)
+  while is_someone_elses(folder, next) { next += 1 }
+  mark(folder, @generation)
+  mark(folder, next)
 
-  remove_data_file(@folder, next)  // An interrupted rewrite may have left one.
-  path: Path = "{@folder}/{data_name(next)}"
-  file = io.create_new(path, replacing: "{@folder}/{data_name(@generation)}")
-  io.sync_parent(path)
+  remove_data_file(folder, next)  // An interrupted rewrite may have left one.
+  file = folder.create_new(data_name(next), replacing: @home.resolve(data_name(@generation)))
+  folder.sync()
   @generation = next
   @tree = Tree.new(Blocks.new(file, 0), Root {})
   @tree.update(entries)
@@ -190,26 +220,23 @@ const mark_prefix = ".rewriting-"
 
 fn mark_name(generation: Size) -> Text { "{mark_prefix}{generation}" }
 
-fn is_someone_elses(folder: Path, generation: Size) -> Bool {
-  io.exists("{folder}/{data_name(generation)}")
-    and not io.exists("{folder}/{mark_name(generation)}")
+fn is_someone_elses(folder: io.Folder, generation: Size) -> Bool {
+  folder.exists(data_name(generation)) and not folder.exists(mark_name(generation))
 }
 
-fn mark(folder: Path, generation: Size) {
-  path: Path = "{folder}/{mark_name(generation)}"
-  if not io.exists(path) { _ = io.create_new(path, replacing: none) }
-  io.sync(folder)
+fn mark(folder: io.Folder, generation: Size) {
+  name = mark_name(generation)
+  if not folder.exists(name) { _ = folder.create_new(name, replacing: none) }
+  folder.sync()
 }
 
-fn unmark(folder: Path, generation: Size) { io.remove("{folder}/{mark_name(generation)}") }
+fn unmark(folder: io.Folder, generation: Size) { folder.remove(mark_name(generation)) }
 
-fn remove_data_file(folder: Path, generation: Size) {
-  io.remove("{folder}/{data_name(generation)}")
-}
+fn remove_data_file(folder: io.Folder, generation: Size) { folder.remove(data_name(generation)) }
 
 // Removes each marked data file but the one that's in use, and then its mark.
-fn finish_rewrites(folder: Path, in_use: Size) {
-  for name in io.list_names(folder) {
+fn finish_rewrites(folder: io.Folder, in_use: Size) {
+  for name in folder.list_names() {
     number = name.strip_prefix(mark_prefix)?.parse_digits(10) else continue
     marked = Size.of(number) else continue
     if marked != in_use { remove_data_file(folder, marked) }
@@ -217,19 +244,21 @@ fn finish_rewrites(folder: Path, in_use: Size) {
   }
 }
 
-fn save_head(folder: Path, head: Head) {
+fn save_head(place: Home, head: Head) {
   claim if succeeds {
-    any io.save(_, _, durable) returned _ { durable }
+    any io.Folder.save(_, _, _, _, durable) returned _ { durable }
   }
 
   body = bytes.encode(head)
-  io.save("{folder}/head", concat([crc.crc32c(0, body).be_bytes(), body]))
+  place.folder.save(place.resolve("head"), concat([crc.crc32c(0, body).be_bytes(), body]))
 }
 
-fn load_head(folder: Path) -> Head {
-  saved = io.read("{folder}/head") catch io.Error { reason: :missing, .. } {
+fn load_head(place: Home) -> Head {
+  saved = place.folder.read(place.resolve("head")) catch io.Error { reason: :missing, .. } {
+    if place.is_displaced() { fail FolderProblem.replaced }
+
     // An interrupted `create` leaves an empty data file, and that's no store.
-    if io.list(folder).any(entry => is_data_name(entry.name) and entry.stat.size > 0) {
+    if place.folder.list().any(entry => is_data_name(entry.name) and entry.stat.size > 0) {
       fail Damaged { problem: "the head file is missing" }
     }
 

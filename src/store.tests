@@ -24,6 +24,8 @@ fn save(key: Str, value: [u8], folder: Path = "db") {
   store.commit()
 }
 
+fn db_head() -> Head { load_head(home.find("db", :read)) }
+
 fn saved(key: Str, folder: Path = "db") -> List<u8>? {
   var store = open(folder, :read)
   store.get(key)
@@ -104,9 +106,7 @@ test "a damaged block isn't dropped by a rewrite" {
   create("db")
   save("a", List.filled(5000, u8(1)))
   save("b", List.filled(5000, u8(2)))
-  while load_head("db").end - load_head("db").root.live_bytes <= tolerated_waste {
-    save("c", "old")
-  }
+  while db_head().end - db_head().root.live_bytes <= tolerated_waste { save("c", "old") }
 
   data = Fs.files["db/data-0"]
   for at, byte in data {
@@ -135,7 +135,7 @@ test "the space of old versions is given back" {
   save("kept", "1")
   for round in 0..100 {
     save("changed", "{round}")
-    head = load_head("db")
+    head = db_head()
     expect io.list_names("db") == [data_name(head.generation), "data-notes", "head"]
     expect head.end <= 2 * tolerated_waste
     expect saved("kept") == "1".bytes and saved("changed") == "{round}".bytes
@@ -145,7 +145,7 @@ test "the space of old versions is given back" {
 test "a power cut at any step of a rewrite leaves the old store or the new one" {
   create("db")
   save("kept", "1")
-  while load_head("db").end <= tolerated_waste { save("changed", "old") }
+  while db_head().end <= tolerated_waste { save("changed", "old") }
 
   Disk.power_loss_after = each(0..32)
   var is_saved = true
@@ -160,13 +160,13 @@ test "a power cut at any step of a rewrite leaves the old store or the new one" 
 
 // Commits until one of the commits has written a new data file.
 fn rewrite() {
-  generation = load_head("db").generation
-  while load_head("db").generation == generation { save("changed", "again") }
+  generation = db_head().generation
+  while db_head().generation == generation { save("changed", "again") }
 }
 
 // The same, but the power fails at that change to the disk, if the rewrite gets so far.
 fn rewrite_until_power_cut(change: Int, seed: Int) {
-  while load_head("db").end <= tolerated_waste { save("changed", "again") }
+  while db_head().end <= tolerated_waste { save("changed", "again") }
   Disk.power_loss_after = change
   save("changed", "cut") catch _ {}
   Disk.restart(seed)
@@ -197,7 +197,7 @@ test "the store leaves other files alone, and leaves none of its own behind" (ro
 
     expect saved("changed") == "last".bytes
     for name, path in strays { expect Fs.files.get(path) == name.bytes }
-    own: List<Text> = [data_name(load_head("db").generation), "head"]
+    own: List<Text> = [data_name(db_head().generation), "head"]
     expect io.list_names("db") == (own + strays.keys()).sorted()
   }
 }

@@ -200,6 +200,28 @@ def restore_backup():
     assert subprocess.check_output([PROGRAM, "copy", "export"], text=True) == backup
 
 
+def restore_during_change():
+    """Moves a backup into place while a large script is being applied, with and without a snapshot."""
+    script = "".join(f"add n{number} hp={number}\n" for number in range(50_000))
+    for is_linked in [False, True]:
+        folder, old, backup, snapshot = [f"{name}{is_linked}" for name in ["live", "old", "backup", "snap"]]
+        for words in [[folder, "init"], [backup, "init"], [backup, "add", "kraken"]]:
+            subprocess.run([PROGRAM, *words], check=True)
+        if is_linked:
+            subprocess.run(["cp", "-al", folder, snapshot], check=True)
+
+        change = subprocess.Popen([PROGRAM, folder, "apply"], stdin=subprocess.PIPE, text=True)
+        change.stdin.write(script)  # This is more than a pipe holds, so the program has started.
+        change.stdin.flush()
+        os.rename(folder, old)
+        os.rename(backup, folder)
+        change.stdin.close()
+
+        assert change.wait() == 0
+        assert subprocess.check_output([PROGRAM, folder, "find"], text=True) == "kraken\n"
+        assert subprocess.check_output([PROGRAM, old, "check"], text=True) == "ok: 50,000 creatures\n"
+
+
 def reparent_and_kill(delay):
     """Moves a family, kills the program after `delay` seconds, and sees which parent it has."""
     number = rng.randrange(10, 200)
@@ -228,6 +250,7 @@ compare_searches()
 compare_long_sum()
 compare_long_product()
 restore_backup()
+restore_during_change()
 
 # A creature at the top of the long line can't be based on the one at its bottom.
 looping = [PROGRAM, "db", "reparent", f"c{CREATURES - LONG_LINE}", f"c{CREATURES - 1}"]
