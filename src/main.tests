@@ -90,6 +90,14 @@ test "a move keeps values, and a field with none is as after a plain move" with 
   })
 }
 
+test "a move that keeps values doesn't bring back a field that was cleared" with scenarios {
+  with_bestiary(() => {
+    _ = output("add wraith --parent ghost armor+=1")
+    _ = output("reparent wraith goblin --keep-values")
+    expect output("show wraith").contains("armor has no value (cleared by wraith)\n")
+  })
+}
+
 test "a setting stays just when it gives the same value under the new parent" with scenarios {
   (own, theirs, kept) = each(
     ("armor*=1/2", "armor=13", "armor*=1/2"),
