@@ -183,6 +183,30 @@ pub proof fn no_value_is_lost(
   }
 }
 
+// A field that was empty because it was cleared is still empty, for every creature.
+pub proof fn no_clearing_is_undone(
+  before: Bestiary,
+  after: Bestiary,
+  moved: Text,
+  name: Text,
+  field: Text,
+) {
+  require is_move(before, after, moved), before.creatures.has(name)
+  claim if before.trace(name, field).origin is :cleared(_) {
+    not after.trace(name, field).has_value()
+  }
+
+  decreases before.creatures[name].ancestors.size
+
+  if after.creatures[name].record.parent is some(parent) {
+    if name == moved {
+      outsiders_are_untouched(before, after, moved, parent, field)
+    } else {
+      no_clearing_is_undone(before, after, moved, parent, field)
+    }
+  }
+}
+
 proof fn outsiders_are_untouched(
   before: Bestiary,
   after: Bestiary,

@@ -572,7 +572,13 @@ fn values_of(name: Str) -> List<Text> {
   lines.filter(line => line.contains(" = ")).map(line => copy line.cut('(').0)
 }
 
-test "no creature loses a value by a move that keeps them, or by an export after it" (
+// Each field that `show` says is empty because it was cleared.
+fn cleared_fields(name: Str) -> List<Text> {
+  lines = output("show {name}").lines()
+  lines.filter(line => line.contains("(cleared by ")).map(line => copy line.cut('(').0)
+}
+
+test "no creature loses a value or a clearing by a move that keeps them, or by an export after it" (
   history: ShortHistory,
   moved: Name,
   parent: Name?,
@@ -582,10 +588,12 @@ test "no creature loses a value by a move that keeps them, or by an export after
     var expected = Model {}
     make_in_both(edit expected, history.transactions()[0])
     before = Name.all.map(name => values_of(name.name))
+    cleared = Name.all.map(name => cleared_fields(name.name))
     make_in_both(edit expected, [:reparent(moved.name, parent?.name, true)])
     for at, name in Name.all {
       after = values_of(name.name)
       expect before[at].all(value => after.has(value))
+      expect cleared[at].all(empty => output("show {name.name}").contains(empty))
     }
 
     expect run_command("copy init") == CommandResult {}

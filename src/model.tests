@@ -48,14 +48,17 @@ pub fn Model.apply(edit self, change: Change) -> Bool {
   true
 }
 
-// Types back in each value that a plain move changed or lost. Returns false if one can't be typed.
+// Types back in each value that a plain move changed or lost, and each clearing that it undid.
+// Returns false if a value can't be typed.
 fn Model.restore_values(edit self, name: Str, before: Model) -> Bool {
   for field in before.creatures.values().flat_map(creature => creature.settings.keys()) {
     had = before.value(name, field)
     if @value(name, field) == had { continue }
 
     match had {
-      :nothing => {}
+      :nothing => if before.trace(name, field).origin is :cleared(_) {
+        @creatures[name].settings[field] = :clear
+      }
       :text(text) => @creatures[name].settings[field] = :replace(:text(text))
       :number(number) => {
         if spelled(number).cut('/').0.to_int() is none { return false }
