@@ -1,13 +1,5 @@
 # Notes
 
-## Open questions about the spec
-- **What should `--keep-values` do with a sum that's too large to set?** A number that's set, or its
-  numerator, has to fit in 64 bits, and a sum needn't. Here the move is refused, with exit code 1, if
-  the creature would have to set such a number. An export of it couldn't be loaded again.
-- **Should `--keep-values` keep a field empty, if an old ancestor cleared it?** Here it doesn't. Only
-  values are kept, so a field that had none, for whatever reason, counts as new to the creature and
-  ends up as after a plain move. The creature's own clearing stays.
-
 ## Rules that must always hold
 1. A search finds exactly the creatures that I'd find by working out each one by hand, with the same
    values, whichever plan it chooses, even those that land right on a bound.
@@ -27,13 +19,15 @@
     rounds.
 13. An old bestiary has the same values and search results as its export loaded into a new one.
 14. After a move with `--keep-values`, the creature and all of its descendants have every value that
-    they had before.
+    they had before. A field that was empty because I cleared it is still empty.
 15. Without that option, a move changes only the creature's parent, and none of its settings.
 16. A change that exits with 0 is saved, and no change harms another bestiary.
 
 ## Other rules
 - `--keep-values` goes by the value, and not by where it comes from. An adjustment stays if it comes
   to the same value under the new parent, even by rounding.
+- A cleared field that a plain move leaves empty isn't cleared again by `--keep-values`, so it follows
+  later changes to the new parent.
 - A loop or an unknown name is reported before a value that can't be kept. Only one such value is named.
 - `--keep-values` also keeps an old field whose name ends in `*` or `/`, so `export` then refuses until
   it's removed from the moved creature too.

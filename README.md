@@ -76,9 +76,12 @@ veteran: cr = 5/4 (1/4 from orc, *2 from brute, +3/4 from veteran); hp = 13 (7 f
 A move with `--keep-values` leaves the creature and its descendants with every value that they had.
 If a plain move would change or lose one of the creature's values, it now sets that value itself, in
 place of any adjustment, and `--inherit` removes it again. Its other settings stay, and so follow
-later changes to the new parent. A field that had no value, even one that an old ancestor cleared,
-is as after a plain move. In `apply`, the values kept are those at that line. The move is refused if
-the creature would have to set a number that's too large to type, as a sum may be.
+later changes to the new parent. In `apply`, the values kept are those at that line. The move is
+refused if the creature would have to set a number that's too large to type, as a sum may be.
+
+A field that was empty because an old ancestor cleared it stays empty too. If a plain move would give
+it a value, the creature now clears it itself, in place of any adjustment, and otherwise its setting
+stays. A field that was empty for any other reason is as after a plain move.
 
 ```console
 $ bestiary db add kobold armor=12 speed=30 tongue=draconic
@@ -174,7 +177,9 @@ is only tested. `src/bestiary.stet` says exactly what's supposed.
   `--keep-values` would have to set a number that's too large. A refused change writes nothing.
 - A move gives the creature its new parent, and changes no other creature's settings. A plain move
   leaves its own settings alone too. With `--keep-values`, it sets just the values that a plain move
-  would change or lose, and then every creature has each value that it had before.
+  would change or lose, and clears just the cleared fields that a plain move would give a value. Then
+  every creature has each value that it had before, and each field that was empty because it was
+  cleared is still empty.
 - A creature keeps each of its own values and clearings, unless a change sets, clears or inherits that
   field. An adjustment never takes the place of one.
 - The line of descent that `show` is given is the creature's ancestors, in order.

@@ -248,7 +248,8 @@ pub spec fn Bestiary.can_base(self, name: Str, parent: Text?) -> Bool {
   @creatures.has(base) and not (@creatures.has(name) and (base == name or @is_under(base, name)))
 }
 
-// Whether the creature keeps its values with this record, and sets no more than that takes.
+// Whether the creature keeps its values and clearings with this record, and sets no more than that
+// takes.
 pub spec fn Bestiary.keeps_values(self, name: Str, new: Record) -> Bool {
   @creatures.get(name) is some(was) and every field: Text {
     (had, above) = (@trace(name, field), @trace(new.parent, field))

@@ -32,7 +32,7 @@ pub data SetOptions {
 }
 
 pub data MoveOptions {
-  keep_values: Bool,  // have it set each value that the move would change or lose
+  keep_values: Bool,  // keep each value, and each cleared field, as it is
 }
 
 pub data FindOptions {

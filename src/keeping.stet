@@ -1,4 +1,4 @@
-// What a creature has to set itself, to have the same values under another parent.
+// What a creature has to set or clear itself, to have the same values under another parent.
 import ./bestiary { Bestiary }
 import ./catalog { Record, Row }
 import ./changes { Refusal }
@@ -54,7 +54,7 @@ spec fn are_right(traces: Traces, all: Bestiary, name: Text?) -> Bool {
 fn trace_in(traces: Traces, field: Str) -> Trace { traces.get(field) else Trace {} }
 
 // Has the record set each value that it `had`, and wouldn't get from a parent with the traces
-// `above`.
+// `above`. It also clears each field that was cleared, and would get a value.
 pub fn with_values_kept(name: Str, take record: Record, had: Traces, above: Traces) -> Record {
   claim if succeeds {
     every field: Text {
@@ -92,7 +92,7 @@ fn kept(name: Str, field: Str, setting: Setting, had: Trace, above: Trace) -> Se
   if above.passed_to(name, setting).value() == value { return setting }
 
   match value {
-    :nothing => setting
+    :nothing => if had.origin is :cleared(_) { :clear } else { setting }
     :text(text) => :replace(:text(text))
     :number(number) => {
       amount = numbers.settable(number) else fail Refusal.cannot_keep(name, field, number)
@@ -115,10 +115,25 @@ spec fn gives(above: Trace, setting: Setting, had: Trace) -> Bool {
   }
 }
 
-// A value that a plain move would change or lose is set, and any other setting stays as it was.
+// Whether a setting gives any value at all, under a parent whose trace is `above`.
+spec fn gives_a_value(above: Trace, setting: Setting) -> Bool {
+  match setting {
+    :inherit => above.has_value()
+    :replace(_) => true
+    :clear => false
+    :adjust(_) => above.number() is not none
+    :scale(factor) =>
+      above.number() is some(base) and not numbers.is_too_large(numbers.product(base, factor))
+  }
+}
+
+// A value that a plain move would change or lose is set, and a cleared field that it would give a
+// value is cleared. Any other setting stays as it was.
 pub spec fn is_kept(was: Setting, now: Setting, had: Trace, above: Trace) -> Bool {
   if had.has_value() and not gives(above, was, had) {
     now is :replace(_) and gives(above, now, had)
+  } else if had.origin is :cleared(_) and gives_a_value(above, was) {
+    now is :clear
   } else {
     now == was
   }

@@ -70,7 +70,7 @@ test "a cleared field stays so under a new parent, until it's told to inherit" w
   })
 }
 
-test "a move keeps values, and a field with none is as after a plain move" with scenarios {
+test "a field that's empty is as after a plain move, unless it was cleared" with scenarios {
   with_bestiary(() => {
     script = """
       add titan hp={1 << 62} --clear armor
@@ -81,7 +81,7 @@ test "a move keeps values, and a field with none is as after a plain move" with 
     expect run_command("db apply", input: script) == CommandResult {}
     expect output("show wisp") == """
       wisp < dragon
-        armor = 19 (from dragon)
+        armor has no value (cleared by wisp)
         glow = 2 (1 from dragon, +1 from wisp)
         hp = 8 (4 from dragon, *2 from wisp)
         speed has no value (cleared by wisp)
@@ -95,6 +95,29 @@ test "a move that keeps values doesn't bring back a field that was cleared" with
     _ = output("add wraith --parent ghost armor+=1")
     _ = output("reparent wraith goblin --keep-values")
     expect output("show wraith").contains("armor has no value (cleared by wraith)\n")
+  })
+}
+
+test "a cleared field's setting stays just when a plain move leaves it empty" with scenarios {
+  (own, theirs, kept) = each(
+    ("", "armor=thick", " --clear armor"),
+    ("armor*=2", "armor=0", " --clear armor"),
+    ("", "", ""),
+    ("", "--clear armor", ""),
+    ("armor+=1", "armor=thick", " armor+=1"),
+    ("armor*=2", "armor={1 << 62}", " armor*=2"),
+  )
+  scenarios.run(main, autostart: false, () => {
+    _ = output("init")
+    script = """
+      add ghost --clear armor
+      add wraith --parent ghost armor+=1
+      add imp --parent wraith {own}
+      add devil {theirs}
+      reparent imp devil --keep-values
+      """
+    expect run_command("db apply", input: script) == CommandResult {}
+    expect output("export").contains("add imp --parent devil{kept}\n")
   })
 }
 
@@ -575,7 +598,7 @@ fn values_of(name: Str) -> List<Text> {
 // Each field that `show` says is empty because it was cleared.
 fn cleared_fields(name: Str) -> List<Text> {
   lines = output("show {name}").lines()
-  lines.filter(line => line.contains("(cleared by ")).map(line => copy line.cut('(').0)
+  lines.filter(line => line.contains("(cleared by ")).map(line => copy line.trim().cut(' ').0)
 }
 
 test "no creature loses a value or a clearing by a move that keeps them, or by an export after it" (
@@ -593,7 +616,7 @@ test "no creature loses a value or a clearing by a move that keeps them, or by a
     for at, name in Name.all {
       after = values_of(name.name)
       expect before[at].all(value => after.has(value))
-      expect cleared[at].all(empty => output("show {name.name}").contains(empty))
+      expect cleared[at].all(field => not after.any(value => value.starts_with("  {field} = ")))
     }
 
     expect run_command("copy init") == CommandResult {}

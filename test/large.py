@@ -86,6 +86,12 @@ def resolve(name, field):
     return None, None
 
 
+def is_cleared(name, field):
+    while name and settings[name].get(field, ("inherit",))[0] not in ["replace", "clear"]:
+        name = parents[name]
+    return name is not None and settings[name][field][0] == "clear"
+
+
 def describe(name, field, is_brief):
     value, ((_, base, origin), *steps) = resolve(name, field)
     sources = [f"{base} from {origin}" if steps else f"from {origin}"]
@@ -164,6 +170,7 @@ def compare_long_product():
 def move_keeping_values(name, parent):
     """Makes the move in both, unless a number that it has to set is too large for that."""
     had = {field: resolve(name, field)[0] for field in FIELDS + ["cr", "luck", "size"]}
+    cleared = [field for field in had if is_cleared(name, field)]
     old_parent, parents[name] = parents[name], parent
     kept = {f: value for f, value in had.items() if value not in [None, resolve(name, f)[0]]}
     fits = all(-(2**63) <= value.numerator < 2**63 for value in kept.values())
@@ -176,7 +183,9 @@ def move_keeping_values(name, parent):
         return
 
     settings[name].update({field: ("replace", value) for field, value in kept.items()})
+    settings[name].update({f: ("clear", None) for f in cleared if resolve(name, f)[0] is not None})
     shown = run("show", name).splitlines()
+    assert not any(line.startswith(f"  {field} = ") for field in cleared for line in shown), words
     for field, value in had.items():
         assert value is None or "  " + describe(name, field, is_brief=False) in shown, words
 
