@@ -220,6 +220,27 @@ test "each kind of failure has its message and exit code" with scenarios {
   })
 }
 
+test "a slip in typing isn't saved as a name" with scenarios {
+  (command, word) = each(
+    ("set dragon \u{2014}parent=goblin", "\u{2014}parent"),
+    ("set boss hp\u{2212}=2", "hp\u{2212}"),
+    ("add \u{2013}imp", "\u{2013}imp"),
+    ("add 'goblin '", "'goblin '"),
+  )
+  with_bestiary(() => {
+    before = output("export")
+    for result in [
+      run_command("db {command}"),
+      run_command("db apply", input: command),
+      run_command("db apply", input: before.replace("add king", "{command}\nadd king")),
+    ] {
+      expect result.exit_code == 2 and result.stdout == "" and result.stderr.contains(word)
+    }
+
+    expect output("export") == before
+  })
+}
+
 test "a second --parent, --under or --plan is bad input" with scenarios {
   (command, option) = each(
     ("add x --parent goblin --parent dragon", "--parent"),
