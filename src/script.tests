@@ -45,6 +45,22 @@ test "awkward words are read back" {
   expect_round_trip(name, field, setting)
 }
 
+test "a name or a field that can be typed isn't taken for an option, whatever it begins with" {
+  // These are the blocks that have dashes: ASCII and Latin-1, punctuation and signs, and wide
+  // forms.
+  for code in [(0x20, 0x100), (0x2000, 0x2300), (0xfe30, 0xff10)].flat_map(
+    ((low, high)) => List.filled_by(high - low, at => low + at)
+  ) {
+    first = Char.of(u32(code)) else panic("these are all characters")
+    for word in ["{first}parent", "{first}-clear", "{first}h"] {
+      if is_allowed(word, "hp", :clear) { expect_round_trip(word, "hp", :clear) }
+      if is_allowed("imp", word, :clear) {
+        for setting in [Setting.clear, :adjust(0)] { expect_round_trip("imp", word, setting) }
+      }
+    }
+  }
+}
+
 test "a bad line is named by its number" {
   expect parse("# note\n\nadd 'a") fails BadInput { message: "line 3: a quote is left open" }
   expect parse("show a") fails BadInput { message: "line 1: show can't be used in a script" }

@@ -80,6 +80,58 @@ test "words that aren't names" {
   expect parse_name(each("", " ", "-x", "a\tb")) fails BadInput { .. }
 }
 
+// Marks that a slip can leave at the end of a word, and one that's part of it.
+table Mark          | spelling: Str | is_dash: Bool | is_space: Bool {
+  hyphen            | "-"           | true          | false
+  en_dash           | "\u{2013}"    | true          | false
+  em_dash           | "\u{2014}"    | true          | false
+  minus             | "\u{2212}"    | true          | false
+  space             | " "           | false         | true
+  no_break_space    | "\u{a0}"      | false         | true
+  thin_space        | "\u{2009}"    | false         | true
+  ideographic_space | "\u{3000}"    | false         | true
+  ellipsis          | "\u{2026}"    | false         | false
+}
+
+// A word with these marks before it, inside it and after it.
+fn marked(first: Mark?, inner: Mark?, last: Mark?) -> Text {
+  "{first?.spelling else ""}or{inner?.spelling else ""}c{last?.spelling else ""}"
+}
+
+test "a name is refused just for a dash first, or a space at either end" (
+  first: Mark?,
+  inner: Mark?,
+  last: Mark?,
+) {
+  word = marked(first, inner, last)
+  if first?.is_dash == true or first?.is_space == true or last?.is_space == true {
+    expect parse_name(word) fails BadInput { .. }
+  } else {
+    expect parse_name(word) == word
+  }
+}
+
+test "a field is refused just for a space, or a dash at either end, in every use" (
+  first: Mark?,
+  inner: Mark?,
+  last: Mark?,
+) {
+  field = marked(first, inner, last)
+  has_space = [first, inner, last].any(mark => mark?.is_space == true)
+  if has_space or first?.is_dash == true or last?.is_dash == true {
+    expect parse_assignments([], [field], []) fails BadInput { .. }
+    for rest in ["=x", "+=1", "-=1", "*=2"] {
+      expect parse_assignment(field + rest) fails BadInput { .. }
+    }
+
+    if not has_space { expect parse_condition("{field}>1") fails BadInput { .. } }
+  } else {
+    expect parse_assignments([], [field], [])[0].field == field
+    for rest in ["=x", "+=1", "-=1", "*=2"] { expect parse_assignment(field + rest).field == field }
+    expect parse_condition("{field}>1").field == field
+  }
+}
+
 test "each comparison means what it says" (number: model.Number, step: i8) {
   bound = number.amount()
   value = bound + Int(step % 3) * each(1, 120)
