@@ -1,5 +1,10 @@
 # Notes
 
+## Open questions about the spec
+- **Is a zero-width space "a space of any kind" at the end of a name?** Here it isn't. A space is what
+  Unicode calls white space, as it already was for a text. So U+200B, like any other invisible
+  character, can still make two names that look the same.
+
 ## Rules that must always hold
 1. A search finds exactly the creatures that I'd find by working out each one by hand, with the same
    values, whichever plan it chooses, even those that land right on a bound.
@@ -45,12 +50,13 @@
 - A field needn't be declared, so a condition on one that nobody has finds nothing, and isn't an error.
 - Names, fields and texts are compared exactly, including their case. Results are in the byte order
   of their names.
-- A name is any printable text that doesn't begin with `-`. A field is one word with no `=`, `<`, `>`
-  or `!`, no `+` or `-` at either end, and no `*` or `/` last. A text can't begin with one of the first
-  four, have a space at either end, or look like a number, as `1,100` does, or `−2` with a typeset
-  minus.
-- `show` still lists an old field whose name ends in `*` or `/`, but only `--inherit` can name it.
+- A name is any printable text with no dash first, and no space at either end. A field is one word with
+  no `=`, `<`, `>` or `!`, no `+` or dash at either end, and no `*` or `/` last. A text can't begin with
+  one of the first four, have a space at either end, or look like a number, as `1,100` does, or `−2`
+  with a typeset minus.
+- `show` still lists an old field whose name is no longer allowed, but only `--inherit` can name it.
   `export` names one such field at a time.
+- An old creature whose name is no longer allowed can still be the `--parent` of a new one.
 - One command can't name a field twice.
 - `--under NAME` leaves out NAME itself.
 - `find` adds up each run of additions, and names the last. Only a scaling breaks a run.

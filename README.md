@@ -54,6 +54,12 @@ in lowest terms, with no plus sign or leading zeros. Its numerator fits in 64 bi
 denominator is above 1 and divides 120. Any other value with a slash, such as `80/320`, `1/7` or
 `3/day`, is a text, and decimals are refused. Sums are exact, and print whole or in lowest terms.
 
+A new creature's name can't begin with a dash, or have a space of any kind at either end. A field's
+name can't begin or end with a dash. An en dash, an em dash and a typeset minus count as `-` does, so
+`—parent=goblin` and `hp−=2` are bad input, in a script too. A creature that already has such a name
+works as before, and `--inherit` removes such a field. If the name looks like one of the command's
+options, put it after `--`, or join it to its option, as in `--inherit=—clear`.
+
 An adjustment adds to the parent's value, or scales it. A new one replaces the creature's own earlier
 one of either kind, so `set boss armor+=2` run twice still gives +2. Adjusting a field that the
 creature itself sets or clears is refused, even by 0: give the field a new value, or `--inherit` it

@@ -33,7 +33,7 @@ test "any record that can be typed is read back as it was written" (
 }
 
 test "awkward words are read back" {
-  name = each("#1", "help", "Will-o'-Wisp", " a \"b\" \\ $c", "Übel")
+  name = each("#1", "help", "Will-o'-Wisp", "a \"b\" \\ $c", "Übel")
   field = each("#", "a'b", "help")
   setting = each(
     Setting.clear,

@@ -10,6 +10,9 @@ pub data BadInput { message: Text }
 
 const operator_signs = ascii_set("=<>!")
 
+// Smart punctuation and books put an en dash, an em dash or a minus sign in place of the first.
+const dashes: List<Text> = ["-", "\u{2013}", "\u{2014}", "\u{2212}"]
+
 const number_forms = "a whole number, or a fraction in lowest terms whose denominator divides 120"
 
 // Every effective value is within this, and a bound that is can be shifted without overflow.
@@ -21,9 +24,11 @@ fn is_printable(text: Str) -> Bool {
   not text.is_blank() and not text.chars.any(char => char.is_unsafe_to_print())
 }
 
+// Reads the name of a new creature. One that's already saved may have a name that this refuses.
 pub fn parse_name(word: Str) -> Text {
-  if not is_printable(word) or word.starts_with("-") {
-    fail bad(word, "a name has to be printable, and can't begin with -")
+  begins_with_dash = dashes.any(dash => word.starts_with(dash))
+  if not is_printable(word) or begins_with_dash or unicode.trim(word) != word {
+    fail bad(word, "a name has to be printable, with no dash first, and no space at either end")
   }
 
   word
@@ -37,12 +42,17 @@ pub fn parse_field(word: Str) -> Text {
     )
   }
 
+  if dashes.any(dash => word.starts_with(dash) or word.ends_with(dash)) {
+    fail bad(word, "a field's name can't begin or end with a dash of any kind")
+  }
+
   parse_saved_field(word)
 }
 
 // An old bestiary may have a field with such a name, from before there were scalings.
 pub fn is_retired_field(field: Str) -> Bool { field.ends_with("*") or field.ends_with("/") }
 
+// Reads the name of a field to remove, which may be one that only an older build took.
 fn parse_saved_field(word: Str) -> Text {
   has_signs = word.find_in(operator_signs) is not none or word.trim_chars(ascii_set("+-")) != word
   if not is_printable(word) or has_signs or word.chars.any(char => char.is_space()) {

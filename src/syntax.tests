@@ -66,8 +66,8 @@ expect parse_assignments(["a=1"], ["a"], []) fails BadInput {
   message: "a: the field is named twice",
 }
 
-test "only --inherit can name a field that ends in * or /" {
-  field: Text = each("hp*", "hp/", "*")
+test "only --inherit can name a field that ends in * or /, or has a long dash at an end" {
+  field: Text = each("hp*", "hp/", "*", "\u{2014}parent", "hp\u{2212}", "\u{2013}")
   expect parse_assignments([], [field], []) fails BadInput { .. }
   expect parse_assignments([], [], [field]) == [Assignment { field, setting: :inherit }]
 }
