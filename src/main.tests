@@ -1014,6 +1014,67 @@ test "an old field that ends in * or / stops an export, until it's removed" with
   })
 }
 
+// A bestiary with one creature that needn't be typed in, as an earlier build may have saved it.
+fn with_saved_creature(name: Str, field: Str, text: Str, scene: fn()) {
+  var saved = Map<Text, List<u8>>()
+  with Fs, Disk, FileInfo, FileControl = FakeDisk.new() {
+    store.create("db")
+    var records = catalog.open("db", :write)
+    assignment = changes.Assignment { field, setting: :replace(:text(text)) }
+    changes.apply(edit records, :add(name, none, [assignment]))
+    records.commit()
+    for file in ["head", "data-0"] { saved["db/{file}"] = io.read("db/{file}") }
+  }
+
+  scenarios.run(main, autostart: false, () => {
+    for path, contents in saved { scenarios.write_file(path, contents) }
+    scene()
+  })
+}
+
+test "an export that wouldn't load is refused, until it's mended as the message says"
+    with scenarios {
+  (name, field, text, advice, mend) = each(
+    ("ogre", "xp", "1,100", "a new value", "set ogre xp=1100"),
+    ("ogre", "dex", "\u{2212}2", "a new value", "set ogre dex=-2"),
+    ("ogre", "kind", "giant\u{a0}", "--inherit", "set ogre --inherit kind"),
+    ("orc", "\u{2014}parent", "goblin", "--inherit", "set orc --inherit \u{2014}parent"),
+    ("orc", "hp\u{2212}", "x", "--inherit", "set orc --inherit hp\u{2212}"),
+    ("goblin ", "kind", "x", "remove", "remove 'goblin '"),
+    ("\u{2014}clear", "kind", "x", "remove", "remove -- \u{2014}clear"),
+  )
+  with_saved_creature(name, field, text, () => {
+    refused = run_command("db export")
+    expect refused.exit_code == 1 and refused.stdout == ""
+    expect refused.stderr.contains(name) and refused.stderr.contains(advice)
+
+    _ = output(mend)
+    expect run_command("copy init") == CommandResult {}
+    expect run_command("copy apply", input: output("export")) == CommandResult {}
+    expect run_command("copy export") == run_command("db export")
+  })
+}
+
+test "a creature whose name is no longer allowed can be named in every command but add"
+    with scenarios {
+  name = each("goblin ", "\u{a0}goblin", "\u{2014}goblin", "\u{2212}1")
+  with_saved_creature(name, "kind", "small", () => {
+    _ = output("add orc")
+    _ = output("set '{name}' hp=7")
+    _ = output("reparent orc '{name}'")
+    expect run_command("db apply", input: "add imp --parent '{name}'") == CommandResult {}
+    expect output("find --under '{name}'") == "imp\norc\n"
+    _ = output("remove imp")
+    _ = output("detach orc")
+    _ = output("reparent '{name}' orc")
+    _ = output("detach '{name}' --keep-values")
+    expect output("show '{name}'").starts_with("{name}\n  hp = 7 (from {name})\n")
+    _ = output("remove '{name}'")
+    expect run_command("db add '{name}'").exit_code == 2
+    expect output("check") == "ok: 1 creature\n"
+  })
+}
+
 test "a move in an old bestiary keeps its fractions, and fields that end in *" with scenarios {
   with_old_bestiary(() => {
     script = "add heir --parent typo\nreparent heir kobold --keep-values\n"
