@@ -32,6 +32,70 @@ test "any record that can be typed is read back as it was written" (
   }
 }
 
+// Pieces of words that some rule is about.
+const pieces: List<Text> = [
+  "a",
+  "parent",
+  "1",
+  "100",
+  ",",
+  ".",
+  "/",
+  "2",
+  "*",
+  "+",
+  "-",
+  "=",
+  "!",
+  "#",
+  "'",
+  "\\",
+  " ",
+  "\u{a0}",
+  "\u{2013}",
+  "\u{2014}",
+  "\u{2212}",
+  "\n",
+]
+
+type Word = pieces(u8, u8?, u8?) | any(Text)
+
+fn Word.text(self) -> Text {
+  match self {
+    :pieces(first, second, third) =>
+      [some(first), second, third].filter_map(at => copy pieces[Int(try at) % pieces.size]).join("")
+    :any(text) => text
+  }
+}
+
+// Returns what the record's export loads as, or none if there's no export.
+fn reloaded(name: Str, field: Str, setting: Setting) -> List<Change>? {
+  record = Record { settings: Map.of_pairs([(field, setting)]) }
+  script = write([Row { name, record }]) catch _ { return none }
+  changes_in(script)
+}
+
+test "whatever is saved, an export loads as it, or is refused for what can't be typed" (
+  drawn: Word,
+  choice: Choice,
+) {
+  word = drawn.text()
+  :assign(_, [chosen]) = Step.assign(:a, :hp, choice).change() else panic("the step sets a field")
+  for (name, field, setting) in [
+    (copy word, copy "hp", copy chosen.setting),
+    (copy "imp", copy word, copy chosen.setting),
+    (copy "imp", copy "hp", Setting.replace(:text(word))),
+  ] {
+    if setting == :inherit { continue }
+
+    if reloaded(name, field, setting) is some(loaded) {
+      expect loaded == [:add(name, none, [Assignment { field, setting }])]
+    } else {
+      expect not is_allowed(name, field, setting)
+    }
+  }
+}
+
 test "awkward words are read back" {
   name = each("#1", "help", "Will-o'-Wisp", "a \"b\" \\ $c", "Übel")
   field = each("#", "a'b", "help")
