@@ -27,6 +27,8 @@
     they had before. A field that was empty because I cleared it is still empty.
 15. Without that option, a move changes only the creature's parent, and none of its settings.
 16. A change that exits with 0 is saved, and no change harms another bestiary.
+17. Whenever `export` exits with 0, what it printed loads into a new bestiary, with the same creatures
+    and values.
 
 ## Other rules
 - `--keep-values` goes by the value, and not by where it comes from. An adjustment stays if it comes
@@ -34,8 +36,8 @@
 - A cleared field that a plain move leaves empty isn't cleared again by `--keep-values`, so it follows
   later changes to the new parent.
 - A loop or an unknown name is reported before a value that can't be kept. Only one such value is named.
-- `--keep-values` also keeps an old field whose name ends in `*` or `/`, so `export` then refuses until
-  it's removed from the moved creature too.
+- `--keep-values` also keeps an old field or text that's no longer allowed, so `export` then refuses
+  until it's mended in the moved creature too.
 - `find` doesn't warn about a value that grew too large. Only `show` says what happened.
 - An adjustment gives no value if there's no number to add to or multiply, because the parent's field
   is cleared, never set, a text, or grew too large.
@@ -55,7 +57,7 @@
   one of the first four, have a space at either end, or look like a number, as `1,100` does, or `−2`
   with a typeset minus.
 - `show` still lists an old field whose name is no longer allowed, but only `--inherit` can name it.
-  `export` names one such field at a time.
+- `export` names one name, field or text that wouldn't load at a time.
 - An old creature whose name is no longer allowed can still be the `--parent` of a new one.
 - One command can't name a field twice.
 - `--under NAME` leaves out NAME itself.

@@ -124,9 +124,13 @@ in the instant between a check and its step, or are only partly there, can be da
 arrive before the change has its turn, as while `apply` reads its script, are the ones that it changes.
 
 A bestiary from before fractions opens as it is, and each of its texts that's now a fraction counts
-as that number. If it has a field whose name ends in `*` or `/`, `export` refuses until you remove
-that with `--inherit`. Once you've changed a bestiary, an older build can no longer read it. In an
-export from before scalings, `hp*=2` set a field called `hp*`. It now loads as a scaling of `hp`.
+as that number. Once you've changed a bestiary, an older build can no longer read it. In an export
+from before scalings, `hp*=2` set a field called `hp*`. It now loads as a scaling of `hp`.
+
+An older build may have saved a name, a field or a text that `apply` wouldn't load, such as `'goblin '`,
+`hp*` or `xp=1,100`. Then `export` prints nothing and exits with 1, and its message names one such
+creature and what's wrong. Give such a text a new value, and remove such a field with `--inherit`. For
+a name, add the creature again under another, reparent its children, and remove the old one.
 
 ## How it works
 - **Numbers** (`numbers`, `old_format`). A number is held as a count of 120ths. Records from before
@@ -228,6 +232,8 @@ One rule is checked on every read from the disk: that a block, or the head, matc
 - That each line of a script is read and made once, in order.
 - That a change stores the settings and the parent that were typed, that `--keep-values` is read from
   a command or a script, and that a commit puts every changed record in the tree.
+- That an export loads as the same creatures, and is refused only if a name, a field or a text
+  wouldn't load.
 - That a kept number is exported in a form that loads as that number.
 - That `find` lists each match once, in order, with every field that it tested, and that `show` lists
   every field. That `find` prints the warnings that were found, one for each field. Their whole

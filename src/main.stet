@@ -11,7 +11,7 @@ import ./commands { Command, FindOptions }
 import ./home { FolderProblem, Home }
 import ./planner
 import ./report
-import ./script { Request, RetiredField }
+import ./script { Request, Unloadable }
 import ./store
 import ./syntax { BadInput }
 
@@ -143,7 +143,7 @@ fn main() -> u8 {
         place = if refused.line is some(line) { "line {line}: " } else { "" }
         complain(exit_refused, place + report.refusal(refused.reason))
       }
-      RetiredField(found) => complain(exit_refused, report.cannot_export(found))
+      Unloadable(found) => complain(exit_refused, report.cannot_export(found))
       FolderProblem(:no_store) =>
         complain(exit_refused, "{folder} has no bestiary. Make one with init")
       FolderProblem(:already_a_store) => complain(exit_refused, "{folder} already has a bestiary")

@@ -7,7 +7,8 @@ import ./index { ExplicitText }
 import ./numbers { Factor, Number, written }
 import ./planner { Step }
 import ./query { Candidate, Filter }
-import ./script { RetiredField }
+import ./script { Unloadable }
+import ./syntax
 
 // Describes the last record of a line of descent, with every field that the line mentions.
 pub fn creature(line: [Row]) -> Text {
@@ -254,9 +255,23 @@ pub fn warning(found: ExplicitText) -> Text {
   "warning: {found.name} sets {found.field} to the text {found.text}, and texts weren't compared"
 }
 
-pub fn cannot_export(found: RetiredField) -> Text {
-  problem = "{found.name} has the field {found.field}, whose name can no longer end in * or /"
-  "can't export, since {problem}. Remove it with --inherit first"
+pub fn cannot_export(found: Unloadable) -> Text {
+  (name, why) = (found.name, "that wouldn't load ({found.reason.message})")
+  problem = match found.part {
+    :name => "a creature has a name {why}"
+    :field(field) if syntax.is_retired_field(field) =>
+      "{name} has the field {field}, whose name can no longer end in * or /"
+    :field(_) => "{name} has a field {why}"
+    :text(field) => "{name} sets {field} to a text {why}"
+  }
+
+  advice = match found.part {
+    :name => "Add it again under another name, reparent any children, and remove it first"
+    :field(_) => "Remove it with --inherit first"
+    :text(_) => "Give it a new value with set, or remove it with --inherit first"
+  }
+
+  "can't export, since {problem}. {advice}"
 }
 
 pub fn refusal(reason: Refusal) -> Text {

@@ -11,8 +11,10 @@ import ./syntax { BadInput }
 // `line` is none for a change that was given on the command line.
 pub data Request { change: Change, line: Int? = none }
 
-// A field that a script can't name, and the creature that has it.
-pub data RetiredField { name: Text, field: Text }
+// A part of the creature `name` that an older build saved, and why a script can't have it.
+pub data Unloadable { name: Text, part: Part, reason: BadInput }
+
+pub type Part = name | field(Text) | text(field: Text)
 
 // The first and last lines of an export. To the rest of `parse` they're comments.
 const opening = "# bestiary export"
@@ -72,15 +74,21 @@ fn parse_line(line: Str) -> Change? {
   command.change() else fail BadInput { message: "{words[0]} can't be used in a script" }
 }
 
-// Returns the script that adds these records, in this order.
+// Returns the script that adds these records, in this order. Each name, field and text is first
+// read as `parse` would read it. A parent's name is read with the parent's own record.
 pub fn write(rows: [Row]) -> Text {
   var script = "{opening}\n"
   for row in rows {
+    _ = syntax.parse_name(row.name) catch reason {
+      fail Unloadable { name: row.name, part: :name, reason }
+    }
+
     script.add("add {shlex.quote(row.name)}")
     if row.record.parent is some(parent) { script.add(" --parent {shlex.quote(parent)}") }
     for field in row.record.settings.keys().sorted() {
-      if syntax.is_retired_field(field) { fail RetiredField { name: row.name, field } }
-      script.add(" {setting_words(shlex.quote(field), row.record.setting(field))}")
+      setting = row.record.setting(field)
+      check_setting(row.name, field, setting)
+      script.add(" {setting_words(shlex.quote(field), setting)}")
     }
 
     script.add("\n")
@@ -88,6 +96,18 @@ pub fn write(rows: [Row]) -> Text {
 
   script.add("{closing}\n")
   script
+}
+
+fn check_setting(name: Str, field: Str, setting: Setting) {
+  _ = syntax.parse_field(field) catch reason {
+    fail Unloadable { name, part: :field(field), reason }
+  }
+
+  if setting is :replace(:text(text)) {
+    _ = syntax.parse_text(text) catch reason {
+      fail Unloadable { name, part: :text(field), reason }
+    }
+  }
 }
 
 // The two sides are quoted separately, since a whole word with = in it would always get quotes.

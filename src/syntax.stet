@@ -67,8 +67,8 @@ fn parse_value(word: Str) -> Value {
 }
 
 // A word that looks like a number can't be a text, since no comparison would find it.
-fn parse_text(word: Str) -> Text {
-  if looks_like_a_number(word) {
+pub fn parse_text(word: Str) -> Text {
+  if looks_like_a_number(word) or numbers.parse_fraction(word) is not none {
     fail bad(word, "a number has to be written like -1200 or 3/2, and fit in 64 bits")
   }
 
@@ -85,6 +85,8 @@ fn parse_text(word: Str) -> Text {
 
 // That includes a number as a book prints it, such as 1,100.
 fn looks_like_a_number(word: Str) -> Bool {
+  if word.bytes.any(byte => byte.is_letter()) { return false }  // This is only for speed.
+
   plain = with_plain_signs_and_spaces(word)
   (whole, fraction) = plain.trim_chars(ascii_set(" +-")).cut('.')
   groups = whole.split_in(ascii_set(", "))
