@@ -540,6 +540,16 @@ test "a cut is reported before anything else that's wrong with a script" with sc
   })
 }
 
+test "a script doesn't drop the rest of a line at a word that begins with #" with scenarios {
+  with_bestiary(() => {
+    before = output("export")
+    problem = "#2: quote the word, or put a space after # to begin a comment"
+    expect run_command("db apply", input: "add imp\nadd Guard #2 --parent goblin hp=9\n")
+      == failure(2, "line 2: {problem}")
+    expect output("export") == before
+  })
+}
+
 test "a script with a refused line changes nothing" with scenarios {
   with_bestiary(() => {
     before = output("export")
