@@ -131,6 +131,46 @@ test "a bad line is named by its number" {
   expect parse("fly a") fails BadInput { message: "line 1: unknown command fly" }
 }
 
+// What a user may type after `add imp`. It's an assignment to `field`, or begins a comment, or it's
+// not clear which.
+table Typed     | spelling: Str  | field: Str | is_comment: Bool {
+  plain         | "a=1"          | "a"        | false
+  inner_sign    | "b#2=1"        | "b#2"      | false
+  last_sign     | "c=#"          | "c"        | false
+  quoted        | "'#d'=1"       | "#d"       | false
+  double_quoted | "\"#e\"=1"     | "#e"       | false
+  escaped       | "\\#f=1"       | "#f"       | false
+  after_quotes  | "''#g=1"       | "#g"       | false
+  in_text       | "h='x #2 # y'" | "h"        | false
+  after_escape  | "i=x\\ #2"     | "i"        | false
+  in_c_quotes   | "j=$'\\' #2'"  | "j"        | false
+  sign          | "#"            | ""         | true
+  remark        | "# it's #2"    | ""         | true
+  numbered      | "#2"           | ""         | false
+  assignment    | "#k=1"         | ""         | false
+  two_signs     | "##"           | ""         | false
+  empty_quotes  | "#''"          | ""         | false
+  other_space   | "#\u{a0}note"  | ""         | false
+}
+
+test "each word of a line counts, up to a plain comment, or else the line is refused" (
+  drawn: List<Typed>,
+) {
+  words = Set.of(drawn).keys()
+  (gap, ending) = (each(" ", "\t"), each("", "\n", "\r\n"))
+  rest = words.map(word => gap + word.spelling).join("") + ending
+  expect parse(each("#", "  #add imp") + rest).is_empty()
+
+  end = words.find_where(word => word.field.is_empty()) else words.size
+  if words.get(end) is some(word) and not word.is_comment {
+    problem = "quote the word, or put a space after # to begin a comment"
+    expect parse("\nadd imp{rest}") fails BadInput { message: "line 2: {word.spelling}: {problem}" }
+  } else {
+    [:add(_, _, assignments)] = changes_in("add imp{rest}") else panic("the line adds a creature")
+    expect assignments.map(each => each.field) == words[..end].map(word => copy word.field)
+  }
+}
+
 fn changes_in(script: [u8]) -> List<Change> { parse(script).map(request => request.change) }
 
 test "an old export's field that ends in * loads as a scaling" {
