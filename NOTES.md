@@ -63,7 +63,7 @@
 - `--under NAME` leaves out NAME itself.
 - `find` adds up each run of additions, and names the last. Only a scaling breaks a run.
 - `apply` takes its lines in order, and each has to be allowed at that point. Lines are quoted as in a
-  shell, and `#` begins a comment, so `add Guard #2` adds `Guard`.
+  shell.
 - Spaces around an export's opening or closing line don't count. One that's cut inside its opening
   line is only a comment, so `apply` loads nothing and exits with 0.
 - Inside an export, a line that ends with `# bestiary export` is a cut with another export joined to

@@ -107,6 +107,10 @@ a creature with `cr=1/7`. For each field that a search compares with a number, e
 one warning on standard error if any creature in the bestiary sets that field to a text. The warning
 names one such creature, which may not be one that the rest of the search would have kept.
 
+In a script, a line whose first word begins with `#` is a comment. Later in a line, an unquoted `#` that
+begins a word starts a comment only if a space, a tab or the line's end follows it. Otherwise the script
+is bad input, so write `add 'Guard #2'`. `Guard#2` needs no quotes.
+
 An export begins with the line `# bestiary export` and ends with `# end of export`. If a script has
 the first without the second, before its end or the next export, `apply` says that the export was
 cut short and changes nothing. So it does for a closing line with no opening line to match. You can
@@ -251,5 +255,5 @@ One rule is checked on every read from the disk: that a block, or the head, matc
 - That an old bestiary has the same values, searches and export as a new one with the same creatures,
   before and after changes. That's tried on generated ones, and on one that the old build saved.
 - That a descent reads few records when there are scalings.
-- Reading commands, fractions and conditions, including whether `<` or `<=` takes in its bound.
+- Reading commands, names, comments, fractions and conditions, including whether `<` or `<=` takes in its bound.
 - The planner's estimates, `export`, exit codes, and the rest of the wording.

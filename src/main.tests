@@ -1211,6 +1211,57 @@ test "a session with fractions and scalings" with scenarios {
   })
 }
 
+test "a session with cleared fields and slips in typing" with scenarios {
+  scenarios.run(main, autostart: false, () => {
+    _ = output("init")
+    script = """
+      #the undead
+      add goblin armor=12 hp=7 kind=humanoid speed=30
+      add ghost --parent goblin --clear armor --clear kind --clear speed
+      add wraith --parent ghost armor+=1 rage+=1 speed+=5
+      add shade --parent wraith armor+=2 hp+=1
+      add spirit --parent ghost armor+=3
+      add orc armor=13 hp=7 kind=orc rage=2 #
+      add 'Guard #2' --parent orc hp=9 # at the gate
+      reparent wraith orc --keep-values
+      detach spirit --keep-values
+
+      """
+    expect run_command("db apply", input: script) == CommandResult {}
+    expect output("show shade") == """
+      shade < wraith < orc
+        armor has no value (cleared by wraith, +2 from shade)
+        hp = 8 (7 from orc, +1 from shade)
+        kind has no value (cleared by wraith)
+        rage = 3 (2 from orc, +1 from wraith)
+        speed has no value (never set, +5 from wraith)
+
+      """
+    for (command, input, mention) in [
+      ("set orc \u{2014}parent=goblin", "", "\u{2014}parent"),
+      ("set wraith hp\u{2212}=2", "", "hp\u{2212}"),
+      ("add 'goblin '", "", "goblin"),
+      ("apply", "add imp hp=3\nadd Guard #3 --parent orc hp=9\n", "quote"),
+    ] {
+      result = run_command("db {command}", input: input)
+      expect result.exit_code == 2 and result.stdout == "" and result.stderr.contains(mention)
+    }
+
+    expect output("export") == """
+      # bestiary export
+      add orc armor=13 hp=7 kind=orc rage=2
+      add 'Guard #2' --parent orc hp=9
+      add goblin armor=12 hp=7 kind=humanoid speed=30
+      add ghost --parent goblin --clear armor --clear kind --clear speed
+      add wraith --parent orc --clear armor --clear kind rage+=1 speed+=5
+      add shade --parent wraith armor+=2 hp+=1
+      add spirit armor+=3 hp=7
+      # end of export
+
+      """
+  })
+}
+
 test "a session that moves creatures and keeps their values" with scenarios {
   plan = each("auto", "descend", "upward")
   scenarios.run(main, autostart: false, () => {

@@ -66,12 +66,34 @@ fn parse_line(line: Str) -> Change? {
     else fail BadInput { message: "a quote is left open" }
   if words.is_empty() { return none }
 
+  if comment_of(line) is some(comment) {
+    word = comment[..comment.find_in(ascii_set(" \t")) else comment.size]
+    if word != "#" {
+      fail BadInput { message: "{word}: quote the word, or put a space after # to begin a comment" }
+    }
+  }
+
   command = cli.parse<Command>("bestiary", words) catch e { fail BadInput { message: "{e}" } }
   if commands.repeated_option(words) is some(option) {
     fail BadInput { message: "{option} was given twice" }
   }
 
   command.change() else fail BadInput { message: "{words[0]} can't be used in a script" }
+}
+
+// Returns what a shell would take for the line's comment. To follow the same rules of quoting, it
+// looks for the first # up to which skipping comments makes a difference.
+fn comment_of(line: Str) -> Str? {
+  var signs = List<Int>()
+  for at, byte in line.bytes {
+    if byte == '#' { signs.push(at) }
+  }
+
+  first = signs.partition_point(at => {
+    shlex.split(line[..at + 1], skip_comments: true) == shlex.split(line[..at + 1])
+  })
+
+  line[(try signs.get(first))..]
 }
 
 // Returns the script that adds these records, in this order. Each name, field and text is first
