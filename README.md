@@ -255,5 +255,6 @@ One rule is checked on every read from the disk: that a block, or the head, matc
 - That an old bestiary has the same values, searches and export as a new one with the same creatures,
   before and after changes. That's tried on generated ones, and on one that the old build saved.
 - That a descent reads few records when there are scalings.
-- Reading commands, names, comments, fractions and conditions, including whether `<` or `<=` takes in its bound.
+- Reading commands, names, comments, fractions and conditions, including whether `<` or `<=` takes in
+  its bound.
 - The planner's estimates, `export`, exit codes, and the rest of the wording.
