@@ -169,6 +169,19 @@ test "what the proofs assume of the catalog is true of real searches" (
   }
 }
 
+// Generated histories don't always reach each part of what's assumed.
+test "it's true of every line of three settings too" {
+  store.create("db")
+  var writer = catalog.open("db", :write), expected = Model {}
+  add_every_line(edit writer, edit expected, none, 3)
+  writer.commit()
+
+  var reader = catalog.open("db", :read)
+  all = expected.bestiary(reader.rows())
+  question = Question.at_least(:hp, :any(6))  // Only a scaling gets this high.
+  search_within(all, edit reader, typed([question]), each(Strategy.all))
+}
+
 // 20 families, each a line of 50 creatures. Family 7 begins with armor 7, and so on. In family 3,
 // the 41st creature adds 100. Only the last creature of each family has a rank, which is its
 // family's number.
