@@ -58,7 +58,8 @@ A new creature's name can't begin with a dash, or have a space of any kind at ei
 name can't begin or end with a dash. An en dash, an em dash and a typeset minus count as `-` does, so
 `—parent=goblin` and `hp−=2` are bad input, in a script too. A creature that already has such a name
 works as before, and `--inherit` removes such a field. If the name looks like one of the command's
-options, put it after `--`, or join it to its option, as in `--inherit=—clear`.
+options, put it after `--`, or join it to its option, as in `--inherit=—clear`. A zero-width space
+isn't a space, so like any invisible character, it can make two names that look the same.
 
 An adjustment adds to the parent's value, or scales it. A new one replaces the creature's own earlier
 one of either kind, so `set boss armor+=2` run twice still gives +2. Adjusting a field that the
