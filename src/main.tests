@@ -1,40 +1,14 @@
 // These tests run the real main on a simulated machine.
 import file_details
 import sim
-import system { FakeDisk }
 import server/scenarios { CommandResult, check_all_or_nothing, check_concurrent, run_command }
 import ./changes { Change }
+import ./end_to_end/helpers {
+  apply, failure, load_copy, output, with_bestiary, with_empty_bestiary, with_no_bestiary,
+}
 import ./keys
 import ./model { History, Model, Name, Question }
 import ./transcript
-
-// Runs a command that has to succeed, and returns its output.
-fn output(command: Str) -> Text {
-  result = run_command("db {command}")
-  expect result == CommandResult { stdout: result.stdout }
-  result.stdout
-}
-
-fn failure(exit_code: Int, message: Str) -> CommandResult {
-  CommandResult { exit_code, stderr: "bestiary: {message}\n" }
-}
-
-fn with_bestiary(scene: fn()) {
-  scenarios.run(main, autostart: false, () => {
-    for command in [
-      "init",
-      "add goblin armor=12 speed=30 kind=humanoid",
-      "add boss --parent goblin armor+=5",
-      "add king --parent boss armor+=2 speed-=5",
-      "add ghost --parent king --clear armor kind=undead",
-      "add dragon armor=19 speed=40",
-    ] {
-      expect output(command) == ""
-    }
-
-    scene()
-  })
-}
 
 test "show says where each value came from" with scenarios {
   with_bestiary(() => {
@@ -78,7 +52,7 @@ test "a field that's empty is as after a plain move, unless it was cleared" with
       set dragon hp=4 glow=1
       reparent wisp dragon --keep-values
       """
-    expect run_command("db apply", input: script) == CommandResult {}
+    apply(script)
     expect output("show wisp") == """
       wisp < dragon
         armor has no value (cleared by wisp)
@@ -107,8 +81,7 @@ test "a cleared field's setting stays just when a plain move leaves it empty" wi
     ("armor+=1", "armor=thick", " armor+=1"),
     ("armor*=2", "armor={1 << 62}", " armor*=2"),
   )
-  scenarios.run(main, autostart: false, () => {
-    _ = output("init")
+  with_empty_bestiary(() => {
     script = """
       add ghost --clear armor
       add wraith --parent ghost armor+=1
@@ -116,7 +89,7 @@ test "a cleared field's setting stays just when a plain move leaves it empty" wi
       add devil {theirs}
       reparent imp devil --keep-values
       """
-    expect run_command("db apply", input: script) == CommandResult {}
+    apply(script)
     expect output("export").contains("add imp --parent devil{kept}\n")
   })
 }
@@ -138,7 +111,7 @@ test "a setting stays just when it gives the same value under the new parent" wi
       add devil --parent goblin {theirs}
       reparent imp devil --keep-values
       """
-    expect run_command("db apply", input: script) == CommandResult {}
+    apply(script)
     expect output("export").contains("add imp --parent devil {kept}\n")
   })
 }
@@ -153,7 +126,7 @@ test "a move is refused if it would have to set a number that can't be typed" wi
   problem = "boss can't keep hp = {sum}, since {rule}"
   with_bestiary(() => {
     script = "set goblin hp={base}\nset boss hp{step}\n"
-    expect run_command("db apply", input: script) == CommandResult {}
+    apply(script)
 
     before = output("export")
     expect run_command("db detach boss --keep-values") == failure(1, problem)
@@ -194,7 +167,7 @@ test "a script's earlier lines decide whether a field can be adjusted" with scen
     expect run_command("db apply", input: "set boss armor=16\nset boss armor+=2\n").exit_code == 1
 
     script = "set boss armor=16\nset boss --inherit armor\nset boss armor+=2\nset boss armor+=3\n"
-    expect run_command("db apply", input: script) == CommandResult {}
+    apply(script)
     expect output("show boss").contains("armor = 15 (12 from goblin, +3 from boss)")
   })
 }
@@ -341,7 +314,7 @@ test "fractions are added exactly, and found right on a bound" with scenarios {
   plan = each("auto", "descend", "upward")
   with_bestiary(() => {
     script = "set goblin cr=1/4\nset boss cr+=3/4\nset king cr+=1/3\nset ghost cr-=3/2\n"
-    expect run_command("db apply", input: script) == CommandResult {}
+    apply(script)
     expect output("show ghost")
       .contains("cr = -1/6 (1/4 from goblin, +3/4 from boss, +1/3 from king, -3/2 from ghost)")
     expect output("find 'cr>=1/4' 'cr<4/3' --plan {plan}")
@@ -388,7 +361,7 @@ test "a value that grows too large is gone until it's replaced" with scenarios {
       add hero --parent demigod hp=9
       add champion --parent hero hp*=2
       """
-    expect run_command("db apply", input: script) == CommandResult {}
+    apply(script)
 
     steps = "{half} from titan, *2 from god, *1/2 rounded down from demigod"
     expect output("show demigod").contains("hp has no value ({steps}; grew too large at god)\n")
@@ -403,7 +376,7 @@ test "find warns once about each field whose texts it passes over" with scenario
   about_cr = "bestiary: warning: goblin sets cr to the text 1/7, and texts weren't compared\n"
   with_bestiary(() => {
     script = "add orc hp='15 (2d8+6)'\nset goblin cr=1/7\nset boss cr=1\nset king --clear cr\n"
-    expect run_command("db apply", input: script) == CommandResult {}
+    apply(script)
 
     boss = "boss: cr = 1 (from boss)\n"
     for (words, stdout, stderr) in [
@@ -469,7 +442,7 @@ test "a sum far beyond 64 bits is found exactly" with scenarios {
   (sign, amount) = each(("+", i128(Int.max_value())), ("-", i128(Int.min_value())))
   with_bestiary(() => {
     lines = List.filled_by(300, at => "add t{at + 1} --parent t{at} hp{sign}={amount.abs()}\n")
-    expect run_command("db apply", input: "add t0 hp=0\n" + lines.join("")) == CommandResult {}
+    apply("add t0 hp=0\n" + lines.join(""))
 
     total = 300 * amount
     expect output("find hp={total} --plan {plan}")
@@ -502,8 +475,7 @@ test "what export prints, apply makes again" with scenarios {
       # end of export
 
       """
-    expect run_command("copy init") == CommandResult {}
-    expect run_command("copy apply", input: script) == CommandResult {}
+    load_copy(script)
     expect run_command("copy export").stdout == script
   })
 }
@@ -607,8 +579,7 @@ test "show and find print what the model says, after any commands" (
   questions: [Question; 3],
   plan: planner.Strategy,
 ) with scenarios {
-  scenarios.run(main, autostart: false, () => {
-    _ = output("init")
+  with_empty_bestiary(() => {
     var expected = Model {}
     for batch in history.transactions() { make_in_both(edit expected, batch) }
     for name, _ in expected.creatures {
@@ -637,8 +608,7 @@ test "no creature loses a value or a clearing by a move that keeps them, or by a
   moved: Name,
   parent: Name?,
 ) with scenarios {
-  scenarios.run(main, autostart: false, () => {
-    _ = output("init")
+  with_empty_bestiary(() => {
     var expected = Model {}
     make_in_both(edit expected, history.transactions()[0])
     before = Name.all.map(name => values_of(name.name))
@@ -650,8 +620,7 @@ test "no creature loses a value or a clearing by a move that keeps them, or by a
       expect cleared[at].all(field => not after.any(value => value.starts_with("  {field} = ")))
     }
 
-    expect run_command("copy init") == CommandResult {}
-    expect run_command("copy apply", input: output("export")) == CommandResult {}
+    load_copy(output("export"))
     expect run_command("copy show {moved.name}").stdout == output("show {moved.name}")
     expect run_command("copy find 'hp>0'") == run_command("db find 'hp>0'")
   })
@@ -681,11 +650,10 @@ test "a damaged byte is reported, unless nothing uses it" (position: u16, bit: u
 
 // One commit that's many blocks long, so that all of the data file is in use up to its padding.
 fn with_horde(scene: fn(List<u8>)) {
-  scenarios.run(main, autostart: false, () => {
+  with_empty_bestiary(() => {
     lines =
       List.filled_by(200, at => "add orc{at + 1} --parent orc{at / 3} hp+={at % 4} rank={at}\n")
-    _ = output("init")
-    expect run_command("db apply", input: "add orc0 hp=7\n" + lines.join("")) == CommandResult {}
+    apply("add orc0 hp=7\n" + lines.join(""))
     data = scenarios.read_file_bytes("db/data-0") else panic("the store has a data file")
     expect data.size > 4 * 4096
     scene(data)
@@ -748,17 +716,11 @@ test "a bestiary that has lost its head is reported as damaged" with scenarios {
 }
 
 test "check reports an index that has lost step with the records" with scenarios {
-  var saved = Map<Text, List<u8>>()
-  with Fs, Disk, FileInfo, FileControl = FakeDisk.new() {
-    store.create("db")
+  with_empty_bestiary(() => {
     var writer = store.open("db", :write)
     writer.put(keys.child("goblin", "boss"), [])
     writer.commit()
-    for name in ["head", "data-0"] { saved["db/{name}"] = io.read("db/{name}") }
-  }
 
-  with_bestiary(() => {
-    for path, contents in saved { scenarios.write_file(path, contents) }
     expect run_command("db check")
       == failure(3, "db is damaged: an index has an entry for no record")
   })
@@ -813,11 +775,11 @@ test "so does a script" with scenarios {
 }
 
 test "an interrupted init can be run again" with scenarios {
-  scenarios.run(main, autostart: false, () => check_all_or_nothing("db init", reads: ["db check"]))
+  with_no_bestiary(() => check_all_or_nothing("db init", reads: ["db check"]))
 }
 
 test "of two inits at once, only one makes the bestiary" with scenarios {
-  scenarios.run(main, autostart: false, () => check_concurrent("db init", "db init", reads: views))
+  with_no_bestiary(() => check_concurrent("db init", "db init", reads: views))
 }
 
 // Either of the first two is allowed alone, but together they'd form a loop.
@@ -901,11 +863,7 @@ test "whenever a folder is replaced, a change is made in the one that it began o
   with_bestiary(() => {
     _ = make_backup()
     (backup, before) = (files_in("backup"), output("export"))
-    if has_snapshot {
-      io.make_folders("snap")
-      for name in io.list_names("db") { file_details.make_hard_link("db/{name}", "snap/{name}") }
-    }
-
+    if has_snapshot { store.copy_by_links("db", "snap") }
     if displaced == :unlinked {
       io.rename("db", "old")
       file_details.make_symlink("old", "db")
@@ -952,8 +910,7 @@ test "a script that's still being read isn't applied to a backup that's restored
 }
 
 test "a session that meets each refusal keeps every value" with scenarios {
-  scenarios.run(main, autostart: false, () => {
-    _ = output("init")
+  with_empty_bestiary(() => {
     script = """
       add goblin armor=12 cr=1/4
       add boss --parent goblin armor=16 cr=1
@@ -964,7 +921,7 @@ test "a session that meets each refusal keeps every value" with scenarios {
       add dragon armor=19 cr=17
 
       """
-    expect run_command("db apply", input: script) == CommandResult {}
+    apply(script)
 
     expect output("find 'cr<=2'") == "boss: cr = 1 (from boss)\ngoblin: cr = 1/4 (from goblin)\n"
     for (command, input, exit_code, stdout, mention) in [
@@ -1002,7 +959,7 @@ const old_head: [u8] = embed "../test/old/head"
 const old_data: [u8] = embed "../test/old/data-0"
 
 fn with_old_bestiary(scene: fn()) {
-  scenarios.run(main, autostart: false, () => {
+  with_no_bestiary(() => {
     scenarios.write_file("db/head", old_head)
     scenarios.write_file("db/data-0", old_data)
     scene()
@@ -1026,18 +983,11 @@ test "an old field that ends in * or / stops an export, until it's removed" with
 
 // A bestiary with one creature that needn't be typed in, as an earlier build may have saved it.
 fn with_saved_creature(name: Str, field: Str, text: Str, scene: fn()) {
-  var saved = Map<Text, List<u8>>()
-  with Fs, Disk, FileInfo, FileControl = FakeDisk.new() {
-    store.create("db")
+  with_empty_bestiary(() => {
     var records = catalog.open("db", :write)
     assignment = changes.Assignment { field, setting: :replace(:text(text)) }
     changes.apply(edit records, :add(name, none, [assignment]))
     records.commit()
-    for file in ["head", "data-0"] { saved["db/{file}"] = io.read("db/{file}") }
-  }
-
-  scenarios.run(main, autostart: false, () => {
-    for path, contents in saved { scenarios.write_file(path, contents) }
     scene()
   })
 }
@@ -1059,8 +1009,7 @@ test "an export that wouldn't load is refused, until it's mended as the message 
     expect refused.stderr.contains(name) and refused.stderr.contains(advice)
 
     _ = output(mend)
-    expect run_command("copy init") == CommandResult {}
-    expect run_command("copy apply", input: output("export")) == CommandResult {}
+    load_copy(output("export"))
     expect run_command("copy export") == run_command("db export")
   })
 }
@@ -1072,7 +1021,7 @@ test "a creature whose name is no longer allowed can be named in every command b
     _ = output("add orc")
     _ = output("set '{name}' hp=7")
     _ = output("reparent orc '{name}'")
-    expect run_command("db apply", input: "add imp --parent '{name}'") == CommandResult {}
+    apply("add imp --parent '{name}'")
     expect output("find --under '{name}'") == "imp\norc\n"
     _ = output("remove imp")
     _ = output("detach orc")
@@ -1088,7 +1037,7 @@ test "a creature whose name is no longer allowed can be named in every command b
 test "a move in an old bestiary keeps its fractions, and fields that end in *" with scenarios {
   with_old_bestiary(() => {
     script = "add heir --parent typo\nreparent heir kobold --keep-values\n"
-    expect run_command("db apply", input: script) == CommandResult {}
+    apply(script)
     expect output("show heir") == """
       heir < kobold
         cr = 5/4 (from heir)
@@ -1139,7 +1088,7 @@ test "an old text that's now a fraction is that number in every command" with sc
     expect scenarios.read_file_bytes("db/head") == old_head  // Reading changes nothing.
 
     script = "remove riddle\nset typo cr-=1/4\nset minion cr=1/2\n"
-    expect run_command("db apply", input: script) == CommandResult {}
+    apply(script)
     expect output("find cr=1 --plan {plan}")
       == "typo: cr = 1 (1/4 from goblin, +3/4 from 2 adjustments down to typo)\n"
     expect output("find 'cr<1/4' --plan {plan}") == "kobold: cr = 1/8 (from kobold)\n"
@@ -1171,9 +1120,8 @@ test "a session with fractions and scalings" with scenarios {
 
     """
   plan = each("auto", "descend", "upward")
-  scenarios.run(main, autostart: false, () => {
-    _ = output("init")
-    expect run_command("db apply", input: script) == CommandResult {}
+  with_empty_bestiary(() => {
+    apply(script)
 
     brute = "7 from goblin, *3/2 rounded down from brute"
     expect output("show elite") == """
@@ -1212,8 +1160,7 @@ test "a session with fractions and scalings" with scenarios {
 }
 
 test "a session with cleared fields and slips in typing" with scenarios {
-  scenarios.run(main, autostart: false, () => {
-    _ = output("init")
+  with_empty_bestiary(() => {
     script = """
       #the undead
       add goblin armor=12 hp=7 kind=humanoid speed=30
@@ -1227,7 +1174,7 @@ test "a session with cleared fields and slips in typing" with scenarios {
       detach spirit --keep-values
 
       """
-    expect run_command("db apply", input: script) == CommandResult {}
+    apply(script)
     expect output("show shade") == """
       shade < wraith < orc
         armor has no value (cleared by wraith, +2 from shade)
@@ -1264,8 +1211,7 @@ test "a session with cleared fields and slips in typing" with scenarios {
 
 test "a session that moves creatures and keeps their values" with scenarios {
   plan = each("auto", "descend", "upward")
-  scenarios.run(main, autostart: false, () => {
-    _ = output("init")
+  with_empty_bestiary(() => {
     founding = """
       add goblin armor=12 cr=1/4 hp=7 kind=humanoid speed=30 tongue=goblin
       add boss --parent goblin armor+=5 hp*=3 speed+=5
@@ -1273,7 +1219,7 @@ test "a session that moves creatures and keeps their values" with scenarios {
       add orc armor=13 cr=1/2 hp=15 kind=humanoid rage=2 speed=30
 
       """
-    expect run_command("db apply", input: founding) == CommandResult {}
+    apply(founding)
     expect output("reparent boss orc --keep-values") == ""
     expect output("show guard") == """
       guard < boss < orc
@@ -1296,7 +1242,7 @@ test "a session that moves creatures and keeps their values" with scenarios {
       set orc hp=20
 
       """
-    expect run_command("db apply", input: script) == CommandResult {}
+    apply(script)
     expect output("find 'hp<=21' 'speed>=40' --plan {plan}") == """
       boss: hp = 21 (from boss); speed = 45 (40 from orc, +5 from boss)
       orc: hp = 20 (from orc); speed = 40 (from orc)

@@ -233,7 +233,7 @@ test "a store that has lost any of its files is neither used nor taken for no st
 }
 
 // As `cp -al` does, and some backup programs.
-fn copy_by_links(from: Path, to: Path) {
+pub fn copy_by_links(from: Path, to: Path) {
   io.make_folders(to)
   for name in io.list_names(from) { file_details.make_hard_link("{from}/{name}", "{to}/{name}") }
 }
