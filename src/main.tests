@@ -214,6 +214,24 @@ test "a slip in typing isn't saved as a name" with scenarios {
   })
 }
 
+test "bad input names the slip in typing, and changes nothing" with scenarios {
+  with_empty_bestiary(() => {
+    apply("add orc hp=7\nadd wraith --parent orc\n")
+    before = output("export")
+    for (command, input, mention) in [
+      ("set orc \u{2014}parent=goblin", "", "\u{2014}parent"),
+      ("set wraith hp\u{2212}=2", "", "hp\u{2212}"),
+      ("add 'goblin '", "", "goblin"),
+      ("apply", "add imp hp=3\nadd Guard #3 --parent orc hp=9\n", "quote"),
+    ] {
+      result = run_command("db {command}", input: input)
+      expect result.exit_code == 2 and result.stdout == "" and result.stderr.contains(mention)
+    }
+
+    expect output("export") == before
+  })
+}
+
 test "a second --parent, --under or --plan is bad input" with scenarios {
   (command, option) = each(
     ("add x --parent goblin --parent dragon", "--parent"),
@@ -758,18 +776,18 @@ test "a new parent takes effect whole, whatever fails" with scenarios {
   with_bestiary(() => check_all_or_nothing("db reparent boss dragon", reads: views))
 }
 
-test "so does one that writes a new data file" with scenarios {
+test "a change that writes a new data file takes effect whole, whatever fails" with scenarios {
   with_bestiary(() => {
     fill_data_file()
     check_all_or_nothing("db reparent boss dragon", reads: views)
   })
 }
 
-test "so does one that keeps values" with scenarios {
+test "a move that keeps values takes effect whole, whatever fails" with scenarios {
   with_bestiary(() => check_all_or_nothing("db reparent boss dragon --keep-values", reads: views))
 }
 
-test "so does a script" with scenarios {
+test "a script takes effect whole, whatever fails" with scenarios {
   script = "detach king\nreparent goblin king\nset king armor=30\n"
   with_bestiary(() => check_all_or_nothing("db apply", input: script, reads: views))
 }
@@ -909,7 +927,7 @@ test "a script that's still being read isn't applied to a backup that's restored
   })
 }
 
-test "a session that meets each refusal keeps every value" with scenarios {
+test "refused commands and scripts leave every value as it was" with scenarios {
   with_empty_bestiary(() => {
     script = """
       add goblin armor=12 cr=1/4
@@ -1105,23 +1123,24 @@ test "a change to an old bestiary takes effect whole, whatever fails" with scena
   with_old_bestiary(() => check_all_or_nothing("db reparent boss kobold", reads: reads))
 }
 
-test "a session with fractions and scalings" with scenarios {
-  script = """
-    # bestiary export
-    add goblin cr=1/4 hp=7 range=80/320 speed=25
-    add brute --parent goblin cr*=2 hp*=3/2
-    add veteran --parent brute cr+=1/2 hp+=3
-    add captain --parent veteran cr+=1/4 hp+=2
-    add elite --parent captain hp*=2 speed*=1/2
-    add ghost --parent goblin --clear hp
-    add kobold cr=1/8 hp=5
-    add wraith --parent ghost cr-=1/8 hp*=2
-    # end of export
+const scaled_goblins = """
+  # bestiary export
+  add goblin cr=1/4 hp=7 range=80/320 speed=25
+  add brute --parent goblin cr*=2 hp*=3/2
+  add veteran --parent brute cr+=1/2 hp+=3
+  add captain --parent veteran cr+=1/4 hp+=2
+  add elite --parent captain hp*=2 speed*=1/2
+  add ghost --parent goblin --clear hp
+  add kobold cr=1/8 hp=5
+  add wraith --parent ghost cr-=1/8 hp*=2
+  # end of export
 
-    """
+  """
+
+test "show and find give each addition, scaling and rounding, in order" with scenarios {
   plan = each("auto", "descend", "upward")
   with_empty_bestiary(() => {
-    apply(script)
+    apply(scaled_goblins)
 
     brute = "7 from goblin, *3/2 rounded down from brute"
     expect output("show elite") == """
@@ -1146,6 +1165,12 @@ test "a session with fractions and scalings" with scenarios {
       veteran: hp = 13 ({brute}, +3 from veteran)
 
       """
+  })
+}
+
+test "scaling a creature's own value, or dividing, is refused and changes nothing" with scenarios {
+  with_empty_bestiary(() => {
+    apply(scaled_goblins)
     for (words, exit_code, mention) in [
       ("goblin 'hp*=2'", 1, "--inherit"),
       ("brute hp/=2", 2, "*="),
@@ -1155,11 +1180,12 @@ test "a session with fractions and scalings" with scenarios {
       expect result.stderr.contains(mention)
     }
 
-    expect output("export") == script
+    expect output("export") == scaled_goblins
   })
 }
 
-test "a session with cleared fields and slips in typing" with scenarios {
+test "a move that keeps values clears just the cleared fields that it would have filled"
+    with scenarios {
   with_empty_bestiary(() => {
     script = """
       #the undead
@@ -1184,16 +1210,6 @@ test "a session with cleared fields and slips in typing" with scenarios {
         speed has no value (never set, +5 from wraith)
 
       """
-    for (command, input, mention) in [
-      ("set orc \u{2014}parent=goblin", "", "\u{2014}parent"),
-      ("set wraith hp\u{2212}=2", "", "hp\u{2212}"),
-      ("add 'goblin '", "", "goblin"),
-      ("apply", "add imp hp=3\nadd Guard #3 --parent orc hp=9\n", "quote"),
-    ] {
-      result = run_command("db {command}", input: input)
-      expect result.exit_code == 2 and result.stdout == "" and result.stderr.contains(mention)
-    }
-
     expect output("export") == """
       # bestiary export
       add orc armor=13 hp=7 kind=orc rage=2
@@ -1209,18 +1225,23 @@ test "a session with cleared fields and slips in typing" with scenarios {
   })
 }
 
-test "a session that moves creatures and keeps their values" with scenarios {
-  plan = each("auto", "descend", "upward")
+// A goblin boss who has just joined the orcs, with --keep-values.
+fn with_moved_boss(scene: fn()) {
   with_empty_bestiary(() => {
-    founding = """
+    apply("""
       add goblin armor=12 cr=1/4 hp=7 kind=humanoid speed=30 tongue=goblin
       add boss --parent goblin armor+=5 hp*=3 speed+=5
       add guard --parent boss hp+=2
       add orc armor=13 cr=1/2 hp=15 kind=humanoid rage=2 speed=30
 
-      """
-    apply(founding)
+      """)
     expect output("reparent boss orc --keep-values") == ""
+    scene()
+  })
+}
+
+test "a move sets just the values that it would have changed or lost" with scenarios {
+  with_moved_boss(() => {
     expect output("show guard") == """
       guard < boss < orc
         armor = 17 (from boss)
@@ -1234,7 +1255,12 @@ test "a session that moves creatures and keeps their values" with scenarios {
       """
     expect run_command("db reparent orc guard --keep-values")
       == failure(1, "basing orc on guard would form a loop")
+  })
+}
 
+test "a kept value stays through later changes, and the others follow the parent" with scenarios {
+  plan = each("auto", "descend", "upward")
+  with_moved_boss(() => {
     script = """
       set orc armor=10 speed=40
       add shaman --parent orc hp*=1/2 spell=bless

@@ -10,7 +10,7 @@ test "a fraction is read exactly, and printed as it was written" {
   expect parse(word) == number and text(number) == word
 }
 
-test "words with a slash that aren't fractions" {
+test "other words with a slash are not read as fractions" {
   word = each(
     "80/320",
     "1/7",

@@ -170,7 +170,7 @@ test "what the proofs assume of the catalog is true of real searches" (
 }
 
 // Generated histories don't always reach each part of what's assumed.
-test "it's true of every line of three settings too" {
+test "what the proofs assume of the catalog is true of every line of three settings" {
   store.create("db")
   var writer = catalog.open("db", :write), expected = Model {}
   add_every_line(edit writer, edit expected, none, 3)

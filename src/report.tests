@@ -42,7 +42,7 @@ test "the numbers that show and find print add up to the value" (
   expect_to_add_up(base.amount(), [first.amount()] + others.map(number => number.amount()))
 }
 
-test "so do sums that are negative, zero, long or beyond 64 bits" {
+test "printed sums add up even if they're negative, zero, long or beyond 64 bits" {
   expect_to_add_up(12, [-1, -2])
   expect_to_add_up(12, [5, -5, 0])
   expect_to_add_up(0, List.filled(300, -1))

@@ -3,7 +3,7 @@ import ./numbers { whole }
 
 fn setting_of(word: Str) -> Setting { parse_assignment(word).setting }
 
-test "assignments" {
+test "each kind of assignment is read as its setting" {
   expect parse_assignment("hit-points-=3")
     == Assignment { field: "hit-points", setting: :adjust(whole(-3)) }
   expect setting_of("armor+=2") == :adjust(whole(2))
@@ -19,7 +19,7 @@ test "assignments" {
   expect setting_of("größe=a = b") == :replace(:text("a = b"))
 }
 
-test "words that aren't assignments" {
+test "a malformed assignment is bad input" {
   word = each(
     "armor",
     "armor=",
@@ -76,7 +76,7 @@ expect parse_assignment("*uses/day=3").field == "*uses/day"
 
 expect parse_name("Ancient Red Dragon") == "Ancient Red Dragon"
 
-test "words that aren't names" {
+test "a malformed name is bad input" {
   expect parse_name(each("", " ", "-x", "a\tb")) fails BadInput { .. }
 }
 
@@ -151,7 +151,7 @@ expect parse_condition("kind = giant rat")
 
 expect parse_condition("attack=+5").test == :within(Bounds { low: whole(5), high: whole(5) })
 
-test "words that aren't conditions" {
+test "a malformed condition is bad input" {
   word = each(
     "hp",
     ">1",
