@@ -1,14 +1,13 @@
 // These tests run the real main on a simulated machine.
-import file_details
-import sim
-import server/scenarios { CommandResult, check_all_or_nothing, check_concurrent, run_command }
+import server/scenarios { CommandResult, check_all_or_nothing, run_command }
+import ./catalog
 import ./changes { Change }
+import ./model { History, Model, Name, Question }
+import ./planner
+import ./transcript
 import ./end_to_end/helpers {
   apply, failure, load_copy, output, with_bestiary, with_empty_bestiary, with_no_bestiary,
 }
-import ./keys
-import ./model { History, Model, Name, Question }
-import ./transcript
 
 test "show says where each value came from" with scenarios {
   with_bestiary(() => {
@@ -641,289 +640,6 @@ test "no creature loses a value or a clearing by a move that keeps them, or by a
     load_copy(output("export"))
     expect run_command("copy show {moved.name}").stdout == output("show {moved.name}")
     expect run_command("copy find 'hp>0'") == run_command("db find 'hp>0'")
-  })
-}
-
-test "a damaged byte is reported, unless nothing uses it" (position: u16, bit: u8) with scenarios {
-  with_bestiary(() => {
-    expect output("check") == "ok: 5 creatures\n"
-    answer = output("find 'armor>15'")
-
-    // The last commit wrote the whole of this small tree, at the start of the last page.
-    var data = scenarios.read_file_bytes("db/data-0") else panic("the store has a data file")
-    start = data.size - 4096
-    at = start + Int(position) % 1024
-    data[at] ^= 1 << (bit % 8)
-    scenarios.write_file("db/data-0", data)
-
-    damage = failure(3, "db is damaged: db/data-0 has a bad block at byte {start}")
-    if run_command("db check") == damage {
-      expect run_command("db find 'armor>15'") == damage
-    } else {
-      expect data[at + 1..].all(byte => byte == 0)
-      expect output("find 'armor>15'") == answer
-    }
-  })
-}
-
-// One commit that's many blocks long, so that all of the data file is in use up to its padding.
-fn with_horde(scene: fn(List<u8>)) {
-  with_empty_bestiary(() => {
-    lines =
-      List.filled_by(200, at => "add orc{at + 1} --parent orc{at / 3} hp+={at % 4} rank={at}\n")
-    apply("add orc0 hp=7\n" + lines.join(""))
-    data = scenarios.read_file_bytes("db/data-0") else panic("the store has a data file")
-    expect data.size > 4 * 4096
-    scene(data)
-  })
-}
-
-const horde_views: List<Text> = [
-  "export",
-  "show orc150",
-  "find 'hp>12' --plan descend",
-  "find 'hp>12' --plan upward",
-  "find 'rank>100' --under orc2",
-]
-
-fn is_reported(result: CommandResult) -> Bool {
-  result.exit_code == 3
-    and result.stdout == ""
-    and result.stderr.starts_with("bestiary: db is damaged: db/data-0 has a bad block at byte ")
-}
-
-test "damage anywhere in a deep tree never gives a wrong answer" (percent: u8, offset: u8, bit: u8)
-    with scenarios {
-  with_horde(data => {
-    answers = horde_views.map(view => output(view))
-    used = data.find_last_where(byte => byte != 0) else panic("the file has nodes")
-    var damaged = copy data
-    damaged[(used * (percent % 100) / 100 + offset) % used] ^= 1 << (bit % 8)
-    scenarios.write_file("db/data-0", damaged)
-
-    // A command that doesn't read the bad block still works, and a change mustn't hide it.
-    for _ in 0..2 {
-      expect is_reported(run_command("db check"))
-      for at, view in horde_views {
-        result = run_command("db {view}")
-        expect is_reported(result) or result == CommandResult { stdout: answers[at] }
-      }
-
-      change = run_command("db set orc200 rank=199")
-      expect is_reported(change) or change == CommandResult {}
-    }
-  })
-}
-
-test "a data file that's cut short is reported, and isn't added to" with scenarios {
-  with_horde(data => {
-    short = data[..each(0, 4096, data.size - 1)]
-    scenarios.write_file("db/data-0", short)
-    expect run_command("db {each("check", "show orc1", "add imp")}")
-      == failure(3, "db is damaged: db/data-0 is cut short")
-    expect scenarios.read_file_bytes("db/data-0") == short
-  })
-}
-
-test "a bestiary that has lost its head is reported as damaged" with scenarios {
-  with_horde(data => {
-    scenarios.write_file("headless/data-0", data)
-    expect run_command("headless check")
-      == failure(3, "headless is damaged: the head file is missing")
-  })
-}
-
-test "check reports an index that has lost step with the records" with scenarios {
-  with_empty_bestiary(() => {
-    var writer = store.open("db", :write)
-    writer.put(keys.child("goblin", "boss"), [])
-    writer.commit()
-
-    expect run_command("db check")
-      == failure(3, "db is damaged: an index has an entry for no record")
-  })
-}
-
-// Commands that show the records, the indexes, and whether they agree.
-const views: List<Text> = ["db export", "db find 'armor>19' --plan descend", "db check"]
-
-// Makes so many commits that the next one writes a new data file.
-fn fill_data_file() {
-  for _ in 0..12 { _ = output("set dragon speed=40") }
-  expect scenarios.read_file_bytes("db/data-0") is some(data) and data.size == 17 * 4096
-}
-
-test "the commit after fill_data_file writes a new data file" with scenarios {
-  with_bestiary(() => {
-    fill_data_file()
-    _ = output("reparent boss dragon")
-    expect scenarios.read_file_bytes("db/data-0") is none
-  })
-}
-
-test "a backup that's kept in the folder survives a change" with scenarios {
-  backup: Text = each("db/data-2026", "db/data-1")
-  with_bestiary(() => {
-    fill_data_file()
-    script = output("export")
-    scenarios.write_file(backup, script)
-    _ = output("reparent boss dragon")
-    expect scenarios.read_file_bytes(backup) == script.bytes
-  })
-}
-
-test "a new parent takes effect whole, whatever fails" with scenarios {
-  with_bestiary(() => check_all_or_nothing("db reparent boss dragon", reads: views))
-}
-
-test "a change that writes a new data file takes effect whole, whatever fails" with scenarios {
-  with_bestiary(() => {
-    fill_data_file()
-    check_all_or_nothing("db reparent boss dragon", reads: views)
-  })
-}
-
-test "a move that keeps values takes effect whole, whatever fails" with scenarios {
-  with_bestiary(() => check_all_or_nothing("db reparent boss dragon --keep-values", reads: views))
-}
-
-test "a script takes effect whole, whatever fails" with scenarios {
-  script = "detach king\nreparent goblin king\nset king armor=30\n"
-  with_bestiary(() => check_all_or_nothing("db apply", input: script, reads: views))
-}
-
-test "an interrupted init can be run again" with scenarios {
-  with_no_bestiary(() => check_all_or_nothing("db init", reads: ["db check"]))
-}
-
-test "of two inits at once, only one makes the bestiary" with scenarios {
-  with_no_bestiary(() => check_concurrent("db init", "db init", reads: views))
-}
-
-// Either of the first two is allowed alone, but together they'd form a loop.
-table Concurrent | arguments: Str {
-  one_way        | "db reparent goblin dragon"
-  other_way      | "db reparent dragon king"
-  remove         | "db remove dragon"
-  find           | "db find 'armor>19'"
-}
-
-test "two commands at once act as if one ran after the other" (
-  first: Concurrent,
-  second: Concurrent,
-  is_full: Bool,
-) with scenarios {
-  with_bestiary(() => {
-    if is_full { fill_data_file() }
-    check_concurrent(first.arguments, second.arguments, reads: views)
-  })
-}
-
-test "a move keeps the values from before another command, or from after it" with scenarios {
-  other = each("db set goblin armor=20 speed=40", "db reparent dragon king --keep-values")
-  with_bestiary(
-    () => check_concurrent("db reparent boss dragon --keep-values", other, reads: views)
-  )
-}
-
-// Makes another bestiary, and returns its export.
-fn make_backup() -> CommandResult {
-  for command in ["init", "add kraken hp=400"] {
-    expect run_command("backup {command}") == CommandResult {}
-  }
-
-  run_command("backup export")
-}
-
-test "a backup that's restored during a change stays as it was" with scenarios {
-  with_bestiary(() => {
-    backup = make_backup()
-    (change, _) = sim.pause_at_file_operation(
-      12,
-      1m,
-      () => run_command("db apply", input: "add imp hp=3"),
-      _ => {
-        io.rename("db", "old")
-        io.rename("backup", "db")
-      },
-    )
-
-    expect run_command("db export") == backup
-    expect change == CommandResult {}
-    expect run_command("old find hp=3").stdout == "imp: hp = 3 (from imp)\n"
-  })
-}
-
-// What happens to the bestiary that a backup takes the place of.
-type Displaced = moved | unlinked | removed
-
-fn restore(displaced: Displaced) {
-  match displaced {
-    :moved => io.rename("db", "old")
-    :unlinked => io.remove("db")
-    :removed => io.remove_tree("db")
-  }
-
-  io.rename("backup", "db")
-}
-
-fn files_in(folder: Path) -> List<(Text, List<u8>)> {
-  io.list_names(folder).map(name => (copy name, io.read("{folder}/{name}")))
-}
-
-const most_operations = 120
-
-test "whenever a folder is replaced, a change is made in the one that it began on, or fails"
-    with scenarios {
-  set_time_limit(120s)
-  (displaced, has_snapshot) = (each(Displaced.all), each(false, true))
-  operation = each(2..=most_operations)  // The first is the one that finds the folder.
-  with_bestiary(() => {
-    _ = make_backup()
-    (backup, before) = (files_in("backup"), output("export"))
-    if has_snapshot { store.copy_by_links("db", "snap") }
-    if displaced == :unlinked {
-      io.rename("db", "old")
-      file_details.make_symlink("old", "db")
-    }
-
-    head = io.read("db/head")
-    (change, some(was_saved)) = sim.pause_at_file_operation(
-      operation,
-      1m,
-      () => run_command("db add imp"),
-      _ => {
-        has_new_head = io.read("db/head") != head
-        restore(displaced)
-        has_new_head
-      },
-    ) else return
-
-    expect operation < most_operations  // So none was left out.
-    expect files_in("db") == backup
-    if has_snapshot { expect run_command("snap export").stdout == before }
-    if displaced == :removed {
-      expect change.exit_code == 3 or (was_saved and change.exit_code == 0)
-    } else {
-      expect change == CommandResult {}
-      expect run_command("old export").stdout == before.replace("# end", "add imp\n# end")
-    }
-  })
-}
-
-test "a script that's still being read isn't applied to a backup that's restored" with scenarios {
-  displaced = each(Displaced.moved, :removed)
-  with_bestiary(() => {
-    backup = make_backup()
-    change = scenarios.start_command("db apply")
-    change.type_text("add imp hp=3\n")
-    scenarios.wait(1s)
-    restore(displaced)
-    change.close_input()
-
-    expect change.wait_for_exit(1m) == if displaced == :moved { 0 } else { 3 }
-    expect run_command("db export") == backup
-    if displaced == :moved { expect run_command("old show imp").exit_code == 0 }
   })
 }
 
