@@ -1,8 +1,6 @@
-// These tests run the real main on a simulated machine.
-import server/scenarios { CommandResult, run_command }
-import ./end_to_end/helpers {
-  apply, failure, load_copy, output, with_bestiary, with_empty_bestiary,
-}
+// Changing and showing creatures, and the refusals that a user may meet.
+import server/scenarios { run_command }
+import ./helpers { apply, failure, output, with_bestiary, with_empty_bestiary }
 
 test "show says where each value came from" with scenarios {
   with_bestiary(() => {
@@ -57,16 +55,6 @@ test "an adjustment doesn't destroy a creature's own value or clearing" with sce
   })
 }
 
-test "a script's earlier lines decide whether a field can be adjusted" with scenarios {
-  with_bestiary(() => {
-    expect run_command("db apply", input: "set boss armor=16\nset boss armor+=2\n").exit_code == 1
-
-    script = "set boss armor=16\nset boss --inherit armor\nset boss armor+=2\nset boss armor+=3\n"
-    apply(script)
-    expect output("show boss").contains("armor = 15 (12 from goblin, +3 from boss)")
-  })
-}
-
 test "each kind of failure has its message and exit code" with scenarios {
   with_bestiary(() => {
     expect run_command("db reparent goblin king")
@@ -85,76 +73,6 @@ test "each kind of failure has its message and exit code" with scenarios {
     scenarios.write_file("db/head", "junk!")
     expect run_command("db show boss")
       == failure(3, "db is damaged: the head file has a bad checksum")
-  })
-}
-
-test "what export prints, apply makes again" with scenarios {
-  with_bestiary(() => {
-    script = output("export")
-    expect script == """
-      # bestiary export
-      add goblin armor=12 kind=humanoid speed=30
-      add boss --parent goblin armor+=5
-      add dragon armor=19 speed=40
-      add king --parent boss armor+=2 speed-=5
-      add ghost --parent king --clear armor kind=undead
-      # end of export
-
-      """
-    load_copy(script)
-    expect run_command("copy export").stdout == script
-  })
-}
-
-fn cut_short(line: Int) -> CommandResult {
-  failure(2, "line {line}: the export that begins here was cut short, and has no '# end of export'")
-}
-
-test "an export that was cut short isn't loaded" with scenarios {
-  with_bestiary(() => {
-    script = output("export")
-    (start, some(_)) = script.cut_text("2 kind=humanoid") else panic("the goblin has armor=12")
-    expect run_command("copy init") == CommandResult {}
-    expect run_command("copy apply", input: start) == cut_short(1)
-    expect run_command("copy export").stdout == "# bestiary export\n# end of export\n"
-  })
-}
-
-test "a closing line with no opening line is refused" with scenarios {
-  problem = "the export that ends here was cut short, and has no '# bestiary export'"
-  with_bestiary(() => {
-    before = output("export")
-    expect run_command("db apply", input: "add imp\n# end of export\n")
-      == failure(2, "line 2: {problem}")
-    expect output("export") == before
-  })
-}
-
-test "a cut is reported before anything else that's wrong with a script" with scenarios {
-  wrong: List<u8> = each(copy "fly a".bytes, copy "remove x".bytes, copy "add 'a".bytes, [0xc3])
-  with_bestiary(() => {
-    expect run_command("db apply", input: concat([wrong, "\n# bestiary export\n"])) == cut_short(2)
-    expect run_command("db apply", input: concat(["# bestiary export\n", wrong])) == cut_short(1)
-  })
-}
-
-test "a script doesn't drop the rest of a line at a word that begins with #" with scenarios {
-  with_bestiary(() => {
-    before = output("export")
-    problem = "#2: quote the word, or put a space after # to begin a comment"
-    expect run_command("db apply", input: "add imp\nadd Guard #2 --parent goblin hp=9\n")
-      == failure(2, "line 2: {problem}")
-    expect output("export") == before
-  })
-}
-
-test "a script with a refused line changes nothing" with scenarios {
-  with_bestiary(() => {
-    before = output("export")
-    expect run_command("db apply", input: "reparent dragon king\nreparent goblin dragon\n")
-      == failure(1, "line 2: basing goblin on dragon would form a loop")
-    expect run_command("db apply", input: [0xff]) == failure(2, "the script isn't UTF-8")
-    expect output("export") == before
   })
 }
 
