@@ -1,5 +1,5 @@
 import system { FakeDisk }
-import ./changes { Assignment, Refusal }
+import ./changes { Assignment, Change, Refusal }
 import ./commands { FindOptions }
 import ./conditions { Bounds, Condition }
 import ./fields { Setting }
@@ -10,6 +10,95 @@ import ./script
 import ./syntax
 
 with Fs, Disk, FileInfo, FileControl = FakeDisk.new()
+
+// Makes the changes in one transaction, and opens the bestiary again to search it.
+fn after_commit(batch: [Change]) -> Catalog {
+  var writer = catalog.open("db", :write)
+  for change in batch { changes.apply(edit writer, change) }
+  writer.commit()
+  catalog.open("db", :read)
+}
+
+fn from_changes(batch: [Change]) -> Catalog {
+  store.create("db")
+  after_commit(batch)
+}
+
+fn from_script(lines: [Text]) -> Catalog {
+  from_changes(script.parse(lines.join("\n")).map(request => request.change))
+}
+
+// Makes the changes in the model, and returns those that it didn't refuse.
+fn allowed(edit expected: Model, batch: [Change]) -> List<Change> {
+  batch.filter(change => expected.apply(change))
+}
+
+// Makes a whole history in one transaction.
+fn from_history(edit expected: Model, history: History) -> Catalog {
+  from_changes(allowed(edit expected, history.transactions().flat_map(batch => batch)))
+}
+
+// Has every line of up to `depth` settings.
+fn every_line(edit expected: Model, depth: Int) -> Catalog {
+  var batch = List<Change>()
+  add_every_line(edit batch, edit expected, none, depth)
+  from_changes(batch)
+}
+
+// Adds a child with each kind of setting, and does the same below each of those.
+fn add_every_line(edit batch: List<Change>, edit expected: Model, parent: Text?, depth: Int) {
+  if depth == 0 { return }
+
+  kinds: List<Setting> = [
+    :inherit,
+    :clear,
+    :replace(:number(whole(1))),
+    :replace(:text("undead")),
+    :adjust(whole(2)),
+    :adjust(whole(-3)),
+    :adjust(whole(1) / 2),
+    :scale(2 * numbers.one),
+    :scale(3 * numbers.one / 2),
+  ]
+  for at, setting in kinds {
+    name = "{at}{parent else ""}"  // Children often sort before their parents.
+    batch.push(:add(name, parent, [Assignment { field: "hp", setting }]))
+    expected.creatures[name] = Creature { parent, settings: Map.of_pairs([("hp", setting)]) }
+    add_every_line(edit batch, edit expected, name, depth - 1)
+  }
+}
+
+// 20 families, each a line of 50 creatures. Family 7 begins with armor 7, and so on. In family 3,
+// the 41st creature adds 100. Only the last creature of each family has a rank, which is its
+// family's number.
+fn families() -> Catalog {
+  var batch = List<Change>()
+  for family in 0..20 {
+    for depth in 0..50 {
+      var assignments = List<Assignment>()
+      own: Setting = :replace(:number(whole(family)))
+      if depth == 0 {
+        assignments.push(Assignment { field: "armor", setting: own })
+      }
+
+      if (family, depth) == (3, 40) {
+        assignments.push(Assignment { field: "armor", setting: :adjust(whole(100)) })
+      }
+
+      if depth == 49 { assignments.push(Assignment { field: "rank", setting: own }) }
+      parent: Text? = if depth == 0 { none } else { "{family}.{depth - 1}" }
+      batch.push(:add("{family}.{depth}", parent, assignments))
+    }
+  }
+
+  from_changes(batch)
+}
+
+fn at_least(field: Str, low: Int) -> Filter {
+  :meets(Condition { field, test: :within(Bounds { low: whole(low) }) })
+}
+
+fn exactly(field: Str, number: Int) -> Filter { :meets(syntax.parse_condition("{field}={number}")) }
 
 // Reads the questions as the command does. It takes only one --under, so any others are added.
 fn typed(questions: [Question]) -> List<Filter> {
@@ -46,6 +135,19 @@ fn expect_same_answer(
   }
 }
 
+// The way, the number of reads and the number kept, for each step.
+fn plan(edit records: Catalog, filters: [Filter]) -> List<(Way, Int, Int)> {
+  search(edit records, filters, :auto).steps.map(step => (step.way, step.reads, step.kept))
+}
+
+// The claims on a search would say nothing if no bestiary agreed with the catalog.
+fn search_within(all: Bestiary, edit records: Catalog, filters: [Filter], strategy: Strategy) {
+  tested claim if succeeds { all.was_indexed() and all.had_texts_looked_up() }
+
+  _ = search(edit records, filters, strategy)
+  _ = uncompared_texts(edit records, filters)
+}
+
 test "a search finds what resolving each creature finds" (
   history: History,
   questions: [Question; 4],
@@ -53,13 +155,7 @@ test "a search finds what resolving each creature finds" (
   store.create("db")
   var expected = Model {}
   for transaction in history.transactions() {
-    var writer = catalog.open("db", :write)
-    for change in transaction {
-      if expected.apply(change) { changes.apply(edit writer, change) }
-    }
-
-    writer.commit()
-    var reader = catalog.open("db", :read)
+    var reader = after_commit(allowed(edit expected, transaction))
     for from in 0..questions.size {
       for to in from..=questions.size {
         for strategy in Strategy.all {
@@ -73,14 +169,8 @@ test "a search finds what resolving each creature finds" (
 test "each creature is found by a bound that it lands right on, and by none that it just misses" (
   history: History,
 ) {
-  store.create("db")
-  var expected = Model {}, writer = catalog.open("db", :write)
-  for change in history.transactions().flat_map(transaction => transaction) {
-    if expected.apply(change) { changes.apply(edit writer, change) }
-  }
-
-  writer.commit()
-  var reader = catalog.open("db", :read)
+  var expected = Model {}
+  var reader = from_history(edit expected, history)
   for name, _ in expected.creatures {
     :number(value) = expected.value(name, "hp") else continue
     for (bounds, is_found) in [
@@ -99,36 +189,9 @@ test "each creature is found by a bound that it lands right on, and by none that
   }
 }
 
-// Adds a child with each kind of setting, and does the same below each of those.
-fn add_every_line(edit writer: Catalog, edit expected: Model, parent: Text?, depth: Int) {
-  if depth == 0 { return }
-
-  kinds: List<Setting> = [
-    :inherit,
-    :clear,
-    :replace(:number(whole(1))),
-    :replace(:text("undead")),
-    :adjust(whole(2)),
-    :adjust(whole(-3)),
-    :adjust(whole(1) / 2),
-    :scale(2 * numbers.one),
-    :scale(3 * numbers.one / 2),
-  ]
-  for at, setting in kinds {
-    name = "{at}{parent else ""}"  // Children often sort before their parents.
-    changes.apply(edit writer, :add(name, parent, [Assignment { field: "hp", setting }]))
-    expected.creatures[name] = Creature { parent, settings: Map.of_pairs([("hp", setting)]) }
-    add_every_line(edit writer, edit expected, name, depth - 1)
-  }
-}
-
 test "every line of up to four settings is searched rightly" {
-  store.create("db")
-  var writer = catalog.open("db", :write), expected = Model {}
-  add_every_line(edit writer, edit expected, none, 4)
-  writer.commit()
-
-  var reader = catalog.open("db", :read)
+  var expected = Model {}
+  var reader = every_line(edit expected, 4)
   for question in [
     Question.at_least(:hp, :small(4)),
     :at_most(:hp, :small(-3)),
@@ -142,26 +205,12 @@ test "every line of up to four settings is searched rightly" {
   }
 }
 
-// The claims on a search would say nothing if no bestiary agreed with the catalog.
-fn search_within(all: Bestiary, edit records: Catalog, filters: [Filter], strategy: Strategy) {
-  tested claim if succeeds { all.was_indexed() and all.had_texts_looked_up() }
-
-  _ = search(edit records, filters, strategy)
-  _ = uncompared_texts(edit records, filters)
-}
-
 test "what the proofs assume of the catalog is true of real searches" (
   history: History,
   questions: [Question; 2],
 ) {
-  store.create("db")
-  var expected = Model {}, writer = catalog.open("db", :write)
-  for change in history.transactions().flat_map(transaction => transaction) {
-    if expected.apply(change) { changes.apply(edit writer, change) }
-  }
-
-  writer.commit()
-  var reader = catalog.open("db", :read)
+  var expected = Model {}
+  var reader = from_history(edit expected, history)
   all = expected.bestiary(reader.rows())
   expect all.creatures.size == expected.creatures.size
   for strategy in Strategy.all {
@@ -171,52 +220,11 @@ test "what the proofs assume of the catalog is true of real searches" (
 
 // Generated histories don't always reach each part of what's assumed.
 test "what the proofs assume of the catalog is true of every line of three settings" {
-  store.create("db")
-  var writer = catalog.open("db", :write), expected = Model {}
-  add_every_line(edit writer, edit expected, none, 3)
-  writer.commit()
-
-  var reader = catalog.open("db", :read)
+  var expected = Model {}
+  var reader = every_line(edit expected, 3)
   all = expected.bestiary(reader.rows())
   question = Question.at_least(:hp, :any(6))  // Only a scaling gets this high.
   search_within(all, edit reader, typed([question]), each(Strategy.all))
-}
-
-// 20 families, each a line of 50 creatures. Family 7 begins with armor 7, and so on. In family 3,
-// the 41st creature adds 100. Only the last creature of each family has a rank, which is its
-// family's number.
-fn families() -> Catalog {
-  store.create("db")
-  var writer = catalog.open("db", :write)
-  for family in 0..20 {
-    for depth in 0..50 {
-      var assignments = List<Assignment>()
-      own: Setting = :replace(:number(whole(family)))
-      if depth == 0 {
-        assignments.push(Assignment { field: "armor", setting: own })
-      }
-
-      if (family, depth) == (3, 40) {
-        assignments.push(Assignment { field: "armor", setting: :adjust(whole(100)) })
-      }
-
-      if depth == 49 { assignments.push(Assignment { field: "rank", setting: own }) }
-      parent: Text? = if depth == 0 { none } else { "{family}.{depth - 1}" }
-      changes.apply(edit writer, :add("{family}.{depth}", parent, assignments))
-    }
-  }
-
-  writer.commit()
-  catalog.open("db", :read)
-}
-
-fn at_least(field: Str, low: Int) -> Filter {
-  :meets(Condition { field, test: :within(Bounds { low: whole(low) }) })
-}
-
-// The way, the number of reads and the number kept, for each step.
-fn plan(edit records: Catalog, filters: [Filter]) -> List<(Way, Int, Int)> {
-  search(edit records, filters, :auto).steps.map(step => (step.way, step.reads, step.kept))
 }
 
 test "the planner takes the cheaper way" {
@@ -244,17 +252,6 @@ test "looking for texts reads no record" {
   expect uncompared_texts(edit records, [at_least("armor", 0)]) == []
   expect records.reads == 0
 }
-
-// Makes a bestiary from lines of a script.
-fn from_script(lines: [Text]) -> Catalog {
-  store.create("db")
-  var writer = catalog.open("db", :write)
-  for request in script.parse(lines.join("\n")) { changes.apply(edit writer, request.change) }
-  writer.commit()
-  catalog.open("db", :read)
-}
-
-fn exactly(field: Str, number: Int) -> Filter { :meets(syntax.parse_condition("{field}={number}")) }
 
 test "a descent skips the families that no scaling can bring into the bounds" {
   var records = from_script(List.filled_by(100, at => """
