@@ -1,7 +1,9 @@
 #!/usr/bin/env python3
-"""Runs the built program on a large bestiary, and kills it as it changes parents.
+"""Runs the built program on a large bestiary, for what a simulated machine can't show.
 
-Every search is compared with resolving each creature, one at a time.
+It compares searches, long lines of adjustments and moves with --keep-values against a model that
+resolves each creature, one at a time. It also kills the program as it changes parents, loads a
+large export, whole and cut short, and restores a backup while a script is being applied.
 """
 import math
 import operator
@@ -23,9 +25,21 @@ parents = {}
 settings = {}
 
 
-def run(*arguments, script=""):
-    command = [PROGRAM, "db", *arguments]
-    return subprocess.run(command, input=script, stdout=subprocess.PIPE, text=True, check=True).stdout
+def attempt(*arguments, folder="db", script=""):
+    """Runs a command that may fail, and returns its exit code and both of its outputs."""
+    return subprocess.run([PROGRAM, folder, *arguments], input=script, capture_output=True, text=True)
+
+
+def run(*arguments, folder="db", script=""):
+    """Runs a command that has to succeed, and returns its output."""
+    result = attempt(*arguments, folder=folder, script=script)
+    assert result.returncode == 0, (folder, arguments, result.stderr)
+    return result.stdout
+
+
+def start(*arguments, folder="db"):
+    """Starts a command, and doesn't wait for it."""
+    return subprocess.Popen([PROGRAM, folder, *arguments], stdin=subprocess.PIPE, text=True)
 
 
 def add_creature(name, parent):
@@ -176,7 +190,7 @@ def move_keeping_values(name, parent):
     fits = all(-(2**63) <= value.numerator < 2**63 for value in kept.values())
 
     words = ["reparent", name, parent] if parent else ["detach", name]
-    result = subprocess.run([PROGRAM, "db", *words, "--keep-values"], capture_output=True, text=True)
+    result = attempt(*words, "--keep-values")
     assert (result.returncode, result.stdout) == (0 if fits else 1, ""), words
     if not fits:
         parents[name] = old_parent
@@ -200,13 +214,13 @@ def compare_kept_values():
 def restore_backup():
     """Loads an export into another bestiary: first cut in several places, and then whole."""
     backup = run("export")
-    subprocess.run([PROGRAM, "copy", "init"], check=True)
+    run("init", folder="copy")
     for size in [len(backup) // 3, backup.rindex("#"), len(backup) - 2]:
-        cut = subprocess.run([PROGRAM, "copy", "apply"], input=backup[:size], capture_output=True, text=True)
+        cut = attempt("apply", folder="copy", script=backup[:size])
         assert cut.returncode == 2 and "cut short" in cut.stderr, size
 
-    subprocess.run([PROGRAM, "copy", "apply"], input=backup, text=True, check=True)
-    assert subprocess.check_output([PROGRAM, "copy", "export"], text=True) == backup
+    run("apply", folder="copy", script=backup)
+    assert run("export", folder="copy") == backup
 
 
 def restore_during_change():
@@ -214,12 +228,13 @@ def restore_during_change():
     script = "".join(f"add n{number} hp={number}\n" for number in range(50_000))
     for is_linked in [False, True]:
         folder, old, backup, snapshot = [f"{name}{is_linked}" for name in ["live", "old", "backup", "snap"]]
-        for words in [[folder, "init"], [backup, "init"], [backup, "add", "kraken"]]:
-            subprocess.run([PROGRAM, *words], check=True)
+        run("init", folder=folder)
+        run("init", folder=backup)
+        run("add", "kraken", folder=backup)
         if is_linked:
             subprocess.run(["cp", "-al", folder, snapshot], check=True)
 
-        change = subprocess.Popen([PROGRAM, folder, "apply"], stdin=subprocess.PIPE, text=True)
+        change = start("apply", folder=folder)
         change.stdin.write(script)  # This is more than a pipe holds, so the program has started.
         change.stdin.flush()
         os.rename(folder, old)
@@ -227,20 +242,26 @@ def restore_during_change():
         change.stdin.close()
 
         assert change.wait() == 0
-        assert subprocess.check_output([PROGRAM, folder, "find"], text=True) == "kraken\n"
-        assert subprocess.check_output([PROGRAM, old, "check"], text=True) == "ok: 50,000 creatures\n"
+        assert run("find", folder=folder) == "kraken\n"
+        assert run("check", folder=old) == "ok: 50,000 creatures\n"
 
 
 def reparent_and_kill(delay):
     """Moves a family, kills the program after `delay` seconds, and sees which parent it has."""
     number = rng.randrange(10, 200)
     name, parent = f"c{number}", f"c{rng.randrange(number)}"
-    process = subprocess.Popen([PROGRAM, "db", "reparent", name, parent])
+    process = start("reparent", name, parent)
     time.sleep(delay)
     process.kill()
     allowed = {0: [parent], -9: [parent, parents[name]]}[process.wait()]
     parents[name] = run("show", name).splitlines()[0].split(" < ")[1]
     assert parents[name] in allowed, name
+
+
+def refuse_long_loop():
+    """A creature at the top of the long line can't be based on the one at its bottom."""
+    refused = attempt("reparent", f"c{CREATURES - LONG_LINE}", f"c{CREATURES - 1}")
+    assert refused.returncode == 1 and "would form a loop" in refused.stderr
 
 
 def parent_of(number):
@@ -253,17 +274,12 @@ run("init")
 run("apply", script="".join(add_creature(f"c{n}", parent_of(n)) for n in range(CREATURES)))
 compare_searches()
 
-for attempt in range(150):
-    reparent_and_kill(attempt % 30 / 2000)
+for kill in range(150):
+    reparent_and_kill(kill % 30 / 2000)
 compare_searches()
 compare_long_sum()
 compare_long_product()
 restore_backup()
 restore_during_change()
-
-# A creature at the top of the long line can't be based on the one at its bottom.
-looping = [PROGRAM, "db", "reparent", f"c{CREATURES - LONG_LINE}", f"c{CREATURES - 1}"]
-refused = subprocess.run(looping, capture_output=True, text=True)
-assert refused.returncode == 1 and "would form a loop" in refused.stderr
-
+refuse_long_loop()
 compare_kept_values()
