@@ -72,6 +72,27 @@ test "only --inherit can name a field that ends in * or /, or has a long dash at
   expect parse_assignments([], [], [field]) == [Assignment { field, setting: :inherit }]
 }
 
+test "a bad field gets one message, which for --inherit is about a rule that always held" {
+  last_sign = "a field's name can't end in * or /. To divide, use *= with a fraction, as in hp*=1/2"
+  dash = "a field's name can't begin or end with a dash of any kind"
+  one_word = "a field's name is one word with no = < > or !, and no + or - at either end"
+  (field, reason) = each(
+    ("-hp*", last_sign),
+    ("a b/", last_sign),
+    ("hp-", dash),
+    ("\u{2014}a b", dash),
+    ("+hp", one_word),
+    ("", one_word),
+  )
+  expect parse_assignments([], [copy field], []) fails BadInput {
+    message: "{shlex.quote(field)}: {reason}",
+  }
+
+  expect parse_assignments([], [], [copy field]) fails BadInput {
+    message: "{shlex.quote(field)}: {one_word}",
+  }
+}
+
 expect parse_assignment("*uses/day=3").field == "*uses/day"
 
 expect parse_name("Ancient Red Dragon") == "Ancient Red Dragon"
@@ -218,6 +239,7 @@ test "a text may have numbers in it" {
     "1,100 gp",
     "4 4",
     "\u{2013}",
+    "\u{2014}2",
     "1000,200",
   )
   expect setting_of("note={text}") == :replace(:text(text))

@@ -1,6 +1,6 @@
 // Scripts for apply.
 import server/scenarios { run_command }
-import ./helpers { apply, failure, output, with_bestiary }
+import ./helpers { apply, failure, output, with_bestiary, with_no_bestiary }
 
 test "a script's earlier lines decide whether a field can be adjusted" with scenarios {
   with_bestiary(() => {
@@ -29,5 +29,19 @@ test "a script with a refused line changes nothing" with scenarios {
       == failure(1, "line 2: basing goblin on dragon would form a loop")
     expect run_command("db apply", input: [0xff]) == failure(2, "the script isn't UTF-8")
     expect output("export") == before
+  })
+}
+
+test "bad input in a script is reported before a missing bestiary" with scenarios {
+  problem = "the export that ends here was cut short, and has no '# bestiary export'"
+  with_no_bestiary(() => {
+    expect run_command("nowhere apply", input: "add orc hp=15\n# end of export\n")
+      == failure(2, "line 2: {problem}")
+    expect run_command("nowhere apply", input: "add orc hp=15\n")
+      == failure(1, "nowhere has no bestiary. Make one with init")
+
+    scenarios.write_file("file", "not a folder")
+    expect run_command("file apply", input: "fly a") == failure(2, "line 1: unknown command fly")
+    expect run_command("file apply", input: "add orc") == failure(3, "file: it isn't a folder")
   })
 }

@@ -1,6 +1,6 @@
 // What find prints: its matches, its warnings and its plan.
 import server/scenarios { CommandResult, run_command }
-import ./helpers { apply, output, with_bestiary }
+import ./helpers { apply, failure, output, with_bestiary, with_empty_bestiary }
 
 test "find gives the same lines whichever plan it uses" with scenarios {
   plan = each("auto", "descend", "upward")
@@ -127,5 +127,44 @@ test "none of a creature's many fields is left out" with scenarios {
     expect output("show hydra") == "hydra\n  {values.join("\n  ")}\n"
     expect output("find {words}") == "hydra: {values.join("; ")}\n"
     expect output("export").contains("add hydra {words}\n")
+  })
+}
+
+test "searches, show and check agree after a script that moves and removes creatures"
+    with scenarios {
+  with_empty_bestiary(() => {
+    apply("""
+      add goblin armor=12 hp=7
+      add boss --parent goblin armor+=5
+      add king --parent boss armor+=2
+      add dragon armor=19 hp=4611686018427387904
+      add wyrm --parent goblin hp*=3
+      add whelp --parent wyrm hp+=4 --clear armor
+      add ooze armor='8 (natural)' dex=\u{2014}2
+      add imp --parent goblin armor=20
+      reparent wyrm dragon
+      remove imp
+
+      """)
+    expect run_command("db find 'armor>15' --under goblin") == CommandResult {
+      stdout: """
+        boss: armor = 17 (12 from goblin, +5 from boss)
+        king: armor = 19 (12 from goblin, +7 from 2 adjustments down to king)
+
+        """,
+      stderr: "bestiary: warning: ooze sets armor to the text 8 (natural), and texts weren't compared\n",
+    }
+
+    steps = "4611686018427387904 from dragon, *3 from wyrm, +4 from whelp"
+    expect output("show whelp") == """
+      whelp < wyrm < dragon
+        armor has no value (cleared by whelp)
+        hp has no value ({steps}; grew too large at wyrm)
+
+      """
+    expect output("find dex=\u{2014}2 --plan upward") == "ooze: dex = \u{2014}2 (from ooze)\n"
+    expect run_command("db remove boss")
+      == failure(1, "boss can't be removed, since king is based on it")
+    expect output("check") == "ok: 7 creatures\n"
   })
 }
