@@ -20,7 +20,7 @@ pub data Record {
   summary: Summary = Summary {},
 }
 
-Record is Bytes {
+pub Record is Bytes {
   is_saved = true
   version = 2
   fn upgrade(take old: RecordV1) -> Record { old.upgraded() }
@@ -50,7 +50,9 @@ pub data Totals {
   records: Int = 0,
   templates: Int = 0,
   ancestors: Int = 0,
-  is_old: Bool = true,  // whether it was begun by a build that indexed fractions as texts
+  // Whether the bestiary was begun before there were fractions (see old_format.stet). That build
+  // saved no such field, so its totals are read with this default.
+  is_old: Bool = true,
 }
 
 Totals is Bytes { is_saved = true }
@@ -139,7 +141,8 @@ fn Catalog.names_after(edit self, prefix: [u8], most: Int?) -> List<Text> {
 
 // Visits each explicit value that may lead to a match, while `visit` returns true.
 pub fn Catalog.each_seed(edit self, condition: Condition, visit: fn(Seed) -> Bool) {
-  index.each_seed(edit @store, condition, @totals.is_old, visit)
+  wants_more = index.each_seed(edit @store, condition, visit)
+  if wants_more and @totals.is_old { old_format.each_fraction_seed(edit @store, condition, visit) }
 }
 
 pub fn Catalog.seeds(edit self, condition: Condition) -> List<Seed> {
@@ -153,6 +156,7 @@ pub fn Catalog.seeds(edit self, condition: Condition) -> List<Seed> {
 }
 
 pub fn Catalog.first_text(edit self, field: Str) -> ExplicitText? {
+  if @totals.is_old { return old_format.first_text(edit @store, field) }
   index.first_text(edit @store, field)
 }
 
@@ -201,7 +205,7 @@ pub fn Catalog.put(edit self, name: Str, record: Record?) {
   if @find(name) is some(before) {
     @totals.count(before, -1)
     for (key, _) in entries_for(name, before) { @store.remove(key) }
-    for key in @old_keys(name, before).values() { @store.remove(key) }
+    if @totals.is_old { old_format.remove_entries(edit @store, name, before) }
     if before.parent is some(parent) { @stale.add(parent) }
   }
 
@@ -295,16 +299,18 @@ pub fn Catalog.audit(edit self) {
       fail Damaged { problem: "the summary of {row.name} doesn't match its children" }
     }
 
-    older = @old_keys(row.name, row.record)
-    for (key, value) in entries_for(row.name, row.record) {
-      if not @has_entry(key, value)
-          and not (older.get(key) is some(other) and @has_entry(other, value)) {
-        fail Damaged { problem: "an index is wrong about {row.name}" }
-      }
-
-      entry_count += 1
+    entries = entries_for(row.name, row.record)
+    is_indexed = if @totals.is_old {
+      old_format.has_entries(edit @store, row, entries)
+    } else {
+      entries.all(((key, value)) => @store.get(key) == value)
     }
 
+    if not is_indexed {
+      fail Damaged { problem: "an index is wrong about {row.name}" }
+    }
+
+    entry_count += entries.size
     totals.count(row.record, 1)
   }
 
@@ -321,14 +327,6 @@ pub fn Catalog.audit(edit self) {
   if stored_count != entry_count {
     fail Damaged { problem: "an index has an entry for no record" }
   }
-}
-
-// Whether the store has this entry, or what an older build saved in its place.
-fn Catalog.has_entry(edit self, key: [u8], value: [u8]) -> Bool {
-  saved = @store.get(key) else return false
-  if saved == value { return true }
-  if key.starts_with(keys.records()) { return bytes.encode(decode_record(saved)) == value }
-  index.in_current_format(saved) == value
 }
 
 // All that the store holds for one record, as keys and values.
@@ -361,20 +359,6 @@ fn scaled_fields(record: Record) -> List<Text> {
   }
 
   found
-}
-
-// For each of the record's keys that an older build had another for, gives that one.
-fn Catalog.old_keys(self, name: Str, record: Record) -> Map<List<u8>, List<u8>> {
-  var older = Map<List<u8>, List<u8>>()
-  if not @totals.is_old { return older }
-
-  for field, setting in record.settings {
-    if setting is :replace(value) and index.old_key(name, field, value) is some(key) {
-      older[index.entry(name, field, value, record.summary).0] = key
-    }
-  }
-
-  older
 }
 
 fn decode_record(saved: [u8]) -> Record {

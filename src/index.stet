@@ -3,12 +3,9 @@
 // A goblin's armor of 12 matters to a search for armor above 15 if one of its heirs adds 4. So a
 // field's numbers are kept in bands, by how far their heirs move them, and a search widens its
 // bounds by each band's margin. One huge adjustment then doesn't widen the search of other values.
-//
-// An older build indexed each fraction as a text. Such an entry stays until its record is next
-// written, so in an old bestiary a search for numbers looks for those too.
 import bytes { Bytes }
 import ./blocks { Damaged }
-import ./conditions { Bounds, Condition, is_within }
+import ./conditions { Bounds, Condition, Test, is_within }
 import ./descent { Probe, Reach }
 import ./fields { Value }
 import ./keys
@@ -20,7 +17,7 @@ import ./summary { FieldSummary, Summary }
 // What an entry repeats from its record's summary, so that planning needn't read the record.
 pub data Outlook { reach: Reach, reads_below: Int, scaled_reads: Int = 0 }
 
-Outlook is Bytes {
+pub Outlook is Bytes {
   is_saved = true
   version = 2
   fn upgrade(take old: OutlookV1) -> Outlook { old.upgraded() }
@@ -76,123 +73,90 @@ pub fn entry(name: Str, field: Str, value: Value, summary: Summary) -> (List<u8>
   (key, bytes.encode(Outlook { reach, reads_below: summary.reads_below(field), scaled_reads }))
 }
 
-// The key that an older build gave the entry, if it was a different one.
-pub fn old_key(name: Str, field: Str, value: Value) -> List<u8>? {
-  :number(number) = value else return none
-  if number % one == 0 { none } else { concat([keys.texts(field, numbers.text(number)), name]) }
-}
-
-// Returns an entry's value as it would be saved now, or none if it can't be read.
-pub fn in_current_format(saved: [u8]) -> List<u8>? {
-  bytes.encode(try bytes.try_decode<Outlook>(saved))
-}
-
-// Visits each explicit value that may lead to a match, while `visit` returns true.
-pub fn each_seed(edit store: Store, condition: Condition, is_old: Bool, visit: fn(Seed) -> Bool) {
-  var wants_more = true
-  each_entry(edit store, condition, is_old, (name, value, saved) => {
-    outlook = bytes.try_decode<Outlook>(saved)
-      else fail Damaged { problem: "an index entry can't be read" }
-    if Probe.start(condition.test, name, value) is some(probe) and probe.may_match(outlook.reach) {
-      below = if probe.may_match_unscaled(outlook.reach) {
-        outlook.reads_below
-      } else {
-        outlook.scaled_reads
-      }
-
-      wants_more = visit(Seed { name, probe, reads: 1 + below })
-    }
-
-    wants_more
-  })
-}
-
-fn each_entry(
-  edit store: Store,
-  condition: Condition,
-  is_old: Bool,
-  visit: fn(Str, Value, [u8]) -> Bool fails Damaged,
-) {
-  field = condition.field
+// Visits each explicit value that may lead to a match, while `visit` returns true. Returns false if
+// `visit` did, as the next two do.
+pub fn each_seed(edit store: Store, condition: Condition, visit: fn(Seed) -> Bool) -> Bool {
   match condition.test {
-    :equals(text) => _ = each_with_text(edit store, field, text, :text(text), visit)
-    :within(bounds) => if each_number(edit store, field, bounds, visit) and is_old {
-      each_old_fraction(edit store, field, visit)
-    }
+    :equals(text) => each_seed_at(
+      edit store,
+      keys.texts(condition.field, text),
+      :text(text),
+      condition.test,
+      visit,
+    )
+    :within(bounds) => each_number_seed(edit store, condition.field, bounds, visit)
   }
 }
 
-// Returns false if `visit` did.
-fn each_with_text(
+// For the entries of one value, whose keys are `prefix` and then a record's name.
+pub fn each_seed_at(
   edit store: Store,
-  field: Str,
-  text: Str,
+  prefix: [u8],
   value: Value,
-  visit: fn(Str, Value, [u8]) -> Bool fails Damaged,
+  test: Test,
+  visit: fn(Seed) -> Bool,
 ) -> Bool {
-  prefix = keys.texts(field, text)
   var wants_more = true
   store.scan(prefix, prefix, (key, saved) => {
-    wants_more = visit(keys.name_after(key, prefix.size), value, saved)
+    if seed_for(test, keys.name_after(key, prefix.size), value, saved) is some(seed) {
+      wants_more = visit(seed)
+    }
+
     wants_more
   })
 
   wants_more
 }
 
-// Returns false if `visit` did.
-fn each_number(
+fn each_number_seed(
   edit store: Store,
   field: Str,
   bounds: Bounds,
-  visit: fn(Str, Value, [u8]) -> Bool fails Damaged,
+  visit: fn(Seed) -> Bool,
 ) -> Bool {
+  test = Test.within(bounds)
+  var wants_more = true
   for band in u8(0)..=last_band {
     range = widened(bounds, band)
     prefix = keys.numbers(field, band)
     start = concat([prefix, keys.number_part(lowest_amount(range))])
-    var is_stopped = false
     store.scan(prefix, start, (key, saved) => {
       (number, name) = keys.number_and_name_after(key, prefix.size)
       if not range.has(number) { return false }
 
-      is_stopped = not visit(name, :number(number), saved)
-      not is_stopped
+      if seed_for(test, name, :number(number), saved) is some(seed) { wants_more = visit(seed) }
+      wants_more
     })
 
-    if is_stopped { return false }
+    if not wants_more { return false }
   }
 
   true
 }
 
-fn each_old_fraction(
-  edit store: Store,
-  field: Str,
-  visit: fn(Str, Value, [u8]) -> Bool fails Damaged,
-) {
-  var next = text_from(edit store, field, keys.all_texts(field))
-  while next is some(found) {
-    if numbers.parse_fraction(found.text) is some(number) {
-      if not each_with_text(edit store, field, found.text, :number(number), visit) { return }
-    }
+// Returns none if neither this entry's record nor any of its heirs can pass the test.
+fn seed_for(test: Test, name: Str, value: Value, saved: [u8]) -> Seed? {
+  outlook = bytes.try_decode<Outlook>(saved)
+    else fail Damaged { problem: "an index entry can't be read" }
+  probe = try Probe.start(test, name, value)
+  if not probe.may_match(outlook.reach) { return none }
 
-    next = text_from(edit store, field, past(found))
+  below = if probe.may_match_unscaled(outlook.reach) {
+    outlook.reads_below
+  } else {
+    outlook.scaled_reads
   }
+
+  Seed { name, probe, reads: 1 + below }
 }
 
 // Returns one of the texts that records give this field, if there are any.
 pub fn first_text(edit store: Store, field: Str) -> ExplicitText? {
-  var found = try text_from(edit store, field, keys.all_texts(field))
-  while numbers.parse_fraction(found.text) is not none {
-    found = try text_from(edit store, field, past(found))
-  }
-
-  found
+  text_from(edit store, field, keys.all_texts(field))
 }
 
 // Reads the first entry of the field's texts whose key is at least `start`.
-fn text_from(edit store: Store, field: Str, start: [u8]) -> ExplicitText? {
+pub fn text_from(edit store: Store, field: Str, start: [u8]) -> ExplicitText? {
   prefix = keys.all_texts(field)
   var first: ExplicitText? = none
   store.scan(prefix, start, (key, _) => {
@@ -202,14 +166,6 @@ fn text_from(edit store: Store, field: Str, start: [u8]) -> ExplicitText? {
   })
 
   first
-}
-
-const fraction_signs = ascii_set("-0123456789/")
-
-// A key that's past this text, and past any others that begin as it does and as no fraction can.
-fn past(found: ExplicitText) -> List<u8> {
-  shared = min(found.text.skip(0, fraction_signs) + 1, found.text.size)
-  keys.past_texts(found.field, found.text, shared)
 }
 
 // Where a scan of explicit numbers starts. Bounds may go beyond those.

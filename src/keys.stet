@@ -30,12 +30,6 @@ pub fn all_texts(field: Str) -> List<u8> { with_text(['t'], field) }
 // The records that set a field to this text. Each key goes on with the record's name.
 pub fn texts(field: Str, text: Str) -> List<u8> { with_text(all_texts(field), text) }
 
-// A key that's past every text of the field that has this size, and begins with these bytes.
-pub fn past_texts(field: Str, text: Str, shared: Size) -> List<u8> {
-  key = texts(field, text)
-  concat([key[..key.size - text.size + shared], [after_any_text]])
-}
-
 // Different names never share a key, and a scan never strays into another parent's, field's or
 // text's entries. `rest` is whatever a key goes on with.
 pub proof fn records_are_apart(a: Str, b: Str) { claim (record(a) == record(b)) == (a == b) }
@@ -69,7 +63,7 @@ claim every a: Int, b: Int { (ordered_number(a) < ordered_number(b)) == (a < b) 
 claim every number: Int { number_from_ordered(ordered_number(number)) == number }
 
 // No name has this byte, which sorts after all those of UTF-8.
-const after_any_text: u8 = 0xff
+pub const after_any_text: u8 = 0xff
 
 // This sorts as the number does, whatever name follows it. A fraction is the whole number below it,
 // and then the 120ths that are left over.

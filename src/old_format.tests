@@ -4,12 +4,11 @@ import ./catalog { Catalog, Totals }
 import ./commands { FindOptions }
 import ./model { History, Model, Question, spelled }
 import ./planner { Strategy }
-import ./store
-import ./keys
 import ./changes
 import ./script
 import ./report
 import ./syntax
+import ./blocks
 
 with Fs, Disk, FileInfo, FileControl = FakeDisk.new()
 
@@ -42,7 +41,7 @@ fn old_index_key(name: Str, field: Str, value: ValueV1, reach: ReachV1) -> List<
 }
 
 // Saves these records as the old build did.
-fn save_as_before(folder: Path, rows: [catalog.Row], totals: Totals) {
+fn save_as_before(folder: Path, rows: [Row], totals: Totals) {
   store.create(folder)
   var saved = store.open(folder, :write)
   saved.put(keys.totals(), bytes.encode(Totals { ..totals, is_old: true }))
@@ -142,4 +141,18 @@ test "each old fraction is found among texts that begin as it does" {
   searches: List<List<Text>> = [["cr<99"]] + words.map(word => ["cr={word}"].map(text => text))
   expect seen("old", searches) == seen("new", searches)
   expect seen("old", searches)[2].contains("kept 20\n")
+}
+
+test "an audit finds an old fraction's entry that's missing or wrong" {
+  make_both([:add("imp", none, [syntax.parse_assignment("cr=1/2")])])
+  var saved = store.open("old", :write)
+  key = old_index_key("imp", "cr", :text("1/2"), ReachV1 {})
+  if each(true, false) {
+    saved.remove(key)
+  } else {
+    saved.put(key, bytes.encode(OutlookV1 { reach: ReachV1 { most: 1 }, reads_below: 0 }))
+  }
+
+  saved.commit()
+  expect seen("old", []) fails blocks.Damaged { problem: "an index is wrong about imp" }
 }
