@@ -8,7 +8,6 @@ import ./numbers { Factor, Number, written }
 import ./planner { Step }
 import ./query { Candidate, Filter }
 import ./script { Unloadable }
-import ./syntax
 
 // Describes the last record of a line of descent, with every field that the line mentions.
 pub fn creature(line: [Row]) -> Text {
@@ -259,15 +258,16 @@ pub fn cannot_export(found: Unloadable) -> Text {
   (name, why) = (found.name, "that wouldn't load ({found.reason.message})")
   problem = match found.part {
     :name => "a creature has a name {why}"
-    :field(field) if syntax.is_retired_field(field) =>
+    // This flaw's own message says how to divide, which is no help with a field that's saved.
+    :field(field, :star_or_slash_last) =>
       "{name} has the field {field}, whose name can no longer end in * or /"
-    :field(_) => "{name} has a field {why}"
+    :field(..) => "{name} has a field {why}"
     :text(field) => "{name} sets {field} to a text {why}"
   }
 
   advice = match found.part {
     :name => "Add it again under another name, reparent any children, and remove it first"
-    :field(_) => "Remove it with --inherit first"
+    :field(..) => "Remove it with --inherit first"
     :text(_) => "Give it a new value with set, or remove it with --inherit first"
   }
 

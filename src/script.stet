@@ -6,7 +6,7 @@ import ./changes { Change }
 import ./commands { Command }
 import ./fields { Setting }
 import ./numbers
-import ./syntax { BadInput }
+import ./syntax { BadInput, FieldFlaw }
 
 // `line` is none for a change that was given on the command line.
 pub data Request { change: Change, line: Int? = none }
@@ -14,7 +14,7 @@ pub data Request { change: Change, line: Int? = none }
 // A part of the creature `name` that an older build saved, and why a script can't have it.
 pub data Unloadable { name: Text, part: Part, reason: BadInput }
 
-pub type Part = name | field(Text) | text(field: Text)
+pub type Part = name | field(Text, FieldFlaw) | text(field: Text)
 
 // The first and last lines of an export. To the rest of `parse` they're comments.
 const opening = "# bestiary export"
@@ -121,8 +121,8 @@ pub fn write(rows: [Row]) -> Text {
 }
 
 fn check_setting(name: Str, field: Str, setting: Setting) {
-  _ = syntax.parse_field(field) catch reason {
-    fail Unloadable { name, part: :field(field), reason }
+  if syntax.field_flaw(field) is some(flaw) {
+    fail Unloadable { name, part: :field(field, flaw), reason: flaw.complaint(field) }
   }
 
   if setting is :replace(:text(text)) {

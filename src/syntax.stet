@@ -10,8 +10,21 @@ pub data BadInput { message: Text }
 
 const operator_signs = ascii_set("=<>!")
 
-// Smart punctuation and books put an en dash, an em dash or a minus sign in place of the first.
-const dashes: List<Text> = ["-", "\u{2013}", "\u{2014}", "\u{2212}"]
+// The messages for the flaws below.
+const sign_rule =
+  "a field's name can't end in * or /. To divide, use *= with a fraction, as in hp*=1/2"
+
+const dash_rule = "a field's name can't begin or end with a dash of any kind"
+const word_rule = "a field's name is one word with no = < > or !, and no + or - at either end"
+
+// What can be wrong with a field's name. The first that fits is reported. `--inherit` has its own
+// column, since it has to take a flaw that an older build let through, to remove that field.
+pub table FieldFlaw  | rule: Str | rule_to_inherit: Str? {
+  star_or_slash_last | sign_rule | none
+  hyphen_at_end      | dash_rule | word_rule
+  long_dash_at_end   | dash_rule | none
+  not_one_word       | word_rule | word_rule
+}
 
 const number_forms = "a whole number, or a fraction in lowest terms whose denominator divides 120"
 
@@ -24,9 +37,16 @@ fn is_printable(text: Str) -> Bool {
   not text.is_blank() and not text.chars.any(char => char.is_unsafe_to_print())
 }
 
+// Books print a negative number with an en dash or a minus sign.
+fn is_typeset_minus(char: Char) -> Bool { char is '\u{2013}' | '\u{2212}' }
+
+// Smart punctuation also turns the -- of an option into an em dash. That's never a number's sign,
+// so it only matters in a name, and a value that begins with it is a text.
+fn is_long_dash(char: Char) -> Bool { is_typeset_minus(char) or char == '\u{2014}' }
+
 // Reads the name of a new creature. One that's already saved may have a name that this refuses.
 pub fn parse_name(word: Str) -> Text {
-  begins_with_dash = dashes.any(dash => word.starts_with(dash))
+  begins_with_dash = word.chars.first() is some(first) and (first == '-' or is_long_dash(first))
   if not is_printable(word) or begins_with_dash or unicode.trim(word) != word {
     fail bad(word, "a name has to be printable, with no dash first, and no space at either end")
   }
@@ -34,29 +54,32 @@ pub fn parse_name(word: Str) -> Text {
   word
 }
 
-pub fn parse_field(word: Str) -> Text {
-  if is_retired_field(word) {
-    fail bad(
-      word,
-      "a field's name can't end in * or /. To divide, use *= with a fraction, as in hp*=1/2",
-    )
+fn FieldFlaw.is_in(self, word: Str) -> Bool {
+  match self {
+    :star_or_slash_last => word.ends_with("*") or word.ends_with("/")
+    :hyphen_at_end => word.starts_with("-") or word.ends_with("-")
+    :long_dash_at_end => (word.chars.first() is some(first) and is_long_dash(first))
+      or (word.chars.last() is some(last) and is_long_dash(last))
+    :not_one_word => not is_printable(word)
+      or word.chars.any(char => char.is_space())
+      or word.find_in(operator_signs) is not none
+      or word.starts_with("+")
+      or word.ends_with("+")
   }
-
-  if dashes.any(dash => word.starts_with(dash) or word.ends_with(dash)) {
-    fail bad(word, "a field's name can't begin or end with a dash of any kind")
-  }
-
-  parse_saved_field(word)
 }
 
-// An old bestiary may have a field with such a name, from before there were scalings.
-pub fn is_retired_field(field: Str) -> Bool { field.ends_with("*") or field.ends_with("/") }
+pub fn FieldFlaw.complaint(self, word: Str) -> BadInput { bad(word, @rule) }
 
-// Reads the name of a field to remove, which may be one that only an older build took.
-fn parse_saved_field(word: Str) -> Text {
-  has_signs = word.find_in(operator_signs) is not none or word.trim_chars(ascii_set("+-")) != word
-  if not is_printable(word) or has_signs or word.chars.any(char => char.is_space()) {
-    fail bad(word, "a field's name is one word with no = < > or !, and no + or - at either end")
+pub fn field_flaw(word: Str) -> FieldFlaw? { FieldFlaw.all.first_where(flaw => flaw.is_in(word)) }
+
+pub fn parse_field(word: Str) -> Text {
+  if field_flaw(word) is some(flaw) { fail flaw.complaint(word) }
+  word
+}
+
+fn parse_field_to_inherit(word: Str) -> Text {
+  for flaw in FieldFlaw.all {
+    if flaw.rule_to_inherit is some(rule) and flaw.is_in(word) { fail bad(word, rule) }
   }
 
   word
@@ -101,7 +124,7 @@ fn with_plain_signs_and_spaces(word: Str) -> Text {
   var plain = ""
   for char in word.chars {
     plain.push_char(match char {
-      '\u{2212}' | '\u{2013}' => '-'  // the minus sign and the en dash
+      _ if is_typeset_minus(char) => '-'
       _ if char.is_space() => ' '
       else => char
     })
@@ -142,7 +165,7 @@ fn parse_factor(word: Str) -> Factor? { Factor.of(try numbers.parse(word)) }
 pub fn parse_assignments(words: [Text], cleared: [Text], inherited: [Text]) -> List<Assignment> {
   assignments = words.map(word => parse_assignment(word))
     + cleared.map(field => Assignment { field: parse_field(field), setting: :clear })
-    + inherited.map(field => Assignment { field: parse_saved_field(field), setting: :inherit })
+    + inherited.map(field => Assignment { field: parse_field_to_inherit(field), setting: :inherit })
 
   var seen = Set<Text>()
   for assignment in assignments {
