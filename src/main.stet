@@ -8,10 +8,11 @@ import ./blocks { Damaged }
 import ./catalog
 import ./changes { Refusal }
 import ./commands { Command, FindOptions }
+import ./exports { Unloadable }
 import ./home { FolderProblem, Home }
 import ./planner
 import ./report
-import ./script { Request, Unloadable }
+import ./script { Request }
 import ./store
 import ./syntax { BadInput }
 
@@ -120,7 +121,7 @@ fn find(folder: Path, conditions: [Text], options: FindOptions) -> Text {
 
 fn export(folder: Path) -> Text {
   var records = catalog.open(folder, :read)
-  script.write(records.rows_with_parents_first())
+  exports.write(records.rows_with_parents_first())
 }
 
 fn check(folder: Path) -> Text {

@@ -5,7 +5,7 @@ import ./commands { FindOptions }
 import ./model { History, Model, Question, spelled }
 import ./planner { Strategy }
 import ./changes
-import ./script
+import ./exports
 import ./report
 import ./syntax
 import ./blocks
@@ -83,7 +83,7 @@ fn make_both(batch: [changes.Change]) {
 fn seen(folder: Path, searches: [List<Text>]) -> List<Text> {
   var records = catalog.open(folder, :read)
   records.audit()
-  var printed = [script.write(records.rows_with_parents_first())].map(text => text)
+  var printed = [exports.write(records.rows_with_parents_first())].map(text => text)
   for words in searches {
     filters = commands.filters(words, FindOptions { under: none, explain: false })
     printed += planner.uncompared_texts(edit records, filters).map(text => report.warning(text))

@@ -2,12 +2,12 @@
 import ./catalog { Row }
 import ./changes { Refusal }
 import ./conditions { Bounds }
+import ./exports { Unloadable }
 import ./fields { Adjustments, Link, Trace }
 import ./index { ExplicitText }
 import ./numbers { Factor, Number, written }
 import ./planner { Step }
 import ./query { Candidate, Filter }
-import ./script { Unloadable }
 
 // Describes the last record of a line of descent, with every field that the line mentions.
 pub fn creature(line: [Row]) -> Text {
