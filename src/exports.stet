@@ -64,23 +64,45 @@ fn setting_words(quoted_field: Str, setting: Setting) -> Text {
   }
 }
 
+// An export that's added to a file with no newline at its end begins in the middle of a line. So
+// its opening may follow the last export's closing, or whatever a cut has left of a line.
+type Mark = opens | closes | closes_then_opens | opens_after_text
+
+fn mark_on(line: Str) -> Mark? {
+  if line == closing { return :closes }
+
+  before = try line.strip_suffix(opening)
+  if before.is_empty() {
+    :opens
+  } else if before == closing {
+    :closes_then_opens
+  } else {
+    :opens_after_text
+  }
+}
+
 // Each export has to be opened, and then closed before the next one or the end.
 pub fn check_marks(script: Str) {
   var opened_at: Int? = none
   for at, text in script.lines() {
-    line = text.trim()
-    joined_to = line.strip_suffix(opening)  // An export may begin in the middle of a line.
-    if line == closing or joined_to == closing {
-      if opened_at is none { fail cut_short(at + 1, "ends", opening) }
-      opened_at = if line == closing { none } else { at + 1 }
-    } else if opened_at is none {
-      if line == opening { opened_at = at + 1 }
-    } else if joined_to is not none {
-      break
+    line = at + 1
+    mark = mark_on(text.trim()) else continue
+    if opened_at is some(start) {
+      match mark {
+        :closes => opened_at = none
+        :closes_then_opens => opened_at = line
+        :opens | :opens_after_text => fail cut_short(start, "begins", closing)
+      }
+    } else {
+      match mark {
+        :opens => opened_at = line
+        :closes | :closes_then_opens => fail cut_short(line, "ends", opening)
+        :opens_after_text => {}  // No export was cut here, so this is just the end of a comment.
+      }
     }
   }
 
-  if opened_at is some(line) { fail cut_short(line, "begins", closing) }
+  if opened_at is some(start) { fail cut_short(start, "begins", closing) }
 }
 
 fn cut_short(line: Int, verb: Str, missing: Str) -> BadInput {

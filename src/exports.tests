@@ -209,3 +209,10 @@ test "whole exports can be joined, even with no newline between them" {
 }
 
 expect parse("add imp  # bestiary export").size == 1
+
+test "an export that's joined to a cut one is refused, and the cut one is named" {
+  problem = "the export that begins here was cut short, and has no '# end of export'"
+  expect parse(
+    "\n# bestiary export\nadd imp{each("", "\n")}# bestiary export\n# end of export"
+  ) fails BadInput { message: "line 2: {problem}" }
+}
