@@ -45,17 +45,34 @@ fn parse_line(line: Str) -> Change? {
   command.change() else fail BadInput { message: "{words[0]} can't be used in a script" }
 }
 
-// Returns what a shell would take for the line's comment. To follow the same rules of quoting, it
-// looks for the first # up to which skipping comments makes a difference.
+const word_separators = ascii_set(" \t\r")
+
+// Returns the rest of the line from the first unquoted # that begins a word. `shlex.split` drops
+// that without saying where it began. It has already found that no quote before it is left open.
 fn comment_of(line: Str) -> Str? {
-  var signs = List<Int>()
-  for at, byte in line.bytes {
-    if byte == '#' { signs.push(at) }
+  var at = 0, is_between_words = true
+  while at < line.size {
+    if is_between_words and line[at] == '#' { return line[at..] }
+
+    is_between_words = word_separators.has(line[at])
+    at = match line.bytes[at..] {
+      ['\\', ..] => at + 2
+      ['\'', ..] => past_quote(line, at, has_escapes: false)
+      ['"', ..] => past_quote(line, at, has_escapes: true)
+      ['$', '\'', ..] => past_quote(line, at + 1, has_escapes: true)
+      else => at + 1
+    }
   }
 
-  first = signs.partition_point(at => {
-    shlex.split(line[..at + 1], skip_comments: true) == shlex.split(line[..at + 1])
-  })
+  none
+}
 
-  line[(try signs.get(first))..]
+// Returns the position after the quote that closes the one at `start`.
+fn past_quote(line: Str, start: Int, has_escapes: Bool) -> Int {
+  var at = start + 1
+  while line[at] != line[start] {
+    at += if has_escapes and line[at] == '\\' { 2 } else { 1 }
+  }
+
+  at + 1
 }

@@ -1,5 +1,33 @@
 import ./changes { Assignment }
 
+pub fn changes_in(script: [u8]) -> List<Change> { parse(script).map(request => request.change) }
+
+// The slow way: a comment begins at the first # at which skipping comments makes a difference.
+fn comment_by_shlex(line: Str) -> Str? {
+  for at, byte in line.bytes {
+    if byte != '#' { continue }
+
+    so_far = line[..at + 1]
+    if shlex.split(so_far, skip_comments: true) != shlex.split(so_far) { return line[at..] }
+  }
+
+  none
+}
+
+// Tries this line, and each one that has up to `more` of the signs that quoting is about after it.
+fn expect_same_comments(line: Str, more: Int) {
+  if shlex.split(line, skip_comments: true) is not none {
+    expect comment_of(line) == comment_by_shlex(line)
+  }
+
+  if more == 0 { return }
+  for sign in "é#'\"\\$ \t\r".chars { expect_same_comments("{line}{sign}", more - 1) }
+}
+
+test "a comment begins where shlex says, in every short line" {
+  expect_same_comments(each("", "a $'", "a \"", "a '"), 6)
+}
+
 test "a bad line is named by its number" {
   expect parse("# note\n\nadd 'a") fails BadInput { message: "line 3: a quote is left open" }
   expect parse("show a") fails BadInput { message: "line 1: show can't be used in a script" }
@@ -45,8 +73,6 @@ test "each word of a line counts, up to a plain comment, or else the line is ref
     expect assignments.map(each => each.field) == words[..end].map(word => copy word.field)
   }
 }
-
-pub fn changes_in(script: [u8]) -> List<Change> { parse(script).map(request => request.change) }
 
 test "an old export's field that ends in * loads as a scaling" {
   expect changes_in("# bestiary export\nadd typo 'hp*'=2\n# end of export\n")
