@@ -1,5 +1,6 @@
 // The command line, and the changes that its commands stand for.
 import cli
+import format { Shape }
 import ./changes { Change }
 import ./conditions
 import ./fields { Effective }
@@ -47,15 +48,31 @@ pub MoveOptions is cli.Cli
 pub AddOptions is cli.Cli { parent as "--parent NAME", clear as "--clear FIELD" }
 pub SetOptions is cli.Cli { clear as "--clear FIELD", inherit as "--inherit FIELD" }
 
+// The options that take only one value. They're read off the types above when the program is built.
+const single_options: List<Text> = single_options_in(format.layout<Command, cli.Format>.shape())
+
+fn single_options_in(commands: Shape) -> List<Text> {
+  :cases(choices, _) = commands else panic("each command is a case")
+  var options = List<Text>()
+  for value in choices.flat_map(choice => choice.values) {
+    :record(declared) = value else continue  // The other values are operands.
+    for option in declared {
+      if option.shape is :bool | :list(_) { continue }
+
+      // The name is what follows `as`, such as "--under NAME", or else the field's own.
+      spelled = option.name.words().first_where(word => word.starts_with("--"))
+      options.push(spelled else "--{option.name.replace("_", "-")}")
+    }
+  }
+
+  options
+}
+
 // Returns an option that takes only one value, and that these words give twice. `cli.read` can
 // refuse those itself, but `cli.parse` just keeps the last.
 pub fn repeated_option(words: [Text]) -> Text? {
   before_dashes = words[..words.find("--") else words.size]  // What follows -- isn't an option.
-  for option in ["--parent", "--under", "--plan"] {
-    if before_dashes.count(word => word.cut('=').0 == option) > 1 { return option }
-  }
-
-  none
+  single_options.first_where(option => before_dashes.count(word => word.cut('=').0 == option) > 1)
 }
 
 // Returns none for a command that isn't a change to a creature.
