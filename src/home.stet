@@ -21,6 +21,27 @@ pub fn find(path: Path, access: Access) -> Home {
   Home { path, folder, access }
 }
 
+// How `find` ended, for a caller that has other problems to report first.
+pub type Attempt = found(Home) | refused(FolderProblem) | failed(io.Error)
+
+pub fn try_to_find(path: Path, access: Access) -> Attempt {
+  Attempt.found(find(path, access)) catch e {
+    match e {
+      FolderProblem(problem) => :refused(problem)
+      io.Error(error) => :failed(error)
+    }
+  }
+}
+
+// Returns the folder, or fails as `find` did.
+pub fn Attempt.finish(take self) -> Home {
+  match take self {
+    :found(place) => place
+    :refused(problem) => fail problem
+    :failed(error) => fail error
+  }
+}
+
 // Whether the path no longer leads to this folder.
 pub fn Home.is_displaced(self) -> Bool {
   (some(named), some(held)) = (io.stat(@path), @folder.stat()) else return true

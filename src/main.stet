@@ -1,6 +1,7 @@
 // bestiary FOLDER COMMAND
 //
-// Runs one command as one transaction, and prints its output once the store has been released.
+// Runs one command as one transaction, and prints its output once the store has been released. It
+// chooses each exit code, and leaves the wording to `report`.
 import cli
 import io
 import system
@@ -65,13 +66,11 @@ fn run(folder: Path, command: Command) -> Text {
 }
 
 fn apply_script(folder: Path) {
-  // The folder may be replaced while a script is arriving, so it's found first.
-  place = home.find(folder, :write) catch e {
-    _ = script.parse(io.read_stdin())  // Bad input is reported before a missing bestiary.
-    fail e
-  }
-
-  make_changes(place, script.parse(io.read_stdin()))
+  // The folder may be replaced while a script is arriving, so it's looked for first. But bad input
+  // is reported before a missing bestiary.
+  attempt = home.try_to_find(folder, :write)
+  batch = script.parse(io.read_stdin())
+  make_changes(attempt.finish(), batch)
 }
 
 fn make_changes(take place: Home, batch: [Request]) {
@@ -127,7 +126,14 @@ fn export(folder: Path) -> Text {
 fn check(folder: Path) -> Text {
   var records = catalog.open(folder, :read)
   records.audit()
-  "ok: {records.totals.records.with_noun("creature", "creatures")}\n"
+  report.passed_check(records.totals.records)
+}
+
+fn exit_code_for(problem: FolderProblem) -> u8 {
+  match problem {
+    :no_store | :already_a_store | :not_empty => exit_refused
+    :replaced => exit_storage_failed
+  }
 }
 
 fn complain(exit_code: u8, message: Str) -> u8 {
@@ -140,19 +146,13 @@ fn main() -> u8 {
   io.write_stdout(run(options.folder.path(), options.command)) catch e {
     return match e {
       Refusal(reason) => complain(exit_refused, report.refusal(reason))
-      RefusedRequest(refused) => {
-        place = if refused.line is some(line) { "line {line}: " } else { "" }
-        complain(exit_refused, place + report.refusal(refused.reason))
-      }
+      RefusedRequest(refused) =>
+        complain(exit_refused, report.refusal(refused.reason, refused.line))
       Unloadable(found) => complain(exit_refused, report.cannot_export(found))
-      FolderProblem(:no_store) =>
-        complain(exit_refused, "{folder} has no bestiary. Make one with init")
-      FolderProblem(:already_a_store) => complain(exit_refused, "{folder} already has a bestiary")
-      FolderProblem(:not_empty) => complain(exit_refused, "{folder} already has other files")
-      FolderProblem(:replaced) =>
-        complain(exit_storage_failed, "{folder} was replaced or removed while this command ran")
+      FolderProblem(problem) =>
+        complain(exit_code_for(problem), report.folder_problem(folder, problem))
       BadInput(bad) => complain(exit_bad_input, bad.message)
-      Damaged(damage) => complain(exit_storage_failed, "{folder} is damaged: {damage.problem}")
+      Damaged(damage) => complain(exit_storage_failed, report.damage(folder, damage))
       io.Error(error) => complain(exit_storage_failed, error.unquoted())
     }
   }

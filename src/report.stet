@@ -1,9 +1,12 @@
-// Words results for the user.
+// Words results and failures for the user. Bad input and a failed read or write bring their own
+// messages.
+import ./blocks { Damaged }
 import ./catalog { Row }
 import ./changes { Refusal }
 import ./conditions { Bounds }
 import ./exports { Unloadable }
 import ./fields { Adjustments, Link, Trace }
+import ./home { FolderProblem }
 import ./index { ExplicitText }
 import ./numbers { Factor, Number, written }
 import ./planner { Step }
@@ -254,6 +257,21 @@ pub fn warning(found: ExplicitText) -> Text {
   "warning: {found.name} sets {found.field} to the text {found.text}, and texts weren't compared"
 }
 
+pub fn passed_check(creatures: Int) -> Text {
+  "ok: {creatures.with_noun("creature", "creatures")}\n"
+}
+
+pub fn folder_problem(folder: Str, problem: FolderProblem) -> Text {
+  match problem {
+    :no_store => "{folder} has no bestiary. Make one with init"
+    :already_a_store => "{folder} already has a bestiary"
+    :not_empty => "{folder} already has other files"
+    :replaced => "{folder} was replaced or removed while this command ran"
+  }
+}
+
+pub fn damage(folder: Str, found: Damaged) -> Text { "{folder} is damaged: {found.problem}" }
+
 pub fn cannot_export(found: Unloadable) -> Text {
   (name, why) = (found.name, "that wouldn't load ({found.reason.message})")
   problem = match found.part {
@@ -274,8 +292,10 @@ pub fn cannot_export(found: Unloadable) -> Text {
   "can't export, since {problem}. {advice}"
 }
 
-pub fn refusal(reason: Refusal) -> Text {
-  match reason {
+// `line` is the line of a script that was refused.
+pub fn refusal(reason: Refusal, line: Int? = none) -> Text {
+  place = if line is some(number) { "line {number}: " } else { "" }
+  place + match reason {
     :unknown(name) => "there's no creature called {name}"
     :name_taken(name) => "there's already a creature called {name}"
     :would_loop(name, parent) => "basing {name} on {parent} would form a loop"
