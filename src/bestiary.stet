@@ -3,13 +3,14 @@
 //
 // A proof can't see into the store. So each of those claims holds for every Bestiary that agrees
 // with what the catalog has answered during the call.
-import ./catalog { Catalog, Record, Row }
+import ./catalog { Catalog }
 import ./descent { covers, is_hopeless }
 import ./fields { Trace }
 import ./index { ExplicitText, Seed }
 import ./keeping { can_keep, is_kept }
 import ./query { Candidate, Filter, names }
 import ./conditions { Condition }
+import ./records { Record, Row }
 
 // `ancestors` ends with the parent. `traces` may leave out a field that was never mentioned.
 pub data Creature { record: Record, ancestors: List<Text>, traces: Map<Text, Trace> }

@@ -1,9 +1,10 @@
 // The changes that a user can make, and the reasons for refusing one.
 import ./bestiary { Bestiary }
-import ./catalog { Catalog, Record, Row }
+import ./catalog { Catalog }
 import ./fields { Setting, Value }
 import ./keeping
 import ./numbers { Number }
+import ./records { Record, Row }
 
 pub data Assignment { field: Text, setting: Setting }
 

@@ -2,11 +2,12 @@
 part proofs/downward
 
 import ./bestiary { Bestiary }
-import ./catalog { Catalog, Record }
+import ./catalog { Catalog }
 import ./conditions { Condition }
 import ./descent { Probe }
 import ./fields { Trace }
 import ./query { Candidate, Filter, names }
+import ./records { Record }
 
 pub fn find(edit catalog: Catalog, filter: Filter) -> List<Candidate> {
   claim every all: Bestiary {

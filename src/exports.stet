@@ -1,9 +1,9 @@
 // Writes an export, which is a script that adds every creature, between two marks that show that
 // it's whole.
 import shlex
-import ./catalog { Row }
 import ./fields { Setting }
 import ./numbers
+import ./records { Row }
 import ./syntax { BadInput, FieldFlaw }
 
 // A part of the creature `name` that an older build saved, and why a script can't have it.

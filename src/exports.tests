@@ -1,6 +1,6 @@
-import ./catalog { Record }
 import ./changes { Assignment, Change }
 import ./model { Choice, Name, Step, spelled }
+import ./records { Record }
 import ./script { Request, changes_in, parse }
 
 fn is_allowed(name: Str, field: Str, setting: Setting) -> Bool {

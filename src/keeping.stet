@@ -1,9 +1,9 @@
 // What a creature has to set or clear itself, to have the same values under another parent.
 import ./bestiary { Bestiary }
-import ./catalog { Record, Row }
 import ./changes { Refusal }
 import ./fields { Setting, Trace }
 import ./numbers
+import ./records { Record, Row }
 
 // Where each of a creature's values comes from. It leaves out the fields that were never mentioned.
 pub type Traces = Map<Text, Trace>

@@ -1,10 +1,10 @@
 // A slow and obvious bestiary, written from the spec, and generated steps to drive it with. It
 // calls none of the program's logic. Its numbers count 120ths, as a Setting's do.
 import ./bestiary { Bestiary }
-import ./catalog { Row }
 import ./changes { Assignment, Change }
 import ./fields { Adjustments, Effective, Scaling, Setting, Trace }
 import ./numbers { Amount, Factor }
+import ./records { Row }
 
 pub data Creature { parent: Text?, settings: Map<Text, Setting> = Map() }
 pub data Model { creatures: Map<Text, Creature> = Map() }

@@ -6,13 +6,13 @@
 // - A fraction was a text, and its index entry is among the field's texts until its record is next
 //   written. The catalog allows for that, if `Totals.is_old`, by calling the functions at the end.
 import bytes { Bytes }
-import ./catalog { Record, Row }
 import ./conditions { Condition }
 import ./descent { Reach }
 import ./fields { Setting }
 import ./index { ExplicitText, Outlook, Seed }
 import ./keys
 import ./numbers { one, whole }
+import ./records { Record, Row }
 import ./store { Store }
 import ./summary { FieldSummary, Summary }
 

@@ -1,11 +1,12 @@
 import cursor
 import system { FakeDisk }
-import ./catalog { Catalog, Totals }
+import ./catalog { Catalog }
 import ./commands { FindOptions }
 import ./model { History, Model, Question, spelled }
 import ./planner { Strategy }
 import ./changes
 import ./exports
+import ./records { Totals }
 import ./report
 import ./syntax
 import ./blocks

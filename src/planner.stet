@@ -1,11 +1,12 @@
 // Runs a search one filter at a time, and chooses which filter is next and which way to run it.
 // Costs are counted in records read. The choice never changes the answer.
 import ./bestiary { Bestiary }
-import ./catalog { Catalog, Totals }
+import ./catalog { Catalog }
 import ./changes { Refusal }
 import ./downward
 import ./index { ExplicitText }
 import ./query { Candidate, Filter, names }
+import ./records { Totals }
 import ./upward
 
 // Estimating a descent reads the index, so every filter is tried with a small limit first. A

@@ -1,7 +1,7 @@
 // The parts of a search that every way of running it shares.
-import ./catalog { Record }
 import ./conditions { Condition }
 import ./fields { Trace }
+import ./records { Record }
 
 // A search finds the records that pass all of its filters. `under` passes a record's descendants.
 pub type Filter = meets(Condition) | under(name: Text)

@@ -1,7 +1,6 @@
 // Words results and failures for the user. Bad input and a failed read or write bring their own
 // messages.
 import ./blocks { Damaged }
-import ./catalog { Row }
 import ./changes { Refusal }
 import ./conditions { Bounds }
 import ./exports { Unloadable }
@@ -11,6 +10,7 @@ import ./index { ExplicitText }
 import ./numbers { Factor, Number, written }
 import ./planner { Step }
 import ./query { Candidate, Filter }
+import ./records { Row }
 
 // Describes the last record of a line of descent, with every field that the line mentions.
 pub fn creature(line: [Row]) -> Text {

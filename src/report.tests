@@ -1,7 +1,7 @@
-import ./catalog { Record }
 import ./commands { FindOptions }
 import ./model
 import ./numbers { Amount, whole }
+import ./records { Record }
 
 fn in_120ths(printed: Str) -> i128 {
   (top, bottom) = printed.cut('/')

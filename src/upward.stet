@@ -1,10 +1,11 @@
 // Checks candidates by going up through their ancestors. Each ancestor is read at most once for a
 // filter, however many candidates share it.
 import ./bestiary { Bestiary }
-import ./catalog { Catalog, Totals }
+import ./catalog { Catalog }
 import ./conditions { Condition }
 import ./fields { Link, Trace }
 import ./query { Candidate, Filter, names }
+import ./records { Totals }
 
 // Returns the candidates that pass the filter.
 pub fn check(
