@@ -12,8 +12,15 @@ pub data Address { offset: Size, size: u32, checksum: u32 }
 
 pub data Damaged { problem: Text }
 
-// `end` is where the flushed blocks end. The file may go on past it, with what a crash left behind.
-pub type Blocks { file: io.File, file_size: Int, pub readonly end: Size, unwritten: List<u8> = [] }
+pub type Blocks {
+  file: io.File,
+  // Where the flushed blocks end. The file may go on past it, with what a crash left behind.
+  pub readonly end: Size,
+  // The whole file's size when it was opened or last flushed. It's only kept to notice a backup
+  // that's been copied over the file, which leaves it the same file.
+  file_size: Int,
+  unwritten: List<u8> = [],
+}
 
 pub fn Blocks.new(take file: io.File, end: Size) -> Blocks {
   Blocks { file_size: file.size(), file, end }

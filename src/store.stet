@@ -15,8 +15,8 @@ import ./tree { Root, Tree, Update }
 // One transaction. It sees its own changes, which are lost unless it commits.
 pub type Store {
   home: Home,
-  lock: io.Lock,
-  head: Head,  // as it was when the transaction began
+  lock: io.Lock,  // held until the transaction is dropped
+  head: Head,     // as it was when the transaction began
   generation: Size,
   tree: Tree,
   pending: SortedMap<List<u8>, List<u8>?> = SortedMap.new(),  // none for a key that's removed
@@ -40,8 +40,6 @@ pub fn create(path: Path) {
   _ = folder.open_to_write(data_name(0))
   save_head(place, Head {})
 }
-
-pub fn open(path: Path, access: Access) -> Store { open_in(home.find(path, access)) }
 
 pub fn open_in(take place: Home) -> Store {
   is_reader = place.access == :read

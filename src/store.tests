@@ -3,6 +3,8 @@ import system { FakeDisk }
 
 with Fs, Disk, FileInfo, FileControl = FakeDisk.new()
 
+pub fn open(path: Path, access: Access) -> Store { open_in(home.find(path, access)) }
+
 fn Store.first_entries(
   edit self,
   prefix: [u8],

@@ -52,18 +52,23 @@ pub fn Store.commit(take self) {
     io.File.write_at,
   ]
 
-  waste = @tree.blocks.end - @tree.root.live_bytes
-  if waste > max(@tree.root.live_bytes, tolerated_waste) or @tree.blocks.has_other_names() {
+  if @needs_rewrite() {
     @move_to_next_file()
   } else {
     @tree.update(@pending.iter().map((key, value) => Update { key, value }))
   }
 
+  // A flush cuts the data file at this transaction's end, which would ruin a backup's.
   @check_files(@head)
   @tree.blocks.flush()
+
+  // The flush takes a while. If a backup's files came meanwhile, its head mustn't be written over.
   @check_files(@head)
   saved = Head { generation: @generation, end: @tree.blocks.end, root: @tree.root }
   save_head(@home, saved)
+
+  // If they came while the head was being saved, the change is lost. It mustn't be reported as
+  // done, and no data file may be removed.
   @check_files(saved)
 
   // The change has been made, so this mustn't fail it. The next commit will try again.

@@ -10,6 +10,11 @@ part of store
 // A data file with less waste than this isn't worth rewriting.
 const tolerated_waste = 64 * 1024
 
+fn Store.needs_rewrite(self) -> Bool {
+  waste = @tree.blocks.end - @tree.root.live_bytes
+  waste > max(@tree.root.live_bytes, tolerated_waste) or @tree.blocks.has_other_names()
+}
+
 // Builds a new tree in a new data file, with every entry that the transaction sees.
 fn Store.move_to_next_file(edit self) {
   var entries = List<Update>()
@@ -18,6 +23,7 @@ fn Store.move_to_next_file(edit self) {
     true
   })
 
+  // If a backup's files have come, marking them would get them removed.
   @check_files(@head)
   folder = @home.folder
   var next = @generation + 1
