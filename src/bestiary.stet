@@ -1,8 +1,8 @@
 // A whole bestiary, with every creature resolved one at a time. It's what the claims about searches
-// and changes compare with, and the program never makes one.
-//
-// A proof can't see into the store. So each of those claims holds for every Bestiary that agrees
-// with what the catalog has answered during the call.
+// and changes compare with, and the program never makes one. proofs/assumptions.stet ties it
+// to what's stored.
+part proofs/assumptions
+
 import ./catalog { Catalog }
 import ./descent { covers, is_hopeless }
 import ./fields { Trace }
@@ -76,13 +76,6 @@ pub spec fn Bestiary.has(self, name: Str, record: Record) -> Bool {
   @creatures.get(name) is some(creature) and identical(creature.record, record)
 }
 
-// Whether this is a forest, resolved, and has each record that has been read.
-pub spec fn Bestiary.was_read(self) -> Bool {
-  @is_forest()
-    and @is_resolved()
-    and every Catalog.get(_, name) returned record { @has(name, record) }
-}
-
 // Whether `found` has the creatures that pass every filter and no others, with true sources.
 pub spec fn Bestiary.is_answer(self, filters: [Filter], found: [Candidate]) -> Bool {
   @confirms(found) and every name, _ in @creatures {
@@ -90,41 +83,8 @@ pub spec fn Bestiary.is_answer(self, filters: [Filter], found: [Candidate]) -> B
   }
 }
 
-// Whether each summary allows for the creature itself and for each of its children.
-pub spec fn Bestiary.is_summarized(self) -> Bool {
-  every field: Text {
-    every _, creature in @creatures {
-      reach = creature.record.summary.reach(field)
-      reach.least <= 0 <= reach.most
-        and if creature.record.parent is some(parent) {
-          @creatures.get(parent) is some(above)
-            and above.record.summary.descendants != 0
-            and covers(above.record.summary.reach(field), creature.record.setting(field), reach)
-        }
-    }
-  }
-}
-
-pub spec fn Bestiary.has_rows(self, rows: [Row]) -> Bool {
-  (every row in rows { @has(row.name, row.record) }) and every name, _ in @creatures {
-    any row in rows { row.name == name }
-  }
-}
-
 pub spec fn Bestiary.is_child(self, name: Str, parent: Str) -> Bool {
   @creatures.get(name) is some(creature) and creature.record.parent == parent
-}
-
-pub spec fn Bestiary.has_children(self, parent: Str, children: [Text]) -> Bool {
-  every name: Text { children.has(name) == @is_child(name, parent) }
-}
-
-pub spec fn Bestiary.has_scaling_children(self, parent: Str, field: Str, children: [Text]) -> Bool {
-  (every name in children { @is_child(name, parent) }) and every name, creature in @creatures {
-    if creature.record.parent == parent and creature.record.leads_to_scaling(field) {
-      children.has(name)
-    }
-  }
 }
 
 // Whether something within the creature's reach makes its value meet the condition.
@@ -135,36 +95,6 @@ pub spec fn Bestiary.is_promising(self, name: Str, wanted: Condition) -> Bool {
       creature.record.summary.reach(wanted.field),
       wanted.test,
     )
-}
-
-// Whether the seeds are true, and include each promising creature that sets the field itself.
-pub spec fn Bestiary.has_seeds(self, wanted: Condition, seeds: [Seed]) -> Bool {
-  (every seed in seeds {
-    seed.probe.wanted == wanted.test and seed.probe.trace == @trace(seed.name, wanted.field)
-  })
-    and every name, creature in @creatures {
-      if creature.record.setting(wanted.field) is :replace(_) and @is_promising(name, wanted) {
-        any seed in seeds { seed.name == name }
-      }
-    }
-}
-
-// Whether the summaries, and all that the indexes have answered, fit this bestiary too.
-pub spec fn Bestiary.was_indexed(self) -> Bool {
-  @was_read()
-    and @is_summarized()
-    and (every Catalog.rows(_) returned rows { @has_rows(rows) })
-    and (every Catalog.seeds(_, wanted) returned seeds { @has_seeds(wanted, seeds) })
-    and (every Catalog.scaling_children(_, parent, field) returned children {
-      @has_scaling_children(parent, field, children)
-    })
-    and @was_listed()
-}
-
-pub spec fn Bestiary.was_listed(self) -> Bool {
-  every Catalog.children(_, parent, most) returned children {
-    most is not none or @has_children(parent, children)
-  }
 }
 
 // A creature isn't found by a field that it or an ancestor cleared, whatever is above that one,
@@ -198,18 +128,6 @@ pub spec fn Bestiary.sets_no_text(self, field: Str) -> Bool {
   every _, creature in @creatures { creature.record.setting(field) is not :replace(:text(_)) }
 }
 
-// Whether all that the catalog has said about which fields have texts fits too.
-pub spec fn Bestiary.had_texts_looked_up(self) -> Bool {
-  @was_read()
-    and every Catalog.first_text(_, field) returned first {
-      if first is some(found) {
-        found.field == field and @has_text(found)
-      } else {
-        @sets_no_text(field)
-      }
-    }
-}
-
 // A creature's value can only come from a text if some creature sets the field to one.
 pub proof fn every_text_is_set(all: Bestiary, name: Text, field: Text) {
   require all.is_forest(), all.is_resolved(), all.creatures.has(name), all.sets_no_text(field)
@@ -217,17 +135,6 @@ pub proof fn every_text_is_set(all: Bestiary, name: Text, field: Text) {
   decreases all.creatures[name].ancestors.size
 
   if all.creatures[name].record.parent is some(parent) { every_text_is_set(all, parent, field) }
-}
-
-// Whether all that the catalog has said about which names exist, and have children, fits too.
-pub spec fn Bestiary.was_looked_up(self) -> Bool {
-  @was_read()
-    and (every Catalog.find(_, name) returned found {
-      if found is some(record) { @has(name, record) } else { not @creatures.has(name) }
-    })
-    and every Catalog.children(_, parent, _) returned children {
-      children.is_empty() == @is_childless(parent)
-    }
 }
 
 pub spec fn Bestiary.is_childless(self, name: Str) -> Bool {
