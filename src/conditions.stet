@@ -1,4 +1,6 @@
 // What a search asks of a field.
+part proofs/conditions
+
 import ./fields { Effective, Trace }
 import ./numbers { Number }
 
@@ -58,10 +60,6 @@ pub spec fn is_met(test: Test, trace: Trace) -> Bool {
     :equals(wanted) =>
       trace.origin is :replaced(_, :text(text)) and text == wanted and trace.adjustments is none
   }
-}
-
-pub proof fn is_met_by_its_value(test: Test, trace: Trace) {
-  claim if trace.value() returns value { is_met(test, trace) == passes(value, test) }
 }
 
 pub data Condition { field: Text, test: Test }
