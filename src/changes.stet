@@ -45,7 +45,7 @@ pub fn apply(edit catalog: Catalog, change: Change) {
   claim before Catalog.put(_, name, record) {
     every all: Bestiary {
       if all.was_looked_up() and change is :reparent(moved, parent, keeps_values) {
-        name == moved and is_moved(all, name, parent, keeps_values, record)
+        name == moved and is_reparented(all, name, parent, keeps_values, record)
       }
     }
   }
@@ -98,7 +98,7 @@ spec fn loses_nothing(before: Record, after: Record, change: Change) -> Bool {
   }
 }
 
-spec fn is_moved(
+spec fn is_reparented(
   all: Bestiary,
   name: Str,
   parent: Text?,

@@ -71,10 +71,11 @@ pub type Probe { pub readonly wanted: Test, base: Value, shifted: Test, pub read
   }
 
 spec fn is_shifted(bounds: Bounds, offset: Int, shifted: Bounds) -> Bool {
-  is_moved(bounds.low, offset, shifted.low) and is_moved(bounds.high, offset, shifted.high)
+  is_end_shifted(bounds.low, offset, shifted.low)
+    and is_end_shifted(bounds.high, offset, shifted.high)
 }
 
-spec fn is_moved(end: Number?, offset: Int, moved: Number?) -> Bool {
+spec fn is_end_shifted(end: Number?, offset: Int, moved: Number?) -> Bool {
   if end is some(n) { moved is some(m) and m == n - offset } else { moved is none }
 }
 

@@ -13,14 +13,14 @@ pub type Traces = Map<Text, Trace>
 // Resolves every field for the last record of a line of descent.
 pub fn traces_of(line: [Row]) -> Traces {
   claim every all: Bestiary {
-    if all.is_resolved() and is_line(all, line) { are_right(result, all, line.last()?.name) }
+    if all.is_resolved() and is_line(all, line) { are_traces_of(result, all, line.last()?.name) }
   }
 
   var traces = Map<Text, Trace>()
   for at, row in line {
     invariant every all: Bestiary {
       if all.is_resolved() and is_line(all, line) {
-        are_right(traces, all, line[..at].last()?.name)
+        are_traces_of(traces, all, line[..at].last()?.name)
       }
     }
 
@@ -49,7 +49,7 @@ spec fn is_line(all: Bestiary, line: [Row]) -> Bool {
   }
 }
 
-spec fn are_right(traces: Traces, all: Bestiary, name: Text?) -> Bool {
+spec fn are_traces_of(traces: Traces, all: Bestiary, name: Text?) -> Bool {
   every field: Text { trace_in(traces, field) == all.trace(name, field) }
 }
 

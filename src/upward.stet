@@ -57,7 +57,7 @@ fn check_condition(
   for at, candidate in take candidates {
     invariant every all: Bestiary {
       if all.was_read() and all.confirms(old candidates) {
-        are_right(known, all, condition.field)
+        are_true_traces(known, all, condition.field)
           and keeps_just_those_passing(all, :meets(condition), (old candidates)[..at], kept)
       }
     }
@@ -79,8 +79,8 @@ fn check_condition(
 // Goes up from `name` to the first record whose trace is known or needs no parent, and back down.
 fn resolve(edit catalog: Catalog, name: Text?, field: Str, edit known: Map<Text, Trace>) -> Trace {
   claim every all: Bestiary {
-    if succeeds and all.was_read() and are_right(old known, all, field) {
-      result == all.trace(name, field) and are_right(known, all, field)
+    if succeeds and all.was_read() and are_true_traces(old known, all, field) {
+      result == all.trace(name, field) and are_true_traces(known, all, field)
     }
   }
 
@@ -104,8 +104,8 @@ fn resolve(edit catalog: Catalog, name: Text?, field: Str, edit known: Map<Text,
 
   for at, link in reverse climbed {
     invariant every all: Bestiary {
-      if all.was_read() and are_right(old known, all, field) {
-        are_right(known, all, field)
+      if all.was_read() and are_true_traces(old known, all, field) {
+        are_true_traces(known, all, field)
           and leads_to(climbed[..at], trace, all, field)
           and (at > 0 or trace == all.trace(name, field))
       }
@@ -118,7 +118,7 @@ fn resolve(edit catalog: Catalog, name: Text?, field: Str, edit known: Map<Text,
   trace
 }
 
-spec fn are_right(known: Map<Text, Trace>, all: Bestiary, field: Str) -> Bool {
+spec fn are_true_traces(known: Map<Text, Trace>, all: Bestiary, field: Str) -> Bool {
   every name, trace in known { trace == all.trace(name, field) }
 }
 
