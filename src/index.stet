@@ -134,8 +134,9 @@ fn each_number_seed(
   true
 }
 
-// Returns none if neither this entry's record nor any of its heirs can pass the test.
-fn seed_for(test: Test, name: Str, value: Value, saved: [u8]) -> Seed? {
+// Returns none if neither this entry's record nor any of its heirs can pass the test. It's inline
+// because a search calls it for every entry that it scans.
+inline fn seed_for(test: Test, name: Str, value: Value, saved: [u8]) -> Seed? {
   outlook = bytes.try_decode<Outlook>(saved)
     else fail Damaged { problem: "an index entry can't be read" }
   probe = try Probe.start(test, name, value)
