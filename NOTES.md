@@ -59,8 +59,7 @@ Moves with `--keep-values`:
 Scripts:
 - `apply` takes its lines in order, and each has to be allowed at that point. Lines are quoted as in a
   shell.
-- Spaces around an export's opening or closing line don't count. One that's cut inside its opening
-  line is only a comment, so `apply` loads nothing and exits with 0.
+- Spaces around an export's opening or closing line don't count.
 - Inside an export, a line that ends with `# bestiary export` is a cut with another export joined to
   it, and is refused, unless all that's before those words is the closing line.
 - An export whose opening line is joined to the end of a comment has no opening line, and is refused.
@@ -70,8 +69,6 @@ Scripts:
 The folder:
 - `init` refuses a folder that already has files in it, apart from empty or hidden ones.
 - The bestiary's files keep the permissions and the group that I give them.
-- A copy of the folder is a separate bestiary, even if it's made of hard links.
 - A command that finds no folder when it starts doesn't use one that appears later, even if it's an
   `apply` that's still reading its script.
-- A command waits while another is changing the bestiary, and a change waits for readers too.
 - After exit code 3 or a kill, a change may or may not have been made.
